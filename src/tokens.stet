@@ -34,6 +34,18 @@ pub fn split(line: [u8]) -> List<Token> {
   }
 }
 
+pub fn join(tokens: [Token]) -> List<u8> {
+  claim result == joined(tokens)
+
+  var line = List<u8>()
+  for token in tokens {
+    line.extend(token.gap)
+    line.extend(token.text)
+  }
+
+  line
+}
+
 // Says whether a token's text is a word, and not a mark or the end of the line.
 pub fn is_word(text: [u8]) -> Bool {
   text.last() is some(last) and not separators.has(last) and not stops.has(last)

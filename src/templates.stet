@@ -1,0 +1,85 @@
+// A template is a sentence with slots. It takes a line apart into what varies, and puts it back.
+import ./kinds { Kind, Kinds }
+import ./tokens { Token }
+
+pub type Part = fixed(List<u8>) | slot(Kind)
+
+// What a template has for one token. `gap` is only the usual spacing: a line with other spacing
+// still fits, or "Jan  9" and "Jan 10" would be two kinds of message.
+pub data Piece { gap: List<u8>, part: Part }
+
+// Like a line's last token, the last piece has no text, and holds the line ending.
+pub data Template { pieces: List<Piece> }
+
+// What a line has at one piece that the template doesn't tell: unusual spacing, or a slot's value.
+pub data Variation { gap: [u8]? = none, value: [u8]? = none }
+
+pub fn Part.accepts(self, text: [u8]) -> Bool {
+  match self {
+    :fixed(fixed) => fixed == text
+    :slot(kind) => Kinds.accepting(text).has(kind)
+  }
+}
+
+pub fn Template.fits(self, line: [Token]) -> Bool {
+  @pieces.size == line.size and every at in 0..line.size { @pieces[at].part.accepts(line[at].text) }
+}
+
+// Counts the characters in the fixed words and marks. Spacing doesn't count.
+pub fn Template.fixed_size(self) -> Int {
+  @pieces.sum(piece => match piece.part {
+    :fixed(text) => text.count(byte => byte is not 0x80..=0xbf)  // These continue a character.
+    :slot(_) => 0
+  })
+}
+
+// Returns a variation for each piece. The template has to fit the line.
+pub fn Template.extract(self, line: [Token]) -> List<Variation> {
+  require line.size == @pieces.size
+  claim if @fits(line) { restores(self, result, line) }
+
+  var variations = List<Variation>()
+  for at, token in line { variations.push(@pieces[at].variation(token)) }
+  variations
+}
+
+// Returns the line, or none unless there's a variation for each piece, and a value for each slot.
+pub fn Template.fill(self, variations: [Variation]) -> List<u8>? {
+  claim every original: [Token] {
+    if restores(self, variations, original) {
+      result is some(rebuilt) and rebuilt == tokens.joined(original)
+    }
+  }
+
+  if variations.size != @pieces.size { return none }
+  var line = List<Token>()
+  for at, piece in @pieces { line.push(try piece.token(variations[at])) }
+  tokens.join(line)
+}
+
+fn Piece.variation(self, token: Token) -> Variation {
+  Variation {
+    gap: if token.gap == @gap { none } else { token.gap },
+    value: if @part is :slot(_) { token.text } else { none },
+  }
+}
+
+fn Piece.token(self, variation: Variation) -> Token? {
+  gap = variation.gap else @gap[..]
+  match @part {
+    :fixed(text) => Token { gap, text }
+    :slot(_) => Token { gap, text: try variation.value }
+  }
+}
+
+spec fn restores(template: Template, variations: [Variation], line: [Token]) -> Bool {
+  template.pieces.size == variations.size == line.size
+    and every at in 0..line.size { template.pieces[at].token(variations[at]) == line[at] }
+}
+
+// Any template that fits a line gives it back exactly, from the values and spacing that it took.
+pub proof fn fill_undoes_extract(template: Template, line: [u8]) {
+  require template.fits(tokens.split(line))
+
+  claim template.fill(template.extract(tokens.split(line))) is some(rebuilt) and rebuilt == line
+}
