@@ -1,0 +1,76 @@
+// How a template is written for people and in a catalog, as in `user <word> left at <time>`.
+import ./escapes
+import ./kinds { Kind }
+import ./templates { Part, Piece, Template }
+import ./tokens
+
+pub table Mistake  | message: Str {
+  bad_escape       | "a backslash doesn't begin an escape"
+  unknown_slot     | "a < doesn't begin a known type of slot"
+  slot_inside_word | "a slot has to stand for a whole word"
+}
+
+// The line feed that ends every template is left out.
+pub fn write(template: Template) -> List<u8> {
+  var out = List<u8>()
+  for piece in template.pieces {
+    if piece.gap.strip_suffix("\n") is some(trailing) {
+      escapes.add_escaped(edit out, trailing, " ")  // An editor might trim plain spaces.
+    } else {
+      escapes.add_escaped(edit out, piece.gap, "<")
+    }
+
+    match piece.part {
+      :fixed(text) => escapes.add_escaped(edit out, text, "<")
+      :slot(kind) => out.extend("<{kind.name}>")
+    }
+  }
+
+  out
+}
+
+// Puts a word in place of each slot, and splits the result just as a log's line would be.
+pub fn read(text: [u8]) -> Template {
+  var sample = List<u8>(), slots = Map<Int, Kind>(), rest = text
+  while find_slot(rest) is some(at) {
+    sample.append(unescape(rest[..at]))
+    (name, some(after)) = rest[at + 1..].cut('>') else fail Mistake.unknown_slot
+    slots[sample.size] = Kind.from_name(name.utf8_lossy()) else fail Mistake.unknown_slot
+    sample.extend(stand_in)
+    rest = after
+  }
+
+  sample.append(unescape(rest))
+  sample.push('\n')
+
+  var pieces = List<Piece>(), offset = 0
+  for token in tokens.split(sample) {
+    offset += token.gap.size
+    part: Part = if token.text == stand_in.bytes and slots.swap_remove(offset) is some(kind) {
+      :slot(kind)
+    } else {
+      :fixed(token.text)
+    }
+
+    pieces.push(Piece { gap: token.gap, part })
+    offset += token.text.size
+  }
+
+  if not slots.is_empty() { fail Mistake.slot_inside_word }
+  Template { pieces }
+}
+
+const stand_in = "x"
+
+// Finds the first < that isn't escaped.
+fn find_slot(text: [u8]) -> Size? {
+  var at = 0
+  while at < text.size {
+    if text[at] == '<' { return at }
+    at += if text[at] == '\\' { 2 } else { 1 }
+  }
+
+  none
+}
+
+fn unescape(text: [u8]) -> List<u8> { escapes.unescape(text) else fail Mistake.bad_escape }
