@@ -58,6 +58,7 @@ pub fn Kinds.accepting(text: [u8]) -> Kinds {
   kinds
 }
 
+pub fn Kinds.empty() -> Kinds { Kinds {} }
 pub fn Kinds.only(kind: Kind) -> Kinds { Kinds { bits: bit(kind) } }
 pub fn Kinds.has(self, kind: Kind) -> Bool { (@bits & bit(kind)) != 0 }
 pub fn Kinds.shared_with(self, other: Kinds) -> Kinds { Kinds { bits: @bits & other.bits } }

@@ -1,0 +1,57 @@
+// The numbered templates, and the choice of one for a line.
+import ./index { Index }
+import ./templates { Template }
+import ./tokens { Token }
+
+// The first template has the number 1.
+pub type Catalog { pub readonly templates: List<Template>, index: Index }
+  // A template never loses its number, and its text never changes.
+  claim every method { extends(@templates, old @templates) }
+
+pub spec fn extends(later: [Template], earlier: [Template]) -> Bool {
+  earlier.size <= later.size and every at in 0..earlier.size { later[at] == earlier[at] }
+}
+
+pub fn Catalog.new() -> Catalog { Catalog { templates: [], index: Index.new() } }
+
+pub fn Catalog.add(edit self, take template: Template) {
+  claim @templates == old @templates + [old template]
+
+  @index.add(template, @templates.size + 1)
+  @templates.push(template)
+}
+
+pub fn Catalog.template(self, number: Int) -> read Template {
+  require 1 <= number <= @templates.size
+
+  @templates[number - 1]
+}
+
+pub fn Catalog.has(self, number: Int) -> Bool { 1 <= number <= @templates.size }
+
+// Returns the number of the line's template, or none if no template fits.
+pub fn Catalog.best(self, line: [Token]) -> Size? {
+  claim if result is some(number) { @has(number) and @template(number).fits(line) }
+
+  @best_among(@index.find(line), line)
+}
+
+fn Catalog.best_among(self, numbers: [Size], line: [Token]) -> Size? {
+  require every number in numbers { @has(number) }
+  claim (result is none) == not numbers.any(number => @template(number).fits(line))
+  claim if result is some(winner) { numbers.has(winner) and @template(winner).fits(line) }
+
+  // The most fixed text wins, and then the lowest number.
+  claim if result is some(winner) {
+    every rival in numbers {
+      if @template(rival).fits(line) {
+        @template(rival).fixed_size() < @template(winner).fixed_size()
+          or (@template(rival).fixed_size() == @template(winner).fixed_size() and winner <= rival)
+      }
+    }
+  }
+
+  numbers
+    .filter(number => @template(number).fits(line))
+    .min_by(number => (-@template(number).fixed_size(), number))
+}

@@ -1,0 +1,58 @@
+import ./samples { catalog_of }
+import ./tokens
+
+test "the template with the most fixed text wins, wherever it stands" {
+  line = tokens.split("user root left\n")
+  expect catalog_of(["user <word> left", "user root left"]).best(line) == 2
+  expect catalog_of(["user root left", "user <word> left"]).best(line) == 1
+}
+
+test "one long word outweighs two short ones, and spacing weighs nothing" {
+  catalog = catalog_of(["a      b <word>", "<word> <word> lengthy"])
+  expect catalog.best(tokens.split("a b lengthy\n")) == 2
+}
+
+test "a tie goes to the lower number" {
+  expect catalog_of(["x", "got <word>", "got <int>", "got <word>"]).best(tokens.split("got 1")) == 2
+}
+
+test "a line that nothing fits has no template" {
+  expect catalog_of([]).best(tokens.split("a")) is none
+  expect catalog_of(["a <int>"]).best(tokens.split(each("a", "a b", "a 1 2", ""))) is none
+}
+
+table Word | text: Str {
+  short    | "a"
+  long     | "bbb"
+  digits   | "12"
+  mark     | "="
+}
+
+type Choice = same | any_word | any_int | other(Word)
+
+// Each template is made from the line, so that several of them often fit.
+test "matches trying every template in turn" (words: [Word; 3], choices: List<[Choice; 3]>) {
+  var texts = List<Text>(), expected: Size? = none, most_fixed = -1
+  for at, row in choices {
+    var parts = List<Str>(), fits = true, fixed = 0
+    for column, choice in row {
+      word = words[column]
+      (part, accepts) = match choice {
+        :same => (word.text, true)
+        :any_word => ("<word>", word != :mark)
+        :any_int => ("<int>", word == :digits)
+        :other(other) => (other.text, other == word)
+      }
+
+      parts.push(part)
+      fits = fits and accepts
+      if not part.starts_with("<") { fixed += part.size }
+    }
+
+    texts.push(parts.join(" "))
+    if fits and fixed > most_fixed { (expected, most_fixed) = (at + 1, fixed) }
+  }
+
+  line = words.map(word => word.text).join(" ")
+  expect catalog_of(texts.map(text => text[..])).best(tokens.split(line)) == expected
+}
