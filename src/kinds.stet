@@ -58,8 +58,15 @@ pub fn Kinds.accepting(text: [u8]) -> Kinds {
   kinds
 }
 
+// Returns the kinds that accept every word that this one does.
+pub fn Kinds.covering(kind: Kind) -> Kinds {
+  var kinds = Kinds { bits: bit(kind) | bit(:word) }
+  kinds.add_if(:value, kind != :word)
+  kinds.add_if(:number, kind == :int)
+  kinds
+}
+
 pub fn Kinds.empty() -> Kinds { Kinds {} }
-pub fn Kinds.only(kind: Kind) -> Kinds { Kinds { bits: bit(kind) } }
 pub fn Kinds.has(self, kind: Kind) -> Bool { (@bits & bit(kind)) != 0 }
 pub fn Kinds.shared_with(self, other: Kinds) -> Kinds { Kinds { bits: @bits & other.bits } }
 pub fn Kinds.narrowest(self) -> Kind? { Kind.all.first_where(kind => @has(kind)) }
@@ -93,7 +100,7 @@ const statuses = word_set("""
   trace debug info notice warn warning err error crit critical alert fatal panic severe
   ok success successful succeeded fail failed failure accepted rejected allowed denied refused
   started stopped finished completed aborted crashed killed timeout opened closed
-  connected disconnected enabled disabled valid invalid not
+  connected disconnected enabled disabled valid invalid not in out up down login logout
   """)
 
 fn word_set(words: Str) -> Set<List<u8>> { Set.of(words.words().map(word => copy word.bytes)) }

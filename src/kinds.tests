@@ -33,7 +33,10 @@ test "no slot accepts a mark or a status word" {
   expect Kinds.accepting(each("", "=", "...", "ERROR", "Failed", "ok")).narrowest() is none
 }
 
-test "a word slot accepts whatever another slot does" (text: List<u8>) {
+test "a wider slot accepts whatever a narrower one does" (text: List<u8>) {
   kinds = Kinds.accepting(text)
   expect kinds.has(:word) == (kinds.narrowest() is not none)
+  for kind in Kind.all.filter(kind => kinds.has(kind)) {
+    expect kinds.shared_with(Kinds.covering(kind)) == Kinds.covering(kind)
+  }
 }

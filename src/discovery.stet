@@ -1,0 +1,185 @@
+// Groups lines with similar shapes, and proposes a template for each group.
+//
+// Words that look like data are slots from the start. Lines with the same length, marks and status
+// words form a family. A family becomes one template if that still reads as a sentence. If not,
+// it's divided by the position that varies least, which is the likeliest to be fixed text.
+import ./kinds { Kinds }
+import ./templates { Part, Piece, Template }
+import ./tokens
+
+// One position in a shape. A slot has the kinds that accept every word that was seen there.
+type Cell = fixed([u8]) | slot(Kinds)
+
+// What some lines have in common.
+type Shape {
+  cells: List<Cell>,
+  first_line: Size?,   // This is none if the shape comes only from saved templates.
+  wordings: Size = 1,  // This many different wordings were merged into it.
+}
+
+// A template that's half word slots needs this many wordings. So "cache hit" and "cache miss" stay
+// apart, while "hello" with many names gets a slot.
+const min_wordings_for_half_slots = 4
+
+// Returns templates, in order of first appearance, so that each line fits at least one. The saved
+// templates count as evidence of what varies: after "user ann left", bob's line gets a slot.
+pub fn propose(lines: [[u8]], saved: [Template]) -> List<Template> {
+  var wordings = Map<List<Cell>, Shape>()
+  for at, line in lines {
+    cells = tokens.split(line).map(token => cell_for_text(token.text))
+    add_wording(edit wordings, Shape { cells, first_line: at })
+  }
+
+  for template in saved {
+    cells = template.pieces.map(piece => cell_for_part(piece.part))
+    add_wording(edit wordings, Shape { cells, first_line: none })
+  }
+
+  var proposals = List<(Size, Template)>()
+  for _, family in wordings.values().group_by(shape => shape.cells.map(cell => cell.skeleton())) {
+    for shape in generalize(family) {
+      if shape.first_line is some(at) { proposals.push((at, shape.template(lines[at]))) }
+    }
+  }
+
+  proposals.sort_by(proposal => proposal.0)
+  proposals.map(proposal => proposal.1)
+}
+
+fn add_wording(edit wordings: Map<List<Cell>, Shape>, take shape: Shape) {
+  wording = shape.wording()
+  if edit wordings.get(wording) is some(known) {
+    known.widen(shape)
+  } else {
+    wordings[wording] = shape
+  }
+}
+
+// Merges as many of a family's shapes as it can. They all have different wordings.
+fn generalize(shapes: [Shape]) -> List<Shape> {
+  whole = merge(shapes)
+  if shapes.size == 1 or whole.is_sentence() { return [whole] }
+
+  column = least_varied_column(shapes)
+  var parts = List<Shape>()
+  for _, part in shapes.group_by(shape => shape.cells[column].wording()) {
+    parts.append(generalize(part))
+  }
+
+  // The column may have been a variable with few values, such as a host's name. If so, the same
+  // template has turned up in several parts.
+  var rejoined = List<Shape>()
+  for _, twins in parts.group_by(shape => shape.wording_without(column)) {
+    joined = merge(twins)
+    if joined.is_sentence() { rejoined.push(joined) } else { rejoined.extend(twins) }
+  }
+
+  rejoined
+}
+
+// Of the columns that vary, returns the first that has the fewest different words.
+fn least_varied_column(shapes: [Shape]) -> Size {
+  var least: Size? = none, fewest = Int.max_value()
+  for column in 0..shapes[0].cells.size {
+    var seen = Set<Cell>()
+    for shape in shapes {
+      seen.add(shape.cells[column].wording())
+      if seen.size >= fewest { break }
+    }
+
+    if 1 < seen.size < fewest { (least, fewest) = (column, seen.size) }
+  }
+
+  least else panic("different wordings differ in some column")
+}
+
+fn merge(shapes: [Shape]) -> Shape {
+  var merged = copy shapes[0]
+  for shape in shapes[1..] {
+    merged.widen(shape)
+    merged.wordings += shape.wordings
+  }
+
+  merged
+}
+
+fn Shape.widen(edit self, other: Shape) {
+  for at, cell in other.cells {
+    if @cells[at] != cell {
+      @cells[at] = :slot(@cells[at].kinds().shared_with(cell.kinds()))
+    }
+  }
+
+  if other.first_line is some(line) { @first_line = min(line, @first_line else line) }
+}
+
+// Says whether there's enough fixed text to tell one message from another. Two word slots in a row
+// are never allowed, since they're more often two messages behind the same header.
+fn Shape.is_sentence(self) -> Bool {
+  for at in 1..@cells.size {
+    if @cells[at - 1].is_word_slot() and @cells[at].is_word_slot() { return false }
+  }
+
+  word_slots = @cells.count(cell => cell.is_word_slot())
+  fixed_words = @cells.count(cell => cell is :fixed(text) and tokens.is_word(text))
+  fixed_words > word_slots
+    or (fixed_words == word_slots and @wordings >= min_wordings_for_half_slots)
+}
+
+fn Shape.wording(self) -> List<Cell> { @cells.map(cell => cell.wording()) }
+
+fn Shape.wording_without(self, column: Size) -> List<Cell> {
+  var wording = @wording()
+  _ = wording.remove(column)
+  wording
+}
+
+// The template takes its usual spacing from one of its lines.
+fn Shape.template(self, line: [u8]) -> Template {
+  var pieces = List<Piece>()
+  for at, token in tokens.split(line) {
+    pieces.push(Piece { gap: token.gap, part: @cells[at].part() })
+  }
+
+  if not line.ends_with("\n") { pieces[pieces.size - 1].gap.push('\n') }
+  Template { pieces }
+}
+
+// A date or a number is a slot even if it never varies in this log, as it will in the next.
+fn cell_for_text(text: [u8]) -> Cell {
+  kinds = Kinds.accepting(text)
+  if kinds.has(:value) { :slot(kinds) } else { :fixed(text) }
+}
+
+fn cell_for_part(part: Part) -> Cell {
+  match part {
+    :fixed(text) => :fixed(text)
+    :slot(kind) => :slot(Kinds.covering(kind))
+  }
+}
+
+fn Cell.part(self) -> Part {
+  match self {
+    :fixed(text) => :fixed(text)
+    :slot(kinds) => :slot(kinds.narrowest() else panic("a family only varies in words"))
+  }
+}
+
+fn Cell.kinds(self) -> Kinds {
+  match self {
+    :fixed(text) => Kinds.accepting(text)
+    :slot(kinds) => kinds
+  }
+}
+
+fn Cell.is_word_slot(self) -> Bool { self is :slot(kinds) and not kinds.has(:value) }
+
+// Forgets which kind of data a slot holds, as that doesn't make for another message.
+fn Cell.wording(self) -> Cell {
+  if self is :slot(kinds) and kinds.has(:value) { :slot(Kinds.covering(:value)) } else { self }
+}
+
+// Forgets all but the marks and status words.
+fn Cell.skeleton(self) -> Cell {
+  if @kinds().has(:word) { :slot(Kinds.covering(:word)) } else { self }
+}
