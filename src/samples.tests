@@ -33,3 +33,15 @@ pub fn catalog_of(texts: [Str]) -> Catalog {
   for text in texts { catalog.add(notation.read(text)) }
   catalog
 }
+
+pub fn log_of(lines: [List<Scrap>]) -> List<u8> { lines.flat_map(line => line_of(line)) }
+
+// These lines have the same length and few words, so that many templates compete for them.
+pub type Name = ann | bob | cy | di | n1
+pub type Chatter = List<[Name; 4]>
+
+pub fn chatter_log(chatter: Chatter) -> List<u8> {
+  var log = List<u8>()
+  for [a, b, c, d] in chatter { log.extend("{a.name} {b.name} {c.name}, {d.name}\n") }
+  log
+}

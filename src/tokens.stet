@@ -18,6 +18,9 @@ const label_bytes = ascii_set_where(byte => byte.is_letter() or byte == '_')
 
 pub spec fn joined(tokens: [Token]) -> [u8] { tokens.flat_map(token => token.gap + token.text) }
 
+// Each line keeps its line feed, which the last one may lack.
+pub fn lines(log: [u8]) -> List<[u8]> { log.split_inclusive('\n') }
+
 pub fn split(line: [u8]) -> List<Token> {
   // No byte is lost, added or moved.
   claim joined(result) == line

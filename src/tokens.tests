@@ -34,3 +34,9 @@ test "only the last token is empty" (line: List<u8>) {
   tokens = split(line)
   expect tokens.find_where(token => token.text.is_empty()) == tokens.size - 1
 }
+
+test "only a line feed ends a line" {
+  expect lines("a\r\n\nb\rc").map(line => line.utf8_lossy()) == ["a\r\n", "\n", "b\rc"]
+  expect lines("a\n").size == 1
+  expect lines("").is_empty()
+}
