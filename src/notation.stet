@@ -8,6 +8,7 @@ pub table Mistake  | message: Str {
   bad_escape       | "a backslash doesn't begin an escape"
   unknown_slot     | "a < doesn't begin a known type of slot"
   slot_inside_word | "a slot has to stand for a whole word"
+  line_feed        | "a template can't hold a line feed"
 }
 
 // The line feed that ends every template is left out.
@@ -41,6 +42,7 @@ pub fn read(text: [u8]) -> Template {
   }
 
   sample.append(unescape(rest))
+  if sample.has('\n') { fail Mistake.line_feed }
   sample.push('\n')
 
   var pieces = List<Piece>(), offset = 0

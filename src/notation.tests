@@ -18,6 +18,7 @@ test "a template is written as it was read" {
 
 test "mistakes are named" {
   expect read(`a \q`) fails :bad_escape
+  expect read(`a\nb`) fails :line_feed
   expect read(each("<float>", "a < b", "<int")) fails :unknown_slot
   expect read(each("id-<int>", "<int>ms", "<int><int>")) fails :slot_inside_word
 }

@@ -1,0 +1,28 @@
+import ./samples { Scrap, line_of }
+
+const sample = "logtemplates catalog 1\n1\tuser <word> left\n2\t\n3\t  took <int>\\r\nend\n"
+
+test "a catalog is written as it was read" {
+  expect read(sample).size == 3
+  expect write(read(sample)) == sample.bytes
+  expect read(write([])).is_empty()
+}
+
+test "a catalog that was given CR LF line endings means the same" {
+  expect read(sample.replace("\n", "\r\n")) == read(sample)
+}
+
+test "a catalog that was cut short is refused" {
+  expect read(sample.bytes[..each(0..sample.size - 1)]) fails Damage { .. }
+}
+
+test "damage is reported with its line" {
+  expect read("Jan 6 hello\nend\n") fails Damage { line_number: 1, .. }
+  expect read(sample.replace("2\t\n", "")) fails Damage { line_number: 3, .. }
+  expect read(sample.replace("<int>", "<float>")) fails Damage { line_number: 4, .. }
+}
+
+test "whatever can be read can be saved again" (scraps: List<Scrap>) {
+  templates = read(concat([header, "\n1\t", line_of(scraps), footer])) catch _ { return }
+  expect read(write(templates)) == templates
+}
