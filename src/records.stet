@@ -1,0 +1,116 @@
+// A record file has a header, a line for each line of the log, and a last line with the log's
+// checksum. A record's fields are separated by tabs. They are the template's number and the slots'
+// values, in order. Where the spacing isn't the template's, a field such as [3]\s\s comes between
+// them, with the spacing that follows the third word or mark. No value begins with a bracket.
+import xxh
+import ./catalogs { Catalog }
+import ./damage { Damage }
+import ./escapes
+import ./templates { Variation }
+import ./tokens
+
+pub const header = "logtemplates records 1"
+
+// `numbers` has the number of a template that fits, for each line of the log.
+pub fn write(catalog: Catalog, log: [u8], numbers: [Size]) -> List<u8> {
+  // This holds because it's checked below.
+  claim rebuild(catalog, result) == log
+
+  var file = concat([header, "\n"])
+  for at, line in tokens.lines(log) {
+    number = numbers[at]
+    add_record(edit file, number, catalog.template(number).extract(tokens.split(line)))
+  }
+
+  file.extend("{footer(log)}\n")
+
+  rebuilt = rebuild(catalog, file) catch _ { panic("the records can't be read back") }
+  if rebuilt != log { panic("the records rebuild another log") }
+  file
+}
+
+// Returns the whole log or fails, so that nobody is left with one that only looks right.
+pub fn rebuild(catalog: Catalog, file: [u8]) -> List<u8> {
+  claim if succeeds { file.lines().last() == footer(result).bytes }
+
+  lines = file.lines()
+  if lines.first() != header.bytes {
+    fail Damage { line_number: 1, problem: "this isn't a record file" }
+  }
+
+  last = lines[lines.size - 1]
+  if not last.starts_with("end\t") {
+    fail Damage { line_number: lines.size, problem: "the records are cut short" }
+  }
+
+  var log = List<u8>()
+  for at in 1..lines.size - 1 {
+    log.append(rebuild_line(catalog, lines[at]) catch flaw {
+      fail Damage { line_number: at + 1, problem: flaw.message }
+    })
+  }
+
+  if last != footer(log).bytes {
+    problem = "the checksum differs, so the records are damaged or belong to another catalog"
+    fail Damage { line_number: lines.size, problem }
+  }
+
+  log
+}
+
+fn footer(log: [u8]) -> Text { "end\t{xxh.xxh64(log).hex(16)}" }
+
+fn add_record(edit file: List<u8>, number: Size, variations: [Variation]) {
+  file.extend("{number}")
+  for at, variation in variations {
+    if variation.gap is some(gap) {
+      file.extend("\t[{at}]")
+      escapes.add_escaped(edit file, gap, " ")
+    }
+
+    if variation.value is some(value) {
+      file.push('\t')
+      escapes.add_escaped(edit file, value, " ")
+    }
+  }
+
+  file.push('\n')
+}
+
+table Flaw     | message: Str {
+  bad_escape   | "a backslash doesn't begin an escape"
+  no_template  | "the record's template isn't in the catalog"
+  wrong_fields | "the record's fields don't suit its template"
+}
+
+fn rebuild_line(catalog: Catalog, record: [u8]) -> List<u8> {
+  fields = record.split('\t').map(field => escapes.unescape(field) else fail Flaw.bad_escape)
+  number = fields[0].parse_digits(10) else fail Flaw.no_template
+  if not catalog.has(number) { fail Flaw.no_template }
+  template = catalog.template(number)
+
+  var variations = List<Variation>(), next = 1
+  for at, piece in template.pieces {
+    var variation = Variation {}
+    if fields.get(next) is some(field) and spacing_at(field, at) is some(gap) {
+      variation.gap = gap
+      next += 1
+    }
+
+    if piece.part is :slot(_) and next < fields.size {
+      variation.value = fields[next][..]
+      next += 1
+    }
+
+    variations.push(variation)
+  }
+
+  if next != fields.size { fail Flaw.wrong_fields }
+  template.fill(variations) else fail Flaw.wrong_fields
+}
+
+// Returns the spacing, if this field gives that of the token at `position`.
+fn spacing_at(field: [u8], position: Size) -> [u8]? {
+  (digits, gap) = (try field.strip_prefix("[")).cut(']')
+  if digits.parse_digits(10) == position { gap } else { none }
+}

@@ -1,0 +1,54 @@
+import ./learning
+import ./samples { Scrap, catalog_of, log_of }
+
+const log = "ann took 12 s\n  bob took\t3 s \r\n\nC\\d took 007 s"
+
+fn catalog() -> Catalog { catalog_of(["<word> took <int> s", ""]) }
+fn sample() -> List<u8> { write(catalog(), log, [1, 1, 2, 1]) }
+
+test "a record has its template's number, its values and any unusual spacing" {
+  expect sample().utf8_lossy().lines()[..5] == [
+    "logtemplates records 1",
+    "1\tann\t12",
+    "1\t[0]\\s\\s\tbob\t[2]\\t\t3\t[4]\\s\\r\\n",
+    "2",
+    "1\tC\\\\d\t007\t[4]",
+  ]
+  expect rebuild(catalog(), sample()) == log.bytes
+}
+
+fn expect_round_trip(original: [u8]) {
+  var learned = Catalog.new()
+  numbers = learning.learn(edit learned, tokens.lines(original))
+  expect rebuild(learned, write(learned, original, numbers)) == original
+}
+
+test "any bytes are rebuilt exactly" (bytes: List<u8>) { expect_round_trip(bytes) }
+
+test "awkward lines are rebuilt exactly" (lines: List<List<Scrap>>, has_last_line_feed: Bool) {
+  var original = log_of(lines)
+  if not has_last_line_feed { _ = original.pop() }
+  expect_round_trip(original)
+}
+
+test "another catalog is refused" {
+  expect rebuild(catalog_of(["<word> used <int> s", ""]), sample()) fails Damage {
+    line_number: 6,
+    ..,
+  }
+
+  expect rebuild(catalog_of(["<word> took <int> s"]), sample()) fails Damage { line_number: 4, .. }
+  other = each("<word> took", "<word> took <int> <word>")
+  expect rebuild(catalog_of([other, ""]), sample()) fails Damage { line_number: 2, .. }
+}
+
+test "records that were cut short are refused" {
+  expect rebuild(catalog(), sample()[..each(0..sample().size - 1)]) fails Damage { .. }
+}
+
+test "a changed byte never gives a wrong log" (position: u16, byte: u8) {
+  var file = sample()
+  file[Int(position) % file.size] = byte
+  rebuilt = rebuild(catalog(), file) catch Damage(_) { return }
+  expect rebuilt == log.bytes
+}
