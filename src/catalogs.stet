@@ -14,6 +14,14 @@ pub spec fn extends(later: [Template], earlier: [Template]) -> Bool {
 
 pub fn Catalog.new() -> Catalog { Catalog { templates: [], index: Index.new() } }
 
+pub fn Catalog.of(templates: [Template]) -> Catalog {
+  claim result.templates == templates
+
+  var catalog = Catalog.new()
+  for template in templates { catalog.add(template) }
+  catalog
+}
+
 pub fn Catalog.add(edit self, take template: Template) {
   claim @templates == old @templates + [old template]
 

@@ -28,11 +28,7 @@ const not_utf8_bytes: [u8; 2] = [0xff, 0]
 
 pub fn line_of(scraps: [Scrap]) -> List<u8> { scraps.flat_map(scrap => copy scrap.bytes) + ['\n'] }
 
-pub fn catalog_of(texts: [Str]) -> Catalog {
-  var catalog = Catalog.new()
-  for text in texts { catalog.add(notation.read(text)) }
-  catalog
-}
+pub fn catalog_of(texts: [Str]) -> Catalog { Catalog.of(texts.map(text => notation.read(text))) }
 
 pub fn log_of(lines: [List<Scrap>]) -> List<u8> { lines.flat_map(line => line_of(line)) }
 
