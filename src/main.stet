@@ -3,6 +3,7 @@ import cli
 import io
 import system
 import ./commands { Damaged }
+import ./records
 
 // Finds the fixed sentences behind a log's lines.
 type Command =
@@ -17,25 +18,41 @@ data Files {
 Command is cli.Cli
 Files is cli.Cli { catalog as "--catalog FILE", records as "--records FILE" }
 
+type WouldOverwrite {}
+
 fn learn(log_path: Path?, catalog_path: Path, records_path: Path) {
+  // Old records still work with the new catalog, but not the other way around.
+  claim before io.save(_, _, _) { io.update returned _ }
+
+  if log_path is some(path) and io.is_same_file(path, records_path) { fail WouldOverwrite {} }
+  check_replaceable(records_path)
   log = io.reader_or_stdin(log_path).read_all()
 
   // Runs take turns here, so that two of them never give out the same number.
-  var records = List<u8>()
+  var record_file = List<u8>()
   io.update(catalog_path, saved => {
     learned = commands.learn(log, saved)
-    records = learned.records
+    record_file = learned.records
     learned.catalog
   })
 
-  // The records come last. Old ones still work with the new catalog, but not the other way around.
-  io.save(records_path, records)
+  check_replaceable(records_path)  // By now, it may be the name of a new catalog.
+  io.save(records_path, record_file)
+}
+
+// Records may only replace other records, so that a slip of the hand can't cost a log or a catalog.
+fn check_replaceable(records_path: Path) {
+  stat = io.stat(records_path) else return
+  if stat.kind == :folder { fail io.error(records_path, :is_folder) }
+  if stat.kind != :file or stat.size == 0 { return }
+  start = io.open(records_path).read_exact(0, records.header.size)
+  if start != records.header.bytes { fail WouldOverwrite {} }
 }
 
 fn rebuild(catalog_path: Path, records_path: Path) {
   // This order means that the catalog is never older than the records, even during another run.
-  records = io.reader(records_path).read_all()
-  log = commands.rebuild(io.read(catalog_path), records)
+  record_file = io.reader(records_path).read_all()
+  log = commands.rebuild(io.read(catalog_path), record_file)
   io.with_stdout(print => print(log))
 }
 
@@ -60,6 +77,8 @@ fn main() -> u8 {
   run(command) catch failure {
     return match failure {
       Damaged(damaged) => io.report(1, "logtemplates: {system.unquoted_line(describe(damaged))}")
+      WouldOverwrite(_) =>
+        io.report(2, "logtemplates: --records would overwrite another kind of file")
       io.Error(e) => io.report(2, "logtemplates: {e}")
     }
   }

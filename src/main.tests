@@ -65,6 +65,35 @@ test "a damaged catalog is left as it is" with scenarios {
   })
 }
 
+const would_overwrite = "--records would overwrite another kind of file"
+
+test "records never replace a log or a catalog" with scenarios {
+  target = each("tuesday", "./monday", "catalog")
+  with_logs(() => {
+    succeed(learn_monday)
+    catalog = read_file("catalog")
+    expect run_command("learn tuesday --catalog catalog --records {target}")
+      == refusal(2, would_overwrite)
+    expect read_file("catalog") == catalog
+    expect read_file("monday") == monday and read_file("tuesday") == tuesday
+  })
+}
+
+test "records replace an empty file, unless it's the log" with scenarios {
+  with_logs(() => {
+    write_file("empty", "")
+    expect run_command("learn empty --catalog c --records empty") == refusal(2, would_overwrite)
+    succeed("learn monday --catalog c --records empty")
+  })
+}
+
+test "records don't replace the catalog that the same run creates" with scenarios {
+  with_logs(() => {
+    expect run_command("learn monday --catalog c --records ./c").exit_code == 2
+    expect read_file("c") is some(file) and file.starts_with("logtemplates catalog")
+  })
+}
+
 test "the wrong catalog prints no log" with scenarios {
   with_logs(() => {
     succeed(learn_monday)
