@@ -4,11 +4,12 @@ import ./catalogs { Catalog }
 import ./damage { Damage }
 import ./learning
 import ./records
+import ./report
 import ./tokens
 
 pub type Damaged = catalog(Damage) | records(Damage)
 
-pub data Learned { catalog: List<u8>, records: List<u8> }
+pub data Learned { catalog: List<u8>, records: List<u8>, report: List<u8> }
 
 // `saved` is the catalog's file, or none if there isn't one yet.
 pub fn learn(log: [u8], saved: [u8]?) -> Learned {
@@ -18,10 +19,13 @@ pub fn learn(log: [u8], saved: [u8]?) -> Learned {
   }
 
   var catalog = if saved is some(file) { read_catalog(file) } else { Catalog.new() }
-  numbers = learning.learn(edit catalog, tokens.lines(log))
+  saved_count = catalog.templates.size
+  lines = tokens.lines(log)
+  numbers = learning.learn(edit catalog, lines)
   Learned {
     catalog: catalog_file.write(catalog.templates),
     records: records.write(catalog, log, numbers),
+    report: report.write(catalog, saved_count, lines, numbers),
   }
 }
 

@@ -7,8 +7,9 @@ import ./records
 
 // Finds the fixed sentences behind a log's lines.
 type Command =
-  | learn(log: cli.FileOrDash, Files)  // add a log's templates to the catalog, and save its records
-  | rebuild(Files)                     // print the log that the records were made from
+  // report what's new and gone, and save the catalog and records
+  | learn(log: cli.FileOrDash, Files)
+  | rebuild(Files)  // print the log that the records were made from
 
 data Files {
   catalog: cli.File,  // the numbered templates
@@ -29,15 +30,24 @@ fn learn(log_path: Path?, catalog_path: Path, records_path: Path) {
   log = io.reader_or_stdin(log_path).read_all()
 
   // Runs take turns here, so that two of them never give out the same number.
-  var record_file = List<u8>()
+  var record_file = List<u8>(), report = List<u8>()
   io.update(catalog_path, saved => {
     learned = commands.learn(log, saved)
     record_file = learned.records
+    report = learned.report
     learned.catalog
   })
 
+  // No later run will call these templates new, so this can't wait until the records are saved.
+  // But if it can't be printed, they still should be.
+  var print_error: io.Error? = none
+  io.write_stdout(report) catch e {
+    if e.reason != :closed { print_error = e }
+  }
+
   check_replaceable(records_path)  // By now, it may be the name of a new catalog.
   io.save(records_path, record_file)
+  if print_error is some(e) { fail e }
 }
 
 // Records may only replace other records, so that a slip of the hand can't cost a log or a catalog.

@@ -1,6 +1,7 @@
 // These tests run the real main on a simulated machine.
 import server/scenarios {
-  CommandResult, check_all_or_nothing, check_concurrent, read_file, run_command, write_file,
+  CommandResult, check_all_or_nothing, check_concurrent, read_file, run_command, start_command,
+  write_file,
 }
 
 const monday = """
@@ -46,6 +47,39 @@ test "a later log adds to the catalog, and both logs rebuild from it" with scena
       """
     expect run_command(rebuild_monday) == CommandResult { stdout: monday }
     expect run_command(rebuild_tuesday) == CommandResult { stdout: tuesday }
+  })
+}
+
+const tuesday_report = """
+  new 3 (2 lines): <month> <int> <time> disk <path> is <quantity> full
+      line 1: Feb 16 11:30:00 disk /var is 97% full
+  gone 2: <month>  <int> <time> cache warmed in <quantity>
+  3 lines. Templates: 1 new, 1 seen again, 1 gone.
+
+  """
+
+test "a later log's report says what's new and what's gone" with scenarios {
+  with_logs(() => {
+    expect run_command(learn_monday).stdout.ends_with("2 new, 0 seen again, 0 gone.\n")
+    expect run_command(learn_monday).stdout == "3 lines. Templates: 0 new, 2 seen again, 0 gone.\n"
+    expect run_command(learn_tuesday) == CommandResult { stdout: tuesday_report }
+  })
+}
+
+test "the files are saved even if nobody reads the report" with scenarios {
+  with_logs(() => {
+    process = start_command(learn_monday)
+    process.close_output()
+    expect process.wait_for_exit(1m) == 0
+    expect run_command(rebuild_monday) == CommandResult { stdout: monday }
+  })
+}
+
+test "the report is printed even if the records can't be saved" with scenarios {
+  with_logs(() => {
+    succeed(learn_monday)
+    result = run_command("learn tuesday --catalog catalog --records nowhere/r")
+    expect result.exit_code == 2 and result.stdout == tuesday_report
   })
 }
 
