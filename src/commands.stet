@@ -29,9 +29,18 @@ pub fn learn(log: [u8], saved: [u8]?) -> Learned {
   }
 }
 
-pub fn rebuild(catalog: [u8], record_file: [u8]) -> List<u8> {
-  templates = read_catalog(catalog)
-  records.rebuild(templates, record_file) catch damage { fail Damaged.records(damage) }
+// Returns the report that `learn` would give.
+pub fn compare(log: [u8], saved: [u8]) -> List<u8> {
+  var catalog = read_catalog(saved)
+  saved_count = catalog.templates.size
+  lines = tokens.lines(log)
+  numbers = learning.learn(edit catalog, lines)
+  report.write(catalog, saved_count, lines, numbers)
+}
+
+pub fn rebuild(saved: [u8], record_file: [u8]) -> List<u8> {
+  catalog = read_catalog(saved)
+  records.rebuild(catalog, record_file) catch damage { fail Damaged.records(damage) }
 }
 
 fn read_catalog(file: [u8]) -> Catalog {

@@ -7,9 +7,13 @@ import ./records
 
 // Finds the fixed sentences behind a log's lines.
 type Command =
-  // report what's new and gone, and save the catalog and records
-  | learn(log: cli.FileOrDash, Files)
-  | rebuild(Files)  // print the log that the records were made from
+  | learn(log: cli.FileOrDash, Files)      // save the catalog and records, and report what changed
+  | compare(log: cli.FileOrDash, Against)  // report what's new and gone, and save nothing
+  | rebuild(Files)                         // print the log that the records were made from
+
+data Against {
+  catalog: cli.File,  // the templates of earlier logs
+}
 
 data Files {
   catalog: cli.File,  // the numbered templates
@@ -17,6 +21,7 @@ data Files {
 }
 
 Command is cli.Cli
+Against is cli.Cli { catalog as "--catalog FILE" }
 Files is cli.Cli { catalog as "--catalog FILE", records as "--records FILE" }
 
 type WouldOverwrite {}
@@ -59,7 +64,17 @@ fn check_replaceable(records_path: Path) {
   if start != records.header.bytes { fail WouldOverwrite {} }
 }
 
+fn compare(log_path: Path?, catalog_path: Path) {
+  claim never uses files except [files.read]
+
+  saved = io.read(catalog_path)
+  report = commands.compare(io.reader_or_stdin(log_path).read_all(), saved)
+  io.with_stdout(print => print(report))
+}
+
 fn rebuild(catalog_path: Path, records_path: Path) {
+  claim never uses files except [files.read]
+
   // This order means that the catalog is never older than the records, even during another run.
   record_file = io.reader(records_path).read_all()
   log = commands.rebuild(io.read(catalog_path), record_file)
@@ -69,6 +84,7 @@ fn rebuild(catalog_path: Path, records_path: Path) {
 fn run(command: Command) {
   match command {
     :learn(log, files) => learn(log.path(), files.catalog.path(), files.records.path())
+    :compare(log, against) => compare(log.path(), against.catalog.path())
     :rebuild(files) => rebuild(files.catalog.path(), files.records.path())
   }
 }

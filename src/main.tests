@@ -66,6 +66,17 @@ test "a later log's report says what's new and what's gone" with scenarios {
   })
 }
 
+test "compare gives the same report, and leaves the catalog alone" with scenarios {
+  compare_tuesday = "compare tuesday --catalog catalog"
+  with_logs(() => {
+    expect run_command(compare_tuesday) == refusal(2, "\"catalog\": no such file or folder")
+    succeed(learn_monday)
+    catalog = read_file("catalog")
+    expect run_command(compare_tuesday) == CommandResult { stdout: tuesday_report }
+    expect read_file("catalog") == catalog
+  })
+}
+
 test "the files are saved even if nobody reads the report" with scenarios {
   with_logs(() => {
     process = start_command(learn_monday)
