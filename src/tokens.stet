@@ -14,7 +14,7 @@ const stops = ascii_set(".:!?")
 
 const word_ends = ascii_set_where(byte => blanks.has(byte) or separators.has(byte))
 const location_ends = ascii_set_where(byte => word_ends.has(byte) and byte != '=')
-const label_bytes = ascii_set_where(byte => byte.is_letter() or byte == '_')
+const label_bytes = ascii_set_where(byte => byte.is_letter() or byte.is_digit() or "_-+.".has(byte))
 
 pub spec fn joined(tokens: [Token]) -> [u8] { tokens.flat_map(token => token.gap + token.text) }
 
@@ -78,6 +78,7 @@ fn token_size(rest: [u8]) -> Size {
 fn label_colon(word: [u8]) -> Size? {
   claim if result is some(colon) { colon < word.size }
 
+  if word.first() is some(first) and first.is_digit() { return none }
   colon = word.skip(0, label_bytes)
   if word.get(colon) != ':' { return none }
   value = word[colon + 1..]

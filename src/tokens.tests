@@ -6,10 +6,16 @@ test "words are split at spacing and at punctuation" {
   expect texts("") == ""
 }
 
+test "a name is split from what follows its colon, however it's spelled" {
+  name = each("nodejs", "libc-bin", "g++", "db1.example.com")
+  expect texts("{name}:amd64") == "{name}·:·amd64·"
+}
+
 test "a value stays whole" {
   value = each(
     "10:30:00.5",
     "10.0.0.1:80",
+    "10:30",
     "fe80::1",
     "aa:bb:cc:dd:ee:ff",
     `C:\logs\a.txt`,
