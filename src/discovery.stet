@@ -36,7 +36,7 @@ pub fn propose(lines: [[u8]], saved: [Template]) -> List<Template> {
   }
 
   var proposals = List<(Size, Template)>()
-  for _, family in wordings.values().group_by(shape => shape.cells.map(cell => cell.skeleton())) {
+  for family in take divide(wordings.values(), shape => shape.cells.map(cell => cell.skeleton())) {
     for shape in generalize(family) {
       if shape.first_line is some(at) { proposals.push((at, shape.template(lines[at]))) }
     }
@@ -56,25 +56,35 @@ fn add_wording(edit wordings: Map<List<Cell>, Shape>, take shape: Shape) {
 }
 
 // Merges as many of a family's shapes as it can. They all have different wordings.
-fn generalize(shapes: [Shape]) -> List<Shape> {
+fn generalize(take shapes: List<Shape>) -> List<Shape> {
   whole = merge(shapes)
   if shapes.size == 1 or whole.is_sentence() { return [whole] }
 
   column = least_varied_column(shapes)
   var parts = List<Shape>()
-  for _, part in shapes.group_by(shape => shape.cells[column].wording()) {
+  for part in take divide(shapes, shape => shape.cells[column].wording()) {
     parts.append(generalize(part))
   }
 
   // The column may have been a variable with few values, such as a host's name. If so, the same
   // template has turned up in several parts.
   var rejoined = List<Shape>()
-  for _, twins in parts.group_by(shape => shape.wording_without(column)) {
+  for twins in take divide(parts, shape => shape.wording_without(column)) {
     joined = merge(twins)
-    if joined.is_sentence() { rejoined.push(joined) } else { rejoined.extend(twins) }
+    if joined.is_sentence() { rejoined.push(joined) } else { rejoined.append(twins) }
   }
 
   rejoined
+}
+
+// Unlike group_by, this moves the shapes. A copy at each level of `generalize` can take gigabytes.
+fn divide<K: Key + Copy>(take shapes: List<Shape>, key: fn(Shape) -> K) -> List<List<Shape>> {
+  var ids = Map<K, Size>(), group_of = List<Size>()
+  for shape in shapes { group_of.push(ids.get_or_insert(key(shape), ids.size)) }
+
+  var groups = List.filled(ids.size, List<Shape>())
+  for at, shape in take shapes { groups[group_of[at]].push(shape) }
+  groups
 }
 
 // Of the columns that vary, returns the first that has the fewest different words.
