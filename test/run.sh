@@ -8,3 +8,21 @@ cat odd.log | "$PROGRAM" learn - --catalog catalog --records odd.records
 cat odd.records | "$PROGRAM" rebuild --catalog catalog --records /dev/stdin | cmp - odd.log
 
 "$PROGRAM" --help | grep -q usage
+
+# A report that can't be printed is an error, but the records are still saved.
+if [ -w /dev/full ]; then
+  code=0
+  "$PROGRAM" learn odd.log --catalog catalog --records full.records > /dev/full || code=$?
+  [ "$code" = 2 ]
+  cmp full.records odd.records
+fi
+
+# Eight runs at once each add a template to one new catalog, and none is lost.
+names="a b c d e f g h"
+for name in $names; do
+  echo "$name=1" | "$PROGRAM" learn - --catalog shared --records "$name.records" > /dev/null &
+done
+wait
+for name in $names; do
+  [ "$("$PROGRAM" rebuild --catalog shared --records "$name.records")" = "$name=1" ]
+done

@@ -1,0 +1,38 @@
+#!/bin/sh
+# Runs large and awkward logs through each command of the built program, $PROGRAM.
+set -eu
+
+# Learns a log, checks how many templates it has, and checks that it rebuilds and compares as equal.
+check() {
+  "$PROGRAM" learn "$1" --catalog "$1.catalog" --records "$1.records" > report
+  tail -n 1 report | grep -F "Templates: $2 new," || { tail -n 1 report; exit 1; }
+  "$PROGRAM" rebuild --catalog "$1.catalog" --records "$1.records" | cmp - "$1"
+  "$PROGRAM" compare "$1" --catalog "$1.catalog" | grep -F " 0 new, $2 seen again, 0 gone."
+}
+
+# This spells a number in letters, so that it doesn't look like data.
+name='function name(n, s) { do { s = s substr("jkqvwxyz", n % 8 + 1, 1); n = int(n / 8) } while (n); return s }'
+
+# Half a million lines of four messages, from three hosts.
+awk "$name"' BEGIN {
+  for (i = 0; i < 500000; i++) {
+    printf "Jan %2d 10:%02d:00 %s app[%d]: ", i % 31 + 1, i % 60, name(i % 3), i
+    if (i % 4 == 0) printf "user %s came from 10.0.%d.1\n", name(i % 5003), i % 256
+    if (i % 4 == 1) printf "queue %s drained\n", name(i % 101)
+    if (i % 4 == 2) printf "worker %s restarting\n", name(i % 997)
+    if (i % 4 == 3) printf "GET /item?id=%d took %dms\n", i, i % 900
+  }
+}' > service
+check service 4
+
+# Every line needs a template of its own.
+awk "$name"' BEGIN { for (i = 0; i < 100000; i++) print name(i), name(i), name(i) }' > unrelated
+check unrelated 100000
+
+# Two lines of 400,000 words.
+awk 'BEGIN { for (i = 0; i < 400000; i++) printf "n %d%s", i, (i % 200000 == 199999 ? "\n" : " ") }' > long
+check long 1
+
+# Each line stands out in another column, so grouping them divides as deeply as it can.
+awk 'BEGIN { for (i = 0; i < 300; i++) { for (j = 0; j < 300; j++) printf "%s ", (i == j ? "y" : "n"); print "" } }' > deep
+check deep 300
