@@ -28,7 +28,7 @@ type WouldOverwrite {}
 
 fn learn(log_path: Path?, catalog_path: Path, records_path: Path) {
   // Old records still work with the new catalog, but not the other way around.
-  claim before io.save(_, _, _) { io.update returned _ }
+  claim before io.save_or_print(_, _) { io.update returned _ }
 
   if log_path is some(path) and io.is_same_file(path, records_path) { fail WouldOverwrite {} }
   check_replaceable(records_path)
@@ -51,7 +51,7 @@ fn learn(log_path: Path?, catalog_path: Path, records_path: Path) {
   }
 
   check_replaceable(records_path)  // By now, it may be the name of a new catalog.
-  io.save(records_path, record_file)
+  io.save_or_print(records_path, add => add(record_file))
   if print_error is some(e) { fail e }
 }
 

@@ -7,6 +7,13 @@ printf ' a  1\t\r\n\n\377\000 <int> \\n\033[1m\na 2' > odd.log
 cat odd.log | "$PROGRAM" learn - --catalog catalog --records odd.records
 cat odd.records | "$PROGRAM" rebuild --catalog catalog --records /dev/stdin | cmp - odd.log
 
+# The records can go to a pipe, as with >(gzip).
+mkfifo pipe
+timeout 60 cat pipe > piped.records &
+"$PROGRAM" learn odd.log --catalog catalog --records pipe
+wait
+cmp piped.records odd.records
+
 "$PROGRAM" --help | grep -q usage
 
 # A report that can't be printed is an error, but the records are still saved.
