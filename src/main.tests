@@ -176,3 +176,150 @@ test "a rebuild during a run gives the old log or the new one" with scenarios {
     check_concurrent(rebuild_monday, "learn tuesday --catalog catalog --records monday.rec")
   })
 }
+
+const learn_input = "learn - --catalog catalog --records records"
+
+test "an error is new, though its severity is joined to the logger's name" with scenarios {
+  healthy = """
+    INFO:api:GET /a returned 200 after 12ms
+    INFO:api:POST /b returned 201 after 30ms
+
+    """
+  outage = "INFO:api:PUT /c returned 200 after 9ms\nERROR:api:GET /a returned 500 after 3ms\n"
+  with_logs(() => {
+    expect run_command(learn_input, input: healthy) == CommandResult {
+      stdout: """
+        new 1 (2 lines): INFO:api:<word> <path> returned <int> after <quantity>
+            line 1: INFO:api:GET /a returned 200 after 12ms
+        2 lines. Templates: 1 new, 0 seen again, 0 gone.
+
+        """,
+    }
+
+    expect run_command("compare - --catalog catalog", input: outage) == CommandResult {
+      stdout: """
+        new 2 (1 line): ERROR:api:GET <path> returned <int> after <quantity>
+            line 2: ERROR:api:GET /a returned 500 after 3ms
+        2 lines. Templates: 1 new, 1 seen again, 0 gone.
+
+        """,
+    }
+  })
+}
+
+fn expect_first_report(log: Str, report: Str) {
+  with_logs(() => {
+    expect run_command(learn_input, input: log) == CommandResult { stdout: report }
+  })
+}
+
+test "a severity after a dot or before a slash is fixed text" with scenarios {
+  log = """
+    [2027-01-06 10:00:00] shop.INFO: charge for order 7
+    [2027-01-06 10:00:01] shop.ERROR: charge for order 8
+    [INFO/Worker-1] task 5 done
+    [ERROR/Worker-2] task 6 done
+    [INFO/Worker-3] task 7 done
+
+    """
+  expect_first_report(log, """
+    new 1 (1 line): [<date> <time>] shop.INFO: charge for order <int>
+        line 1: [2027-01-06 10:00:00] shop.INFO: charge for order 7
+    new 2 (1 line): [<date> <time>] shop.ERROR: charge for order <int>
+        line 2: [2027-01-06 10:00:01] shop.ERROR: charge for order 8
+    new 3 (2 lines): [INFO/<value>] task <int> done
+        line 3: [INFO/Worker-1] task 5 done
+    new 4 (1 line): [ERROR/<value>] task <int> done
+        line 4: [ERROR/Worker-2] task 6 done
+    5 lines. Templates: 4 new, 0 seen again, 0 gone.
+
+    """)
+}
+
+test "a red ERROR doesn't share a template with a green INFO" with scenarios {
+  log = """
+    \u{1b}[2m2027-01-06T10:00:00Z\u{1b}[0m \u{1b}[32mINFO\u{1b}[0m ping took 3ms
+    \u{1b}[2m2027-01-06T10:00:01Z\u{1b}[0m \u{1b}[31mERROR\u{1b}[0m ping took 900ms
+
+    """
+  expect_first_report(log, """
+    new 1 (1 line): \\x1b[2m<timestamp>\\x1b[0m \\x1b[32mINFO\\x1b[0m ping took <quantity>
+        line 1: \\x1b[2m2027-01-06T10:00:00Z\\x1b[0m \\x1b[32mINFO\\x1b[0m ping took 3ms
+    new 2 (1 line): \\x1b[2m<timestamp>\\x1b[0m \\x1b[31mERROR\\x1b[0m ping took <quantity>
+        line 2: \\x1b[2m2027-01-06T10:00:01Z\\x1b[0m \\x1b[31mERROR\\x1b[0m ping took 900ms
+    2 lines. Templates: 2 new, 0 seen again, 0 gone.
+
+    """)
+}
+
+test "a path stays whole, and what's joined to a severity can still vary" with scenarios {
+  log = """
+    wrote /var/log/app.ERROR for www.example.info
+    wrote /var/log/app.INFO for www.example.org
+    INFO:web:10.0.0.1 sent 5 bytes
+    INFO:web:10.0.0.2 sent 6 bytes
+
+    """
+  expect_first_report(log, """
+    new 1 (2 lines): wrote <path> for <word>
+        line 1: wrote /var/log/app.ERROR for www.example.info
+    new 2 (2 lines): INFO:web:<ip> sent <int> bytes
+        line 3: INFO:web:10.0.0.1 sent 5 bytes
+    4 lines. Templates: 2 new, 0 seen again, 0 gone.
+
+    """)
+}
+
+test "files from before severities were split off still work" with scenarios {
+  log = """
+    INFO:api:queue holds 5 jobs
+    INFO:api:queue holds  12 jobs\r
+    \u{1b}[31mERROR\u{1b}[0m ping took 900ms
+    shop.INFO: charge for order 7
+    """
+  later = """
+    INFO:api:queue holds  7 jobs
+    \u{1b}[31mERROR\u{1b}[0m ping took 800ms
+    shop.INFO: charge for order 9
+    """
+  rebuild_old = "rebuild --catalog catalog --records old.rec"
+  with_logs(() => {
+    write_file(
+      "catalog",
+      """
+        logtemplates catalog 1
+        1\tINFO:api:queue holds <int> jobs
+        2\t\\x1b[<value>[<quantity> ping took <quantity>
+        3\tshop.INFO: charge for order <int>
+        end
+
+        """,
+    )
+    write_file(
+      "old.rec",
+      """
+        logtemplates records 1
+        1\t5
+        1\t[2]\\s\\s\t12\t[4]\\r\\n
+        2\t31mERROR\\x1b\t0m\t900ms
+        3\t7\t[6]
+        end\t3d143c6891c78e79
+
+        """,
+    )
+    expect run_command(rebuild_old) == CommandResult { stdout: log }
+    expect run_command(learn_input, input: later) == CommandResult {
+      stdout: """
+        new 4 (1 line): \\x1b[31mERROR\\x1b[0m ping took <quantity>
+            line 2: \\x1b[31mERROR\\x1b[0m ping took 800ms
+        gone 2: \\x1b[<value>[<quantity> ping took <quantity>
+        3 lines. Templates: 1 new, 2 seen again, 1 gone.
+
+        """,
+    }
+
+    expect run_command(rebuild_old) == CommandResult { stdout: log }
+    expect run_command("rebuild --catalog catalog --records records")
+      == CommandResult { stdout: later }
+  })
+}
