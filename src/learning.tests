@@ -1,4 +1,4 @@
-import ./samples { Chatter, catalog_of, chatter_log }
+import ./samples { Chatter, Format, Severity, catalog_of, chatter_log }
 
 test "new templates are numbered after the saved ones, as they first appear" {
   var catalog = catalog_of(["gone for good", "took <int>"])
@@ -40,5 +40,18 @@ test "over several logs, each line gets its best template, and only new messages
     // The same log again changes nothing.
     learned = copy catalog.templates
     expect learn(edit catalog, lines) == numbers and catalog.templates == learned
+  }
+}
+
+test "lines that differ in a severity never share a template" (
+  format: Format,
+  logs: [List<Severity>; 2],
+) {
+  var catalog = Catalog.new(), severity_of = Map<Size, Severity>()
+  for severities in logs {
+    lines = severities.map(severity => format.line(severity))
+    for at, number in learn(edit catalog, lines.map(line => line[..])) {
+      expect severity_of.get_or_insert(number, severities[at]) == severities[at]
+    }
   }
 }

@@ -22,11 +22,19 @@ pub table Scrap   | bytes: [u8] {
   backslash       | "\\"
   accent          | "é"
   not_utf8        | not_utf8_bytes
+  severity        | "INFO"
+  severity_before | "WARN/"
+  severity_after  | ".ERR"
+  colour          | "\u{1b}[1;31m"
+  colour_reset    | "\u{1b}[m"
+  escape          | "\u{1b}["
 }
 
 const not_utf8_bytes: [u8; 2] = [0xff, 0]
 
-pub fn line_of(scraps: [Scrap]) -> List<u8> { scraps.flat_map(scrap => copy scrap.bytes) + ['\n'] }
+fn text_of(scraps: [Scrap]) -> List<u8> { scraps.flat_map(scrap => copy scrap.bytes) }
+
+pub fn line_of(scraps: [Scrap]) -> List<u8> { text_of(scraps) + ['\n'] }
 
 pub fn catalog_of(texts: [Str]) -> Catalog { Catalog.of(texts.map(text => notation.read(text))) }
 
@@ -40,4 +48,41 @@ pub fn chatter_log(chatter: Chatter) -> List<u8> {
   var log = List<u8>()
   for [a, b, c, d] in chatter { log.extend("{a.name} {b.name} {c.name}, {d.name}\n") }
   log
+}
+
+// This list is the owner's. It's kept apart from the program's, so that a slip in that one shows.
+const severities: List<Text> = [
+  "TRACE", "DEBUG", "INFO", "NOTICE", "WARN", "WARNING", "ERR", "ERROR", "CRIT", "CRITICAL",
+  "ALERT", "FATAL", "PANIC", "SEVERE",
+]
+
+pub type Severity = Int where 0 <= it < 14
+
+// Each way in which a severity may be written.
+pub type Spelling =
+  | alone
+  | before_colon(rest: List<Scrap>)
+  | before_slash(rest: List<Scrap>)
+  | after_dot(name: List<Scrap>, has_colon: Bool)
+  | coloured(code: List<u8>)
+
+// A line with a place for a severity.
+pub data Format { before: List<Scrap>, spelling: Spelling, is_bracketed: Bool, after: List<Scrap> }
+
+pub fn Format.line(self, severity: Severity) -> List<u8> {
+  name = severities[severity]
+  written = match @spelling {
+    :alone => concat([name])
+    :before_colon(rest) => concat([name, ":", text_of(rest)])
+    :before_slash(rest) => concat([name, "/", text_of(rest)])
+    :after_dot(scraps, has_colon) => {
+      // A path or a URL keeps its ending, and this is neither.
+      logger = text_of(scraps).filter(byte => byte != '/' and byte != '\\')
+      concat([logger, ".", name, if has_colon { ":" } else { "" }])
+    }
+    :coloured(code) => concat(["\u{1b}[", code.map(n => "{n}").join(";"), "m", name, "\u{1b}[0m"])
+  }
+
+  (open, close) = if @is_bracketed { ("[", "]") } else { (" ", " ") }
+  concat([text_of(@before), open, written, close, "the ping came back ", line_of(@after)])
 }
