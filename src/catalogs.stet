@@ -1,10 +1,15 @@
 // The numbered templates, and the choice of one for a line.
 import ./index { Index }
+import ./notation
 import ./templates { Template }
 import ./tokens { Token }
 
 // The first template has the number 1.
-pub type Catalog { pub readonly templates: List<Template>, index: Index }
+pub type Catalog {
+  pub readonly templates: List<Template>,
+  former_readings: Map<Int, Template>,  // These are by number, and only the ones that differ.
+  index: Index,
+}
   // A template never loses its number, and its text never changes.
   claim every method { extends(@templates, old @templates) }
 
@@ -12,7 +17,9 @@ pub spec fn extends(later: [Template], earlier: [Template]) -> Bool {
   earlier.size <= later.size and every at in 0..earlier.size { later[at] == earlier[at] }
 }
 
-pub fn Catalog.new() -> Catalog { Catalog { templates: [], index: Index.new() } }
+pub fn Catalog.new() -> Catalog {
+  Catalog { templates: [], former_readings: Map(), index: Index.new() }
+}
 
 pub fn Catalog.of(templates: [Template]) -> Catalog {
   claim result.templates == templates
@@ -25,7 +32,12 @@ pub fn Catalog.of(templates: [Template]) -> Catalog {
 pub fn Catalog.add(edit self, take template: Template) {
   claim @templates == old @templates + [old template]
 
-  @index.add(template, @templates.size + 1)
+  number = @templates.size + 1
+  if notation.former_reading(template) is some(former) and former != template {
+    @former_readings[number] = former
+  }
+
+  @index.add(template, number)
   @templates.push(template)
 }
 
@@ -34,6 +46,9 @@ pub fn Catalog.template(self, number: Int) -> read Template {
 
   @templates[number - 1]
 }
+
+// Returns a template as the former rules split it, if they split it otherwise.
+pub fn Catalog.former_reading(self, number: Int) -> read Template? { @former_readings.get(number) }
 
 pub fn Catalog.has(self, number: Int) -> Bool { 1 <= number <= @templates.size }
 

@@ -56,3 +56,10 @@ test "matches trying every template in turn" (words: [Word; 3], choices: List<[C
   line = words.map(word => word.text).join(" ")
   expect catalog_of(texts.map(text => text[..])).best(tokens.split(line)) == expected
 }
+
+test "a slash that joins a severity is a mark, and one that stands alone is a path" {
+  catalog = catalog_of(["INFO/<int>", "INFO <path> <int>"])
+  expect catalog.best(tokens.split("INFO/5")) == 1
+  expect catalog.best(tokens.split("INFO / 5")) == 2
+  expect catalog_of(["INFO <word> <int>"]).best(tokens.split("INFO/5")) is none
+}

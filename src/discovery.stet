@@ -5,10 +5,10 @@
 // it's divided by the position that varies least, which is the likeliest to be fixed text.
 import ./kinds { Kinds }
 import ./templates { Part, Piece, Template }
-import ./tokens
+import ./tokens { Token }
 
 // One position in a shape. A slot has the kinds that accept every word that was seen there.
-type Cell = fixed([u8]) | slot(Kinds)
+type Cell = fixed([u8]) | joining_slash | slot(Kinds)
 
 // What some lines have in common.
 type Shape {
@@ -26,7 +26,7 @@ const min_wordings_for_half_slots = 4
 pub fn propose(lines: [[u8]], saved: [Template]) -> List<Template> {
   var wordings = Map<List<Cell>, Shape>()
   for at, line in lines {
-    cells = tokens.split(line).map(token => cell_for_text(token.text))
+    cells = tokens.split(line).map(token => cell_for_token(token))
     add_wording(edit wordings, Shape { cells, first_line: at })
   }
 
@@ -156,14 +156,16 @@ fn Shape.template(self, line: [u8]) -> Template {
 }
 
 // A date or a number is a slot even if it never varies in this log, as it will in the next.
-fn cell_for_text(text: [u8]) -> Cell {
-  kinds = Kinds.accepting(text)
-  if kinds.has(:value) { :slot(kinds) } else { :fixed(text) }
+fn cell_for_token(token: Token) -> Cell {
+  if token.is_joining_slash { return :joining_slash }
+  kinds = Kinds.accepting(token.text)
+  if kinds.has(:value) { :slot(kinds) } else { :fixed(token.text) }
 }
 
 fn cell_for_part(part: Part) -> Cell {
   match part {
     :fixed(text) => :fixed(text)
+    :joining_slash => :joining_slash
     :slot(kind) => :slot(Kinds.covering(kind))
   }
 }
@@ -171,6 +173,7 @@ fn cell_for_part(part: Part) -> Cell {
 fn Cell.part(self) -> Part {
   match self {
     :fixed(text) => :fixed(text)
+    :joining_slash => :joining_slash
     :slot(kinds) => :slot(kinds.narrowest() else panic("a family only varies in words"))
   }
 }
@@ -178,6 +181,7 @@ fn Cell.part(self) -> Part {
 fn Cell.kinds(self) -> Kinds {
   match self {
     :fixed(text) => Kinds.accepting(text)
+    :joining_slash => Kinds.empty()
     :slot(kinds) => kinds
   }
 }

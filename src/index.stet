@@ -26,7 +26,8 @@ pub fn Index.add(edit self, template: Template, id: Size) {
   @nodes[node].ending_here.push(id)
 }
 
-// Returns the ids of the templates that fit, in no special order.
+// Returns the ids of the templates that fit, in no special order. It takes any slash for any other,
+// so it may return some more.
 pub fn Index.find(self, line: [Token]) -> List<Size> {
   var reached: List<Size> = [0], next = List<Size>()
   for token in line {
@@ -52,10 +53,8 @@ pub fn Index.find(self, line: [Token]) -> List<Size> {
 fn Index.child(edit self, node: Size, part: Part) -> Size {
   unused = @nodes.size
   child = match part {
-    :fixed(text) => {
-      text_id = @text_ids.get_or_insert(text, @text_ids.size)
-      @fixed_edges.get_or_insert((node, text_id), unused)
-    }
+    :fixed(text) => @fixed_child(node, text)
+    :joining_slash => @fixed_child(node, "/")
     :slot(kind) => {
       if @nodes[node].slots.first_where(edge => edge.0 == kind) is some(edge) { return edge.1 }
       @nodes[node].slots.push((kind, unused))
@@ -65,4 +64,9 @@ fn Index.child(edit self, node: Size, part: Part) -> Size {
 
   if child == unused { @nodes.push(Node {}) }
   child
+}
+
+fn Index.fixed_child(edit self, node: Size, text: [u8]) -> Size {
+  text_id = @text_ids.get_or_insert(text, @text_ids.size)
+  @fixed_edges.get_or_insert((node, text_id), @nodes.size)
 }

@@ -34,8 +34,8 @@ pub fn Kinds.accepting(text: [u8]) -> Kinds {
   kinds.add_if(:hex, is_hex(text))
   kinds.add_if(:month, months.has(text))
   kinds.add_if(:weekday, weekdays.has(text))
-  kinds.add_if(:url, text.contains("://"))
-  kinds.add_if(:path, is_path(text))
+  kinds.add_if(:url, tokens.is_url(text))
+  kinds.add_if(:path, tokens.is_path(text))
   kinds.add_if(:email, is_email(text))
 
   has_digit = text.find_in(digits) is not none
@@ -129,10 +129,6 @@ fn is_hex(text: [u8]) -> Bool {
   }
 
   text.size >= min_bare_hex_size and text.skip(0, hex_digits) == text.size
-}
-
-fn is_path(text: [u8]) -> Bool {
-  ["/", "./", "../", "~/"].any(start => text.starts_with(start)) or text.slice(1, 3) == `:\`.bytes
 }
 
 fn is_email(text: [u8]) -> Bool {

@@ -2,7 +2,7 @@
 import ./escapes
 import ./kinds { Kind }
 import ./templates { Part, Piece, Template }
-import ./tokens
+import ./tokens { Rules }
 
 pub table Mistake  | message: Str {
   bad_escape       | "a backslash doesn't begin an escape"
@@ -23,6 +23,7 @@ pub fn write(template: Template) -> List<u8> {
 
     match piece.part {
       :fixed(text) => escapes.add_escaped(edit out, text, "<")
+      :joining_slash => out.push('/')
       :slot(kind) => out.extend("<{kind.name}>")
     }
   }
@@ -30,8 +31,18 @@ pub fn write(template: Template) -> List<u8> {
   out
 }
 
-// Puts a word in place of each slot, and splits the result just as a log's line would be.
+// A saved template such as INFO:/a?b=<int> only makes sense by the former rules.
 pub fn read(text: [u8]) -> Template {
+  read_by(text, :current) catch :slot_inside_word { read_by(text, :former) }
+}
+
+// Returns the template as the former rules split it, or none if they couldn't have made it.
+pub fn former_reading(template: Template) -> Template? {
+  read_by(write(template), :former) catch _ { none }
+}
+
+// Puts a word in place of each slot, and splits the result just as a log's line would be.
+fn read_by(text: [u8], rules: Rules) -> Template {
   var sample = List<u8>(), slots = Map<Int, Kind>(), rest = text
   while find_slot(rest) is some(at) {
     sample.append(unescape(rest[..at]))
@@ -46,12 +57,12 @@ pub fn read(text: [u8]) -> Template {
   sample.push('\n')
 
   var pieces = List<Piece>(), offset = 0
-  for token in tokens.split(sample) {
+  for token in tokens.split(sample, rules) {
     offset += token.gap.size
     part: Part = if token.text == stand_in.bytes and slots.swap_remove(offset) is some(kind) {
       :slot(kind)
     } else {
-      :fixed(token.text)
+      Part.fixed_as(token)
     }
 
     pieces.push(Piece { gap: token.gap, part })

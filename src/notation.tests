@@ -27,13 +27,35 @@ test "any line's template reads back, whichever words are slots" (scraps: List<S
   line = line_of(scraps)
   var pieces = List<Piece>()
   for at, token in tokens.split(line) {
-    is_slot = tokens.is_word(token.text) and ((picks >> (at % 8)) & 1) == 1
+    can_vary = tokens.is_word(token.text)
+      and not token.is_joining_slash
+      and not tokens.is_severity(token.text)
+    is_slot = can_vary and ((picks >> (at % 8)) & 1) == 1
     pieces.push(Piece {
       gap: token.gap,
-      part: if is_slot { :slot(:word) } else { :fixed(token.text) },
+      part: if is_slot { :slot(:word) } else { Part.fixed_as(token) },
     })
   }
 
   template = Template { pieces }
   expect read(write(template)) == template
+}
+
+// The word that stands in for a slot could be a label where a number can't, as in 1.:.ERR.
+test "a template reads back, whatever stands between a value and a severity" {
+  scraps = ["", ".", ":", "!", "/", "a", "=", ".ERR", "ERR"]
+  for a in scraps {
+    for b in scraps {
+      for c in scraps { expect_reads_back("1{a}{b}{c}.ERR\n") }
+    }
+  }
+}
+
+fn expect_reads_back(line: [u8]) {
+  pieces = tokens.split(line).map(token => Piece {
+    gap: token.gap,
+    part: if Part.slot(:value).accepts(token) { :slot(:value) } else { Part.fixed_as(token) },
+  })
+
+  expect read(write(Template { pieces })) == Template { pieces }
 }

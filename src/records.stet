@@ -2,6 +2,9 @@
 // checksum. A record's fields are separated by tabs. They are the template's number and the slots'
 // values, in order. Where the spacing isn't the template's, a field such as [3]\s\s comes between
 // them, with the spacing that follows the third word or mark. No value begins with a bracket.
+//
+// The former rules split some templates into other pieces, and [3] still counts those, as it does
+// in saved records. To count such a template's pieces by the current rules, the field begins {3}.
 import xxh
 import ./catalogs { Catalog }
 import ./damage { Damage }
@@ -11,6 +14,11 @@ import ./tokens
 
 pub const header = "logtemplates records 1"
 
+table Brackets | open: Str | close: u8 {
+  square       | "["       | ']'
+  curly        | "\{"      | '}'
+}
+
 // `numbers` has the number of a template that fits, for each line of the log.
 pub fn write(catalog: Catalog, log: [u8], numbers: [Size]) -> List<u8> {
   // This holds because it's checked below.
@@ -19,7 +27,8 @@ pub fn write(catalog: Catalog, log: [u8], numbers: [Size]) -> List<u8> {
   var file = concat([header, "\n"])
   for at, line in tokens.lines(log) {
     number = numbers[at]
-    add_record(edit file, number, catalog.template(number).extract(tokens.split(line)))
+    brackets: Brackets = if catalog.former_reading(number) is none { :square } else { :curly }
+    add_record(edit file, number, catalog.template(number).extract(tokens.split(line)), brackets)
   }
 
   file.extend("{footer(log)}\n")
@@ -60,11 +69,11 @@ pub fn rebuild(catalog: Catalog, file: [u8]) -> List<u8> {
 
 fn footer(log: [u8]) -> Text { "end\t{xxh.xxh64(log).hex(16)}" }
 
-fn add_record(edit file: List<u8>, number: Size, variations: [Variation]) {
+fn add_record(edit file: List<u8>, number: Size, variations: [Variation], brackets: Brackets) {
   file.extend("{number}")
   for at, variation in variations {
     if variation.gap is some(gap) {
-      file.extend("\t[{at}]")
+      file.extend("\t{brackets.open}{at}{Char(brackets.close)}")
       escapes.add_escaped(edit file, gap, " ")
     }
 
@@ -87,12 +96,18 @@ fn rebuild_line(catalog: Catalog, record: [u8]) -> List<u8> {
   fields = record.split('\t').map(field => escapes.unescape(field) else fail Flaw.bad_escape)
   number = fields[0].parse_digits(10) else fail Flaw.no_template
   if not catalog.has(number) { fail Flaw.no_template }
-  template = catalog.template(number)
+  is_curly = fields.any(field => field.starts_with(Brackets.curly.open))
+  brackets: Brackets = if is_curly { :curly } else { :square }
+  template = if not is_curly and catalog.former_reading(number) is some(former) {
+    former
+  } else {
+    catalog.template(number)
+  }
 
   var variations = List<Variation>(), next = 1
   for at, piece in template.pieces {
     var variation = Variation {}
-    if fields.get(next) is some(field) and spacing_at(field, at) is some(gap) {
+    if fields.get(next) is some(field) and spacing_at(field, at, brackets) is some(gap) {
       variation.gap = gap
       next += 1
     }
@@ -110,7 +125,7 @@ fn rebuild_line(catalog: Catalog, record: [u8]) -> List<u8> {
 }
 
 // Returns the spacing, if this field gives that of the token at `position`.
-fn spacing_at(field: [u8], position: Size) -> [u8]? {
-  (digits, gap) = (try field.strip_prefix("[")).cut(']')
+fn spacing_at(field: [u8], position: Size, brackets: Brackets) -> [u8]? {
+  (digits, gap) = (try field.strip_prefix(brackets.open)).cut(brackets.close)
   if digits.parse_digits(10) == position { gap } else { none }
 }

@@ -52,3 +52,9 @@ test "a changed byte never gives a wrong log" (position: u16, byte: u8) {
   rebuilt = rebuild(catalog(), file) catch Damage(_) { return }
   expect rebuilt == log.bytes
 }
+
+test "curly brackets count the pieces of a template that the former rules split otherwise" {
+  templates = catalog_of(["shop.INFO: paid", "INFO:web:<ip> left"])
+  file = write(templates, "shop. INFO:  paid\nINFO:web:10.0.0.1  left\n", [1, 2])
+  expect file.utf8_lossy().lines()[1..3] == ["1\t\{2}\\s\t\{4}\\s\\s", "2\t10.0.0.1\t[5]\\s\\s"]
+}

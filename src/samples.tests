@@ -51,7 +51,7 @@ pub fn chatter_log(chatter: Chatter) -> List<u8> {
 }
 
 // This list is the owner's. It's kept apart from the program's, so that a slip in that one shows.
-const severities: List<Text> = [
+pub const severities: List<Text> = [
   "TRACE", "DEBUG", "INFO", "NOTICE", "WARN", "WARNING", "ERR", "ERROR", "CRIT", "CRITICAL",
   "ALERT", "FATAL", "PANIC", "SEVERE",
 ]

@@ -1,8 +1,8 @@
 // A template is a sentence with slots. It takes a line apart into what varies, and puts it back.
 import ./kinds { Kind, Kinds }
-import ./tokens { Token }
+import ./tokens { Rules, Token }
 
-pub type Part = fixed(List<u8>) | slot(Kind)
+pub type Part = fixed(List<u8>) | joining_slash | slot(Kind)
 
 // What a template has for one token. `gap` is only the usual spacing: a line with other spacing
 // still fits, or "Jan  9" and "Jan 10" would be two kinds of message.
@@ -14,21 +14,27 @@ pub data Template { pieces: List<Piece> }
 // What a line has at one piece that the template doesn't tell: unusual spacing, or a slot's value.
 pub data Variation { gap: [u8]? = none, value: [u8]? = none }
 
-pub fn Part.accepts(self, text: [u8]) -> Bool {
+pub fn Part.fixed_as(token: Token) -> Part {
+  if token.is_joining_slash { :joining_slash } else { :fixed(token.text) }
+}
+
+pub fn Part.accepts(self, token: Token) -> Bool {
   match self {
-    :fixed(fixed) => fixed == text
-    :slot(kind) => Kinds.accepting(text).has(kind)
+    :fixed(text) => not token.is_joining_slash and token.text == text
+    :joining_slash => token.is_joining_slash and token.text == "/".bytes
+    :slot(kind) => not token.is_joining_slash and Kinds.accepting(token.text).has(kind)
   }
 }
 
 pub fn Template.fits(self, line: [Token]) -> Bool {
-  @pieces.size == line.size and every at in 0..line.size { @pieces[at].part.accepts(line[at].text) }
+  @pieces.size == line.size and every at in 0..line.size { @pieces[at].part.accepts(line[at]) }
 }
 
 // Counts the characters in the fixed words and marks. Spacing doesn't count.
 pub fn Template.fixed_size(self) -> Int {
   @pieces.sum(piece => match piece.part {
     :fixed(text) => text.count(byte => byte is not 0x80..=0xbf)  // These continue a character.
+    :joining_slash => 1
     :slot(_) => 0
   })
 }
@@ -68,6 +74,7 @@ fn Piece.token(self, variation: Variation) -> Token? {
   gap = variation.gap else @gap[..]
   match @part {
     :fixed(text) => Token { gap, text }
+    :joining_slash => Token { gap, text: "/".bytes, is_joining_slash: true }
     :slot(_) => Token { gap, text: try variation.value }
   }
 }
@@ -78,8 +85,9 @@ spec fn restores(template: Template, variations: [Variation], line: [Token]) -> 
 }
 
 // Any template that fits a line gives it back exactly, from the values and spacing that it took.
-pub proof fn fill_undoes_extract(template: Template, line: [u8]) {
-  require template.fits(tokens.split(line))
+pub proof fn fill_undoes_extract(template: Template, line: [u8], rules: Rules) {
+  require template.fits(tokens.split(line, rules))
 
-  claim template.fill(template.extract(tokens.split(line))) is some(rebuilt) and rebuilt == line
+  claim template.fill(template.extract(tokens.split(line, rules))) is some(rebuilt)
+    and rebuilt == line
 }

@@ -1,8 +1,12 @@
 // Splits a line into words and punctuation marks, and keeps the spacing between them.
 
 // A word or a mark, and the spacing before it. A line's last token has no text: its gap is the
-// trailing spacing and the line ending.
-pub data Token { gap: [u8], text: [u8] }
+// trailing spacing and the line ending. The slash in INFO/web is a mark, though / alone is a path.
+pub data Token { gap: [u8], text: [u8], is_joining_slash: Bool = false }
+
+// The former rules knew nothing of severities or colour codes. Saved records count their positions
+// by those rules, so what they do must never change.
+pub type Rules = current | former
 
 const blanks = ascii_set(" \t\r\n")
 
@@ -16,22 +20,49 @@ const word_ends = ascii_set_where(byte => blanks.has(byte) or separators.has(byt
 const location_ends = ascii_set_where(byte => word_ends.has(byte) and byte != '=')
 const label_bytes = ascii_set_where(byte => byte.is_letter() or byte.is_digit() or "_-+.".has(byte))
 
+const capitals = ascii_set_where(byte => byte is 'A'..='Z')
+const colour_start = "\u{1b}["
+const colour_parameters = ascii_set("0123456789;")
+
+const severities: List<Text> = [
+  "TRACE", "DEBUG", "INFO", "NOTICE", "WARN", "WARNING", "ERR", "ERROR", "CRIT", "CRITICAL",
+  "ALERT", "FATAL", "PANIC", "SEVERE",
+]
+
 pub spec fn joined(tokens: [Token]) -> [u8] { tokens.flat_map(token => token.gap + token.text) }
 
 // Each line keeps its line feed, which the last one may lack.
 pub fn lines(log: [u8]) -> List<[u8]> { log.split_inclusive('\n') }
 
-pub fn split(line: [u8]) -> List<Token> {
+pub fn split(line: [u8], rules: Rules = :current) -> List<Token> {
   // No byte is lost, added or moved.
   claim joined(result) == line
 
-  var tokens = List<Token>(), at = 0
+  var tokens = List<Token>(), at = 0, word_end = 0
   loop {
     invariant 0 <= at <= line.size and joined(tokens) == line[..at]
 
     start = line.skip(at, blanks)
-    end = start + token_size(line[start..])
-    tokens.push(Token { gap: line[at..start], text: line[start..end] })
+    rest = line[start..]
+    is_joint = rules == :current
+      and start == at
+      and starts_with_joint(rest)
+      and tokens.last() is some(last)
+      and is_severity(last.text)
+
+    size = if is_joint {
+      1
+    } else if start < word_end {
+      ending_token_size(rest)
+    } else {
+      Sizes { token, with_ending } = measure(rest, rules)
+      word_end = start + with_ending
+      token
+    }
+
+    end = start + size
+    is_joining_slash = is_joint and rest[0] == '/'
+    tokens.push(Token { gap: line[at..start], text: line[start..end], is_joining_slash })
     if start == line.size { return tokens }
     at = end
   }
@@ -51,27 +82,99 @@ pub fn join(tokens: [Token]) -> List<u8> {
 
 // Says whether a token's text is a word, and not a mark or the end of the line.
 pub fn is_word(text: [u8]) -> Bool {
-  text.last() is some(last) and not separators.has(last) and not stops.has(last)
+  text.last() is some(last)
+    and not separators.has(last)
+    and not stops.has(last)
+    and not text.starts_with(colour_start)
 }
 
-// Returns the size of the word or mark that `rest` begins with.
-fn token_size(rest: [u8]) -> Size {
-  claim result <= rest.size
+pub fn is_severity(text: [u8]) -> Bool {
+  text.first() is some(first) and capitals.has(first) and severities.any(name => name.bytes == text)
+}
 
-  first = rest.first() else return 0
-  if separators.has(first) { return 1 }
+pub fn is_url(word: [u8]) -> Bool { word.contains("://") }
+
+pub fn is_path(word: [u8]) -> Bool {
+  ["/", "./", "../", "~/"].any(start => word.starts_with(start)) or word.slice(1, 3) == `:\`.bytes
+}
+
+fn starts_with_joint(rest: [u8]) -> Bool { rest.first() is some(':' | '/') }
+
+// An ending is the severities that end a word after a dot, as .INFO does in shop.INFO. It's
+// measured just once, or a long chain of them would take quadratic time.
+data Sizes { token: Size, with_ending: Size = 0 }
+
+// Measures the word or mark that `rest` begins with.
+fn measure(rest: [u8], rules: Rules) -> Sizes {
+  claim result.token <= rest.size
+
+  first = rest.first() else return Sizes { token: 0 }
+  if separators.has(first) { return Sizes { token: 1 } }
+  if rules == :current and (colour_size(rest) else joined_severity_size(rest)) is some(token) {
+    return Sizes { token }
+  }
 
   var end = rest.find_in_or_end(word_ends)
 
   // A path or a URL keeps its query, or each number of parameters would need its own template.
-  if rest.get(end) == '=' and (first == '/' or rest[..end].contains("://")) {
+  if rest.get(end) == '=' and (first == '/' or is_url(rest[..end])) {
     end = rest.find_in_or_end(location_ends)
   }
 
-  word = rest[..end].trim_end_chars(stops)
-  if word.is_empty() { return end }
-  colon = label_colon(word) else return word.size
-  max(colon, 1)
+  // The word has stopped at a colour code's bracket, one byte too late.
+  if rules == :current and end > 0 and colour_size(rest[end - 1..]) is not none { end -= 1 }
+
+  var word = rest[..end].trim_end_chars(stops)
+  if word.is_empty() { return Sizes { token: end } }
+
+  // The head is split as if it stood alone, and a label may have an ending of its own.
+  var head = without_ending(word, rules)
+  if label_colon(head) is some(colon) {
+    if colon == 0 { return Sizes { token: 1 } }
+    word = head[..colon]
+    head = without_ending(word, rules)
+  }
+
+  token = if head.is_empty() { ending_token_size(rest) } else { head.size }
+  Sizes { token, with_ending: word.size }
+}
+
+// Takes off each severity that ends a word after a dot, with the stops before it.
+fn without_ending(word: [u8], rules: Rules) -> [u8] {
+  claim result.size <= word.size
+
+  if rules == :former { return word }
+  var head = word
+  while head.cut_last('.') is (before, some(name)) and is_severity(name) {
+    head = before.trim_end_chars(stops)
+  }
+
+  if head.size < word.size and (is_path(word) or is_url(word)) { word } else { head }
+}
+
+// An ending has only severities and stops. The dot before each severity is a mark by itself.
+fn ending_token_size(rest: [u8]) -> Size {
+  claim result <= rest.size
+
+  stops_size = rest.skip(0, stops)
+  if stops_size == 0 { rest.skip(0, capitals) } else { max(stops_size - 1, 1) }
+}
+
+// Returns the size of the severity that `rest` begins with, if a colon or a slash follows it.
+fn joined_severity_size(rest: [u8]) -> Size? {
+  claim if result is some(size) { size <= rest.size }
+
+  size = rest.skip(0, capitals)
+  if starts_with_joint(rest[size..]) and is_severity(rest[..size]) { size } else { none }
+}
+
+// Returns the size of the colour code that `rest` begins with, if it has one.
+fn colour_size(rest: [u8]) -> Size? {
+  claim if result is some(size) { size <= rest.size }
+
+  if not rest.starts_with(colour_start) { return none }
+  end = rest.skip(colour_start.size, colour_parameters)
+  if rest.get(end) == 'm' { end + 1 } else { none }
 }
 
 // Finds the colon in a word such as status:200 or :8080, but not in a time, a URL or an address.

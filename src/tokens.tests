@@ -1,3 +1,5 @@
+import ./samples { Scrap, line_of }
+
 fn texts(line: Str) -> Text { split(line).map(token => token.text.utf8_lossy()).join("·") }
 
 test "words are split at spacing and at punctuation" {
@@ -25,6 +27,62 @@ test "a value stays whole" {
   )
 
   expect texts("({value})") == "(·{value}·)·"
+}
+
+test "a severity is split from the start of a word, and the rest is split as if it stood alone" {
+  severity = samples.severities[each(0..14)]
+  joint = each(":", "/")
+  rest =
+    each("api:GET", "web:10.0.0.1", "/find?q=1", "a?q=1", "10:30:00", "WARN/x", "a.INFO", ":", "")
+  expect texts("{severity}{joint}{rest}") == "{severity}·{joint}·{texts(rest)}"
+}
+
+test "a severity is split from the end of a word, and the rest is split as if it stood alone" {
+  severity = samples.severities[each(0..14)]
+  rest = each("shop", "a.b", "10:30:00", "a:b", "a:b:", "wait..", "logs/a", "a.INFO", "INFO", "")
+  expect texts("{rest}.{severity}") == "{texts(rest)}.·{severity}·"
+  expect texts("shop.{severity}:paid.") == "shop·.·{severity}·:·paid·.·"
+}
+
+test "a path, a URL and other spellings keep their severity" {
+  word = each(
+    "/var/log/app.ERROR",
+    "./a.INFO",
+    `C:\a.INFO`,
+    "https://example.INFO",
+    "/a?b=c.INFO",
+    "daemon.err",
+    "error/x",
+    "Error:a:b",
+    "ERRORS/x",
+    "XERROR/x",
+    "a.ERRORS",
+    "a.INFO.log",
+    "ERROR.log",
+    "a-ERROR",
+    "a:ERROR:b",
+    "E0106",
+  )
+
+  expect texts(word) == "{word}·"
+  expect texts("INFO:/a.ERROR to:./a.ERROR") == "INFO·:·/a.ERROR·to·:·./a.ERROR·"
+}
+
+test "a colour code is one mark, wherever it stands" {
+  code = each("\u{1b}[m", "\u{1b}[0m", "\u{1b}[38;5;196m", "\u{1b}[;m")
+  before = each("", "a", "a.", "a:b", "/a?b=1", "https://a", "(", "INFO/", "a.INFO", "\u{1b}")
+  after = each("", "m", "12ms", ":a", "/a=1", "ERROR:a:b", "\u{1b}[1m")
+  expect texts("{before}{code}{after}") == "{texts(before)}{code}·{texts(after)}"
+  expect not is_word(code)
+}
+
+test "other escape sequences are split as any text is" {
+  expect texts("\u{1b}[2Ka \u{1b}[1;2") == "\u{1b}·[·2Ka·\u{1b}·[·1·;·2·"
+}
+
+test "a line with no severity or colour code is split as it always was" (scraps: List<Scrap>) {
+  line = line_of(scraps).lower_ascii().replace("m", "n")
+  expect split(line) == split(line, :former)
 }
 
 test "each token has the spacing before it, and the last has the line ending" {

@@ -1,0 +1,57 @@
+import ./samples { Scrap, log_of }
+
+// The program saved these files before it split off severities and colour codes. Never update them.
+const old_log = """
+  INFO:api:queue holds  5 jobs
+  INFO:api:queue holds 6\tjobs \r
+  ERROR:/users?id=5 gave up
+  ERROR:/users?id=6  gave up
+  \u{1b}[m/a=5 b
+  \u{1b}[m/a=6  b
+  \u{1b}[32m INFO\u{1b}[0m ping 3ms
+  \u{1b}[32m INFO\u{1b}[0m  ping 4ms
+  shop.WARN:... slow
+  shop.WARN :...  slow
+  [INFO/main] up
+  [INFO/main]  up
+  """
+
+const old_catalog = """
+  logtemplates catalog 1
+  1\tINFO:api:queue holds  <int> jobs
+  2\tERROR:/users?id=<int> gave up
+  3\t\\x1b[m/a=<int> b
+  4\t\\x1b[<quantity> INFO\\x1b[<quantity> ping <quantity>
+  5\tshop.WARN:... slow
+  6\t[INFO/main] up
+  end
+
+  """
+
+const old_records = """
+  logtemplates records 1
+  1\t5
+  1\t[2]\\s\t6\t[3]\\t\t[4]\\s\\r\\n
+  2\t5
+  2\t6\t[3]\\s\\s
+  3\t5
+  3\t6\t[5]\\s\\s
+  4\t32m\t0m\t3ms
+  4\t32m\t0m\t[6]\\s\\s\t4ms
+  5
+  5\t[1]\\s\t[2]\\s\\s
+  6
+  6\t[3]\\s\\s\t[4]
+  end\tca6059c04cbfb28e
+
+  """
+
+test "old records rebuild their log, however the catalog has grown" (lines: List<List<Scrap>>) {
+  expect rebuild(old_catalog, old_records) == old_log.bytes
+
+  later = log_of(lines) + old_log.bytes
+  learned = learn(later, old_catalog.bytes)
+  expect learned.catalog.starts_with(old_catalog.trim_suffix("end\n"))
+  expect rebuild(learned.catalog, old_records) == old_log.bytes
+  expect rebuild(learned.catalog, learned.records) == later
+}
