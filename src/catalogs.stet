@@ -33,7 +33,8 @@ pub fn Catalog.add(edit self, take template: Template) {
   claim @templates == old @templates + [old template]
 
   number = @templates.size + 1
-  if notation.former_reading(template) is some(former) and former != template {
+  if notation.former_reading(template) is some(former) {
+    @index.add(former, number)
     @former_readings[number] = former
   }
 
@@ -47,27 +48,43 @@ pub fn Catalog.template(self, number: Int) -> read Template {
   @templates[number - 1]
 }
 
-// Returns a template as the former rules split it, if they split it otherwise.
-pub fn Catalog.former_reading(self, number: Int) -> read Template? { @former_readings.get(number) }
+// Returns a template as the former rules split it, or as it is if they couldn't have made it.
+pub fn Catalog.former_reading(self, number: Int) -> read Template {
+  @former_readings.get(number) else @template(number)
+}
+
+pub fn Catalog.has_two_readings(self, number: Int) -> Bool { @former_readings.has(number) }
 
 pub fn Catalog.has(self, number: Int) -> Bool { 1 <= number <= @templates.size }
 
+// A template that was saved under the former rules keeps its lines, if it spells out their
+// severity.
+pub fn Catalog.fits(self, number: Int, line: [Token]) -> Bool {
+  @template(number).fits(line) or @former_reading(number).fits_by_former_rules(line)
+}
+
 // Returns the number of the line's template, or none if no template fits.
 pub fn Catalog.best(self, line: [Token]) -> Size? {
-  claim if result is some(number) { @has(number) and @template(number).fits(line) }
+  claim if result is some(number) { @has(number) and @fits(number, line) }
 
-  @best_among(@index.find(line), line)
+  var numbers = @index.find(line)
+  if tokens.may_split_otherwise(line) {
+    text = tokens.join(line)
+    numbers.append(@index.find(tokens.split(text, :former)))
+  }
+
+  @best_among(numbers, line)
 }
 
 fn Catalog.best_among(self, numbers: [Size], line: [Token]) -> Size? {
   require every number in numbers { @has(number) }
-  claim (result is none) == not numbers.any(number => @template(number).fits(line))
-  claim if result is some(winner) { numbers.has(winner) and @template(winner).fits(line) }
+  claim (result is none) == not numbers.any(number => @fits(number, line))
+  claim if result is some(winner) { numbers.has(winner) and @fits(winner, line) }
 
   // The most fixed text wins, and then the lowest number.
   claim if result is some(winner) {
     every rival in numbers {
-      if @template(rival).fits(line) {
+      if @fits(rival, line) {
         @template(rival).fixed_size() < @template(winner).fixed_size()
           or (@template(rival).fixed_size() == @template(winner).fixed_size() and winner <= rival)
       }
@@ -75,6 +92,6 @@ fn Catalog.best_among(self, numbers: [Size], line: [Token]) -> Size? {
   }
 
   numbers
-    .filter(number => @template(number).fits(line))
+    .filter(number => @fits(number, line))
     .min_by(number => (-@template(number).fixed_size(), number))
 }

@@ -63,3 +63,11 @@ test "a slash that joins a severity is a mark, and one that stands alone is a pa
   expect catalog.best(tokens.split("INFO / 5")) == 2
   expect catalog_of(["INFO <word> <int>"]).best(tokens.split("INFO/5")) is none
 }
+
+test "an old template's slots may hold colour codes, but no severity or outcome" {
+  catalog = catalog_of([`INFO job \x1b[<value>[<quantity>`, `job \x1b[<value>[<quantity>`])
+  expect catalog.best(tokens.split("INFO job \u{1b}[1mnightly\u{1b}[0m")) == 1
+  hidden = each("ERROR", "error", "failed", "a.WARN", "WARN/a")
+  expect catalog.best(tokens.split("INFO job \u{1b}[1m{hidden}\u{1b}[0m")) is none
+  expect catalog.best(tokens.split("job \u{1b}[1mnightly\u{1b}[0m")) is none
+}

@@ -46,6 +46,16 @@ const old_records = """
 
   """
 
+test "an old template that spells out its severity still gets its lines" {
+  expect compare(old_log, old_catalog).utf8_lossy() == """
+    new 7 (2 lines): \\x1b[m<path> b
+        line 5: \\x1b[m/a=5 b
+    gone 3: \\x1b[m/a=<int> b
+    12 lines. Templates: 1 new, 5 seen again, 1 gone.
+
+    """
+}
+
 test "old records rebuild their log, however the catalog has grown" (lines: List<List<Scrap>>) {
   expect rebuild(old_catalog, old_records) == old_log.bytes
 

@@ -105,7 +105,7 @@ const statuses = word_set("""
 
 fn word_set(words: Str) -> Set<List<u8>> { Set.of(words.words().map(word => copy word.bytes)) }
 
-fn is_status(text: [u8]) -> Bool { statuses.has(text.lower_ascii()) }
+pub fn is_status(text: [u8]) -> Bool { statuses.has(text.lower_ascii()) }
 
 fn is_digits(text: [u8]) -> Bool { not text.is_empty() and text.skip(0, digits) == text.size }
 

@@ -8,7 +8,7 @@ pub fn learn(edit catalog: Catalog, lines: [[u8]]) -> List<Size> {
   claim catalogs.extends(catalog.templates, old catalog.templates)
   claim result.size == lines.size
   claim every at, number in result {
-    catalog.has(number) and catalog.template(number).fits(tokens.split(lines[at]))
+    catalog.has(number) and catalog.fits(number, tokens.split(lines[at]))
   }
 
   add_templates(edit catalog, lines.filter(line => catalog.best(tokens.split(line)) is none))

@@ -1,3 +1,6 @@
+import ./kinds { Kinds }
+import ./notation
+import ./templates { Piece, Template }
 import ./samples { Chatter, Format, Severity, catalog_of, chatter_log }
 
 test "new templates are numbered after the saved ones, as they first appear" {
@@ -54,4 +57,47 @@ test "lines that differ in a severity never share a template" (
       expect severity_of.get_or_insert(number, severities[at]) == severities[at]
     }
   }
+}
+
+// Returns a template that the former rules could have given the line, with slots for its data and
+// for the words that are picked.
+fn old_template(line: [u8], picks: u16) -> List<u8> {
+  var pieces = List<Piece>()
+  for at, token in tokens.split(line, :former) {
+    kinds = Kinds.accepting(token.text)
+    is_slot = kinds.has(:value) or (kinds.has(:word) and ((picks >> (at % 16)) & 1) == 1)
+    pieces.push(Piece {
+      gap: token.gap,
+      part: if is_slot { :slot(:word) } else { :fixed(token.text) },
+    })
+  }
+
+  notation.write(Template { pieces })
+}
+
+test "an old template never gets a line whose severity it doesn't spell out" (
+  format: Format,
+  picks: u16,
+  severity: Severity,
+) {
+  // No scrap has this severity, so it's in the template's text only if it's spelled out.
+  alert = format.line(10)
+  saved = old_template(alert, picks)
+  var catalog = Catalog.of([notation.read(saved)])
+  numbers = learn(edit catalog, [alert[..], format.line(severity)[..]])
+  if not saved.contains("ALERT") { expect numbers[0] != 1 }
+  if severity != 10 { expect numbers[1] != 1 }
+}
+
+test "an old template that spells out every severity and outcome of a line still gets it" (
+  format: Format,
+  picks: u16,
+) {
+  line = format.line(10)
+  saved = old_template(line, picks)
+  for word in ["ALERT", "INFO", "WARN", "ERR", "failed"] {
+    if saved.find_all_bytes(word).size != line.find_all_bytes(word).size { return }
+  }
+
+  expect Catalog.of([notation.read(saved)]).best(tokens.split(line)) == 1
 }

@@ -2,7 +2,7 @@
 import ./escapes
 import ./kinds { Kind }
 import ./templates { Part, Piece, Template }
-import ./tokens { Rules }
+import ./tokens { Rules, Token }
 
 pub table Mistake  | message: Str {
   bad_escape       | "a backslash doesn't begin an escape"
@@ -36,9 +36,12 @@ pub fn read(text: [u8]) -> Template {
   read_by(text, :current) catch :slot_inside_word { read_by(text, :former) }
 }
 
-// Returns the template as the former rules split it, or none if they couldn't have made it.
+// Returns the template as the former rules split it, if they could have made it from other pieces.
 pub fn former_reading(template: Template) -> Template? {
-  read_by(write(template), :former) catch _ { none }
+  words = template.pieces.map(piece => Token { gap: piece.gap, text: sample_text(piece.part) })
+  if not tokens.may_split_otherwise(words) { return none }
+  former = read_by(write(template), :former) catch _ { return none }
+  if former == template { none } else { former }
 }
 
 // Puts a word in place of each slot, and splits the result just as a log's line would be.
@@ -74,6 +77,14 @@ fn read_by(text: [u8], rules: Rules) -> Template {
 }
 
 const stand_in = "x"
+
+fn sample_text(part: Part) -> [u8] {
+  match part {
+    :fixed(text) => text
+    :joining_slash => "/".bytes
+    :slot(_) => stand_in.bytes
+  }
+}
 
 // Finds the first < that isn't escaped.
 fn find_slot(text: [u8]) -> Size? {

@@ -27,8 +27,15 @@ pub fn write(catalog: Catalog, log: [u8], numbers: [Size]) -> List<u8> {
   var file = concat([header, "\n"])
   for at, line in tokens.lines(log) {
     number = numbers[at]
-    brackets: Brackets = if catalog.former_reading(number) is none { :square } else { :curly }
-    add_record(edit file, number, catalog.template(number).extract(tokens.split(line)), brackets)
+    template = catalog.template(number)
+    words = tokens.split(line)
+    if tokens.may_split_otherwise(words) and not template.fits(words) {
+      variations = catalog.former_reading(number).extract(tokens.split(line, :former))
+      add_record(edit file, number, variations, :square)
+    } else {
+      brackets: Brackets = if catalog.has_two_readings(number) { :curly } else { :square }
+      add_record(edit file, number, template.extract(words), brackets)
+    }
   }
 
   file.extend("{footer(log)}\n")
@@ -98,11 +105,7 @@ fn rebuild_line(catalog: Catalog, record: [u8]) -> List<u8> {
   if not catalog.has(number) { fail Flaw.no_template }
   is_curly = fields.any(field => field.starts_with(Brackets.curly.open))
   brackets: Brackets = if is_curly { :curly } else { :square }
-  template = if not is_curly and catalog.former_reading(number) is some(former) {
-    former
-  } else {
-    catalog.template(number)
-  }
+  template = if is_curly { catalog.template(number) } else { catalog.former_reading(number) }
 
   var variations = List<Variation>(), next = 1
   for at, piece in template.pieces {

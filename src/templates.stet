@@ -30,6 +30,28 @@ pub fn Template.fits(self, line: [Token]) -> Bool {
   @pieces.size == line.size and every at in 0..line.size { @pieces[at].part.accepts(line[at]) }
 }
 
+// Says whether a template of the former rules fits the line as they split it, and spells out its
+// severity. A slot may then hold part of a colour code, but never of a severity or an outcome.
+pub fn Template.fits_by_former_rules(self, line: [Token]) -> Bool {
+  if not tokens.may_split_otherwise(line) { return false }
+  text = tokens.join(line)
+  former = tokens.split(text, :former)
+  if not @fits(former) { return false }
+
+  // Both rules leave out the same spacing, so the other bytes line up.
+  var is_in_slot = List<Bool>(), offset = 0
+  for at, token in former {
+    is_in_slot.grow_by(token.text.size, @pieces[at].part is :slot(_))
+  }
+
+  for token in line {
+    if kinds.is_status(token.text) and is_in_slot[offset] { return false }
+    offset += token.text.size
+  }
+
+  line.any(token => tokens.is_severity(token.text))
+}
+
 // Counts the characters in the fixed words and marks. Spacing doesn't count.
 pub fn Template.fixed_size(self) -> Int {
   @pieces.sum(piece => match piece.part {

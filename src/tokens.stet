@@ -24,11 +24,6 @@ const capitals = ascii_set_where(byte => byte is 'A'..='Z')
 const colour_start = "\u{1b}["
 const colour_parameters = ascii_set("0123456789;")
 
-const severities: List<Text> = [
-  "TRACE", "DEBUG", "INFO", "NOTICE", "WARN", "WARNING", "ERR", "ERROR", "CRIT", "CRITICAL",
-  "ALERT", "FATAL", "PANIC", "SEVERE",
-]
-
 pub spec fn joined(tokens: [Token]) -> [u8] { tokens.flat_map(token => token.gap + token.text) }
 
 // Each line keeps its line feed, which the last one may lack.
@@ -88,8 +83,26 @@ pub fn is_word(text: [u8]) -> Bool {
     and not text.starts_with(colour_start)
 }
 
-pub fn is_severity(text: [u8]) -> Bool {
-  text.first() is some(first) and capitals.has(first) and severities.any(name => name.bytes == text)
+pub table is_severity(text: [u8]) -> Bool {
+  "TRACE" or "DEBUG" or "INFO" or "NOTICE" or "WARN" or "WARNING" or "ERR" or "ERROR" => true
+  "CRIT" or "CRITICAL" or "ALERT" or "FATAL" or "PANIC" or "SEVERE" => true
+  else => false
+}
+
+// Says whether the line has a colour code or seems to have a joined severity. If not, both rules
+// split it alike.
+pub fn may_split_otherwise(line: [Token]) -> Bool {
+  for at, token in line {
+    if token.text.starts_with(colour_start) { return true }
+    if not is_severity(token.text) { continue }
+    if line.get(at - 1)?.text == ".".bytes { return true }
+    if line[at + 1..] is [next, after, ..] and starts_with_joint(next.text) {
+      // "INFO: text" is too common to pay for a second look.
+      if next.text != ":".bytes or after.gap.is_empty() { return true }
+    }
+  }
+
+  false
 }
 
 pub fn is_url(word: [u8]) -> Bool { word.contains("://") }
@@ -110,8 +123,8 @@ fn measure(rest: [u8], rules: Rules) -> Sizes {
 
   first = rest.first() else return Sizes { token: 0 }
   if separators.has(first) { return Sizes { token: 1 } }
-  if rules == :current and (colour_size(rest) else joined_severity_size(rest)) is some(token) {
-    return Sizes { token }
+  if rules == :current and (first == colour_start[0] or capitals.has(first)) {
+    if (colour_size(rest) else joined_severity_size(rest)) is some(token) { return Sizes { token } }
   }
 
   var end = rest.find_in_or_end(word_ends)
@@ -122,7 +135,9 @@ fn measure(rest: [u8], rules: Rules) -> Sizes {
   }
 
   // The word has stopped at a colour code's bracket, one byte too late.
-  if rules == :current and end > 0 and colour_size(rest[end - 1..]) is not none { end -= 1 }
+  if rules == :current and rest.get(end) == '[' and colour_size(rest[end - 1..]) is not none {
+    end -= 1
+  }
 
   var word = rest[..end].trim_end_chars(stops)
   if word.is_empty() { return Sizes { token: end } }
@@ -143,7 +158,7 @@ fn measure(rest: [u8], rules: Rules) -> Sizes {
 fn without_ending(word: [u8], rules: Rules) -> [u8] {
   claim result.size <= word.size
 
-  if rules == :former { return word }
+  if rules == :former or word.last() is not some('A'..='Z') { return word }
   var head = word
   while head.cut_last('.') is (before, some(name)) and is_severity(name) {
     head = before.trim_end_chars(stops)
