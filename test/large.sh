@@ -36,3 +36,17 @@ check long 1
 # Each line stands out in another column, so grouping them divides as deeply as it can.
 awk 'BEGIN { for (i = 0; i < 300; i++) { for (j = 0; j < 300; j++) printf "%s ", (i == j ? "y" : "n"); print "" } }' > deep
 check deep 300
+
+# 200,000 lines of one message, with two severities that are each written in four ways.
+awk 'BEGIN {
+  split("%s:web:10.0.0.1 shop.%s: [%s/Worker-1] \033[1;31m%s\033[0m", ways, " ")
+  for (i = 0; i < 200000; i++) printf ways[i % 4 + 1] " ping took %dms\n", (i % 3 ? "INFO" : "ERROR"), i
+}' > severities
+check severities 8
+
+# Each line is one run of 100,000 severities or colour codes.
+awk 'BEGIN {
+  split(".ERR !.ERR: ERR/ \033[0ma", links, " ")
+  for (i = 1; i <= 4; i++) { for (j = 0; j < 100000; j++) printf "%s", links[i]; print "" }
+}' > chains
+check chains 4
