@@ -37,9 +37,16 @@ A line is split into words and punctuation. It fits a template if each of those 
 
 The types of slot are `int`, `number`, `quantity` (12ms), `hex`, `uuid`, `ip`, `date`, `time`, `timestamp`, `month`, `weekday`, `url`, `path`, `email`, `value` (any of those, or another word with a digit) and `word`.
 
-You can add a template by hand, with the next number. Don't change or remove one, since records depend on it. Both files escape with `\\`, `\t`, `\r`, `\n`, `\s` (a space), `\<` and `\xHH`. In a record, a field such as `[3]\s\s` gives the spacing after the third word or mark, where that isn't the template's.
+The severities are TRACE, DEBUG, INFO, NOTICE, WARN, WARNING, ERR, ERROR, CRIT, CRITICAL, ALERT, FATAL, PANIC and SEVERE, in capitals. One is a word of its own, which no slot holds, when it:
+- stands alone, or next to a colour code. A colour code (the escape byte, `[`, any digits and semicolons, `m`) is one mark, wherever it stands.
+- begins a word and `:` or `/` follows, as in `ERROR:api:GET` or `[ERROR/Worker-2]`.
+- ends a word after `.`, as in `shop.ERROR:`, unless that word is a path or a URL.
 
-The log is held in memory. A million typical lines (66 MB) take about 6 seconds and 250 MB. A log in which no two lines are alike takes some 60 times its size.
+The joining character is a mark, and the rest of the word can still vary, as in `INFO:web:<ip>`. **Other spellings, such as `daemon.err`, `E0106` or `app:ERROR:db`, may still fall in a slot,** and then an error can share a template with a healthy line.
+
+You can add a template by hand, with the next number. Don't change or remove one, since records depend on it. Both files escape with `\\`, `\t`, `\r`, `\n`, `\s` (a space), `\<` and `\xHH`. In a record, a field such as `[3]\s\s` gives the spacing after the third word or mark, where that isn't the template's. Earlier versions didn't split off joined severities or colour codes. In a template that they could have saved, `[3]` still counts as they did, and `{3}` counts as above.
+
+The log is held in memory. A million typical lines (66 MB) take about 6 seconds and 250 MB. Joined severities can double the time. A log in which no two lines are alike takes some 60 times its size.
 
 ## What's proved and what's tested
 Proved, for every run that finishes:
@@ -52,4 +59,4 @@ Proved, for every run that finishes:
 
 Checked on every run: before anything is saved, the catalog is read back and the whole log is rebuilt from the records. `rebuild` prints nothing unless its result has the original's checksum.
 
-Only tested: how lines are grouped and slots are typed, which templates are reported as new, the refusal to overwrite other files, and what happens in a crash or when runs overlap.
+Only tested: how lines are grouped and slots are typed, that severities stay out of slots, that files from earlier versions still rebuild and their templates keep their lines, which templates are reported as new, the refusal to overwrite other files, and what happens in a crash or when runs overlap.
