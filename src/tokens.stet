@@ -34,6 +34,7 @@ pub fn split(line: [u8], rules: Rules = :current) -> List<Token> {
   claim joined(result) == line
 
   var tokens = List<Token>(), at = 0, word_end = 0
+  tokens.reserve(24)  // Most lines then need just one allocation.
   loop {
     invariant 0 <= at <= line.size and joined(tokens) == line[..at]
 
