@@ -65,3 +65,47 @@ test "old records rebuild their log, however the catalog has grown" (lines: List
   expect rebuild(learned.catalog, old_records) == old_log.bytes
   expect rebuild(learned.catalog, learned.records) == later
 }
+
+// One log with every mark, type of slot and way to write a severity, and the files that were saved
+// for it under each of the rules. Each message comes twice, the second time with other spacing, so
+// that the records count its pieces. Users have files like these, so never update them.
+const saved_log: [u8] = embed "saved/log"
+const former_catalog: [u8] = embed "saved/former.catalog"
+const former_records: [u8] = embed "saved/former.records"
+const current_catalog: [u8] = embed "saved/current.catalog"
+const current_records: [u8] = embed "saved/current.records"
+
+test "files that were saved under either rules rebuild their log, however the catalog has grown" (
+  lines: List<List<Scrap>>,
+  is_former: Bool,
+) {
+  catalog = if is_former { former_catalog } else { current_catalog }
+  record_file = if is_former { former_records } else { current_records }
+  grown = learn(log_of(lines), catalog).catalog
+  expect grown.starts_with(catalog[..catalog.size - "end\n".size])
+  expect rebuild(catalog, record_file) == saved_log
+  expect rebuild(grown, record_file) == saved_log
+}
+
+test "a catalog of the current rules gives its log the same records again" {
+  learned = learn(saved_log, current_catalog)
+  expect learned.catalog == current_catalog
+  expect learned.records.utf8_lossy() == current_records.utf8_lossy()
+}
+
+fn numbers_in(record_file: [u8]) -> List<Int> {
+  record_file.lines().filter_map(record => record.cut('\t').0.parse_digits(10))
+}
+
+test "a catalog of the former rules keeps its lines, but for those whose severity it hid" {
+  hiding = [15, 17, 18, 19, 25, 27]
+  before = numbers_in(former_records)
+  learned = learn(saved_log, former_catalog)
+  after = numbers_in(learned.records)
+  expect before.size == 59 and after.size == 59
+  for at, number in before {
+    expect if hiding.has(number) { after[at] > 29 } else { after[at] == number }
+  }
+
+  expect rebuild(learned.catalog, learned.records) == saved_log
+}
