@@ -1,4 +1,5 @@
 // Splits a line into words and punctuation marks, and keeps the spacing between them.
+import ./former_rules
 
 // A word or a mark, and the spacing before it. A line's last token has no text: its gap is the
 // trailing spacing and the line ending. The slash in INFO/web is a mark, though / alone is a path.
@@ -33,10 +34,17 @@ pub fn split(line: [u8], rules: Rules = :current) -> List<Token> {
   // No byte is lost, added or moved.
   claim joined(result) == line
 
+  // The former rules stay as they were.
+  claim if rules == :former { result == former_rules.tokens_from(line, 0) }
+
   var tokens = List<Token>(), at = 0, word_end = 0
   tokens.reserve(24)  // Most lines then need just one allocation.
   loop {
     invariant 0 <= at <= line.size and joined(tokens) == line[..at]
+    invariant if rules == :former {
+      word_end <= at
+        and tokens + former_rules.tokens_from(line, at) == former_rules.tokens_from(line, 0)
+    }
 
     start = line.skip(at, blanks)
     rest = line[start..]
@@ -121,6 +129,9 @@ data Sizes { token: Size, with_ending: Size = 0 }
 // Measures the word or mark that `rest` begins with.
 fn measure(rest: [u8], rules: Rules) -> Sizes {
   claim result.token <= rest.size
+  claim if rules == :former {
+    result.token == former_rules.token_size(rest) and result.with_ending <= result.token
+  }
 
   first = rest.first() else return Sizes { token: 0 }
   if separators.has(first) { return Sizes { token: 1 } }
@@ -158,6 +169,7 @@ fn measure(rest: [u8], rules: Rules) -> Sizes {
 // Takes off each severity that ends a word after a dot, with the stops before it.
 fn without_ending(word: [u8], rules: Rules) -> [u8] {
   claim result.size <= word.size
+  claim if rules == :former { result == word }
 
   if rules == :former or word.last() is not some('A'..='Z') { return word }
   var head = word
@@ -196,6 +208,7 @@ fn colour_size(rest: [u8]) -> Size? {
 // Finds the colon in a word such as status:200 or :8080, but not in a time, a URL or an address.
 fn label_colon(word: [u8]) -> Size? {
   claim if result is some(colon) { colon < word.size }
+  claim result == former_rules.label_colon(word)
 
   if word.first() is some(first) and first.is_digit() { return none }
   colon = word.skip(0, label_bytes)
