@@ -3,11 +3,11 @@
 // never run: tokens.split is proved to agree with it.
 import ./tokens { Token }
 
-const blanks = ascii_set(" \t\r\n")
-const separators = ascii_set("=,;()[]\{}<>\"'|")
-const stops = ascii_set(".:!?")
-const word_ends = ascii_set(" \t\r\n=,;()[]\{}<>\"'|")
-const location_ends = ascii_set(" \t\r\n,;()[]\{}<>\"'|")
+pub const blanks = ascii_set(" \t\r\n")
+pub const separators = ascii_set("=,;()[]\{}<>\"'|")
+pub const stops = ascii_set(".:!?")
+pub const word_ends = ascii_set(" \t\r\n=,;()[]\{}<>\"'|")
+pub const location_ends = ascii_set(" \t\r\n,;()[]\{}<>\"'|")
 const label_bytes = ascii_set("abcdefghijklmnopqrstuvwxyzABCDEFGHIJKLMNOPQRSTUVWXYZ0123456789_-+.")
 
 pub spec fn tokens_from(line: [u8], at: Int) -> [Token] {

@@ -1,4 +1,5 @@
 // Splits a line into words and punctuation marks, and keeps the spacing between them.
+import ./current_rules
 import ./former_rules
 
 // A word or a mark, and the spacing before it. A line's last token has no text: its gap is the
@@ -34,16 +35,24 @@ pub fn split(line: [u8], rules: Rules = :current) -> List<Token> {
   // No byte is lost, added or moved.
   claim joined(result) == line
 
-  // The former rules stay as they were.
+  // Saved files depend on both rules, so they stay as they were.
   claim if rules == :former { result == former_rules.tokens_from(line, 0) }
+  claim if rules == :current { result == current_rules.tokens_from(line, 0, 0, false) }
 
   var tokens = List<Token>(), at = 0, word_end = 0
   tokens.reserve(24)  // Most lines then need just one allocation.
   loop {
     invariant 0 <= at <= line.size and joined(tokens) == line[..at]
+    invariant word_end <= line.size and every i in at..word_end { can_be_in_ending(line[i]) }
     invariant if rules == :former {
       word_end <= at
         and tokens + former_rules.tokens_from(line, at) == former_rules.tokens_from(line, 0)
+    }
+
+    invariant if rules == :current {
+      is_after_severity = tokens.last() is some(last) and current_rules.is_severity(last.text)
+      tokens + current_rules.tokens_from(line, at, word_end, is_after_severity)
+        == current_rules.tokens_from(line, 0, 0, false)
     }
 
     start = line.skip(at, blanks)
@@ -64,6 +73,7 @@ pub fn split(line: [u8], rules: Rules = :current) -> List<Token> {
       token
     }
 
+    prove (size == 0) == (start == line.size)
     end = start + size
     is_joining_slash = is_joint and rest[0] == '/'
     tokens.push(Token { gap: line[at..start], text: line[start..end], is_joining_slash })
@@ -126,11 +136,20 @@ fn starts_with_joint(rest: [u8]) -> Bool { rest.first() is some(':' | '/') }
 // measured just once, or a long chain of them would take quadratic time.
 data Sizes { token: Size, with_ending: Size = 0 }
 
+spec fn can_be_in_ending(byte: u8) -> Bool { stops.has(byte) or capitals.has(byte) }
+
 // Measures the word or mark that `rest` begins with.
 fn measure(rest: [u8], rules: Rules) -> Sizes {
-  claim result.token <= rest.size
+  claim result.token <= rest.size and result.with_ending <= rest.size
+  claim if rest.first() is some(first) and not blanks.has(first) { result.token > 0 }
+  claim every at in result.token..result.with_ending { can_be_in_ending(rest[at]) }
   claim if rules == :former {
     result.token == former_rules.token_size(rest) and result.with_ending <= result.token
+  }
+
+  claim if rules == :current {
+    result.token == current_rules.sizes(rest).0
+      and result.with_ending == current_rules.sizes(rest).1
   }
 
   first = rest.first() else return Sizes { token: 0 }
@@ -168,12 +187,17 @@ fn measure(rest: [u8], rules: Rules) -> Sizes {
 
 // Takes off each severity that ends a word after a dot, with the stops before it.
 fn without_ending(word: [u8], rules: Rules) -> [u8] {
-  claim result.size <= word.size
-  claim if rules == :former { result == word }
+  claim result.is_prefix_of(word)
+  claim every at in result.size..word.size { can_be_in_ending(word[at]) }
+  claim result == if rules == :former { word } else { current_rules.head_of(word) }
 
   if rules == :former or word.last() is not some('A'..='Z') { return word }
   var head = word
   while head.cut_last('.') is (before, some(name)) and is_severity(name) {
+    invariant current_rules.without_ending(head) == current_rules.without_ending(word)
+    invariant head.is_prefix_of(word)
+    invariant every at in head.size..word.size { can_be_in_ending(word[at]) }
+
     head = before.trim_end_chars(stops)
   }
 
