@@ -11,6 +11,11 @@ test "data becomes a typed slot, even in a line that's seen once" {
     == ["<month>  <int> <time> sshd[<int>]: key from <ip> took <quantity>"]
 }
 
+test "a path or a URL is a slot, though its query ends in =" {
+  expect found(["GET /a?t=YQ==", "GET /a?t=Yg==", "GET /b"]) == ["GET <path>"]
+  expect found(["see https://example.com/?q=."]) == ["see <url>."]
+}
+
 test "a slot's type covers all its values" {
   expect found(["load is 1", "load is 0.5"]) == ["load is <number>"]
   expect found(["read 1", "read /tmp"]) == ["read <value>"]
@@ -67,5 +72,152 @@ test "every line fits a proposal" (scraps: List<List<Scrap>>, saved_scraps: List
   proposals = propose(lines.map(line => line[..]), propose(earlier.map(line => line[..]), []))
   for line in lines {
     expect proposals.any(template => template.fits(tokens.split(line)))
+  }
+}
+
+// The rules of NOTES.md, on drawn logs. Each word has its types written out, narrowest first, so
+// that these tests don't ask the program what data is.
+table Word  | text: Str      | kinds: Str {
+  ann       | "ann"          | "word"
+  bob       | "bob"          | "word"
+  cy        | "cy"           | "word"
+  di        | "di"           | "word"
+  short_int | "12"           | "int number value word"
+  long_int  | "12345678"     | "int number hex value word"
+  fraction  | "0.5"          | "number value word"
+  hash      | "deadbeef"     | "hex value word"
+  month     | "Jan"          | "month value word"
+  path      | "/a"           | "path value word"
+  query     | "/a?t=YQ=="    | "path value word"
+  link      | "http://a/?t=" | "url value word"
+  name      | "ssh2"         | "value word"
+  outcome   | "failed"       | ""
+  comma     | ","            | ""
+}
+
+fn Word.is_data(self) -> Bool { @kinds.contains("value") }
+
+// The lines of a drawn log are one line with a few words changed, so that they often merge.
+type Base = List<Word> where 1 <= it.size <= 6
+type Edits = List<(u8, Word)> where it.size <= 2
+
+fn edited(base: Base, log: [Edits]) -> List<List<Word>> {
+  log.map(edits => {
+    var line: List<Word> = copy base
+    for (at, word) in edits { line[Int(at) % line.size] = word }
+    line
+  })
+}
+
+fn proposed(lines: [List<Word>], saved: [Template] = []) -> List<Template> {
+  texts = lines.map(line => line.map(word => word.text).join(" "))
+  propose(texts.map(text => text.bytes), saved)
+}
+
+// What a line or a template has at one position: a fixed word, or else data or a slot.
+data Evidence { text: Text?, kinds: List<Text> }
+
+fn evidence_in_line(line: [Word]) -> List<Evidence> {
+  line.map(word => Evidence {
+    text: if word.is_data() { none } else { word.text },
+    kinds: word.kinds.words().map(name => copy name),
+  })
+}
+
+fn evidence_in_template(template: Template) -> List<Evidence> {
+  template.pieces[..template.pieces.size - 1].map(piece => match piece.part {
+    :slot(:word) => Evidence { text: none, kinds: ["word"] }
+    :slot(:value) => Evidence { text: none, kinds: ["value", "word"] }
+    :slot(:int) => Evidence { text: none, kinds: ["int", "number", "value", "word"] }
+    :slot(kind) => Evidence { text: none, kinds: [kind.name, "value", "word"] }
+    :fixed(text) => {
+      word = Word.all.first_where(word => word.text.bytes == text) else panic("it was drawn")
+      Evidence { text: word.text, kinds: word.kinds.words().map(name => copy name) }
+    }
+    :joining_slash => panic("none was drawn")
+  })
+}
+
+fn covers(template: [Evidence], other: [Evidence]) -> Bool {
+  template.size == other.size and every at in 0..other.size {
+    if template[at].text is none {
+      other[at].kinds.has(template[at].kinds[0])
+    } else {
+      other[at].text == template[at].text
+    }
+  }
+}
+
+// Returns the one template for all of these, as it's written, if the rules allow one.
+fn plain_template(group: [List<Evidence>]) -> Text? {
+  var parts = List<Text>()
+  for at, first in group[0] {
+    if first.text is some(text) and group.all(each => each[at].text == text) {
+      parts.push(text)
+    } else {
+      kind = try first.kinds.first_where(kind => group.all(each => each[at].kinds.has(kind)))
+      parts.push("<{kind}>")
+    }
+  }
+
+  wordings = Set.of(group.map(each => each.map(seen => (seen.text, seen.kinds.has("value")))))
+  word_slots = parts.count(part => part == "<word>")
+  fixed_words = parts.count(part => part != "," and not part.starts_with("<"))
+  has_enough = word_slots == 0
+    or fixed_words > word_slots
+    or (fixed_words == word_slots and wordings.size >= 4)
+
+  written = parts.join(" ")
+  if has_enough and not written.contains("<word> <word>") { written } else { none }
+}
+
+// So data is always a slot, a word is one only if it varies, a slot has the narrowest type, there
+// are enough fixed words, and no two word slots are side by side.
+fn expect_grouped_by_rules(lines: [List<Word>], saved: [Template] = []) {
+  proposals = proposed(lines, saved)
+  written = proposals.map(template => notation.write(template).utf8_lossy())
+  evidence = lines.map(line => evidence_in_line(line))
+    + saved.map(template => evidence_in_template(template))
+
+  // Each proposal is what the rules make of all that it covers.
+  for at, template in proposals {
+    own = evidence_in_template(template)
+    expect not own.any(seen => seen.text is not none and seen.kinds.has("value"))
+    expect plain_template(evidence.filter(other => covers(own, other))) == written[at]
+  }
+
+  // Lines that may all share one template do.
+  if not lines.is_empty() and plain_template(evidence) is some(whole) { expect written == [whole] }
+}
+
+test "a drawn log is grouped by the rules" (base: Base, log: List<Edits>) {
+  expect_grouped_by_rules(edited(base, log))
+}
+
+test "a drawn log is grouped by the rules, with saved templates as evidence" (
+  base: Base,
+  earlier: List<Edits>,
+  later: List<Edits>,
+) {
+  expect_grouped_by_rules(edited(base, later), proposed(edited(base, earlier)))
+}
+
+// Drawn logs seldom land just on a threshold, so this tries each set of eight lines.
+test "every small log is grouped by the rules" {
+  layout = each("1_2_3", "1_2_3_", "1_2,3", "_1_2_3_", "12___3", "_1,2_3")
+  for picks in 1..256 {
+    var lines = List<List<Word>>()
+    for bits in 0..8 {
+      if ((picks >> bits) & 1) == 0 { continue }
+      lines.push(layout.bytes.map(place => match place {
+        '1' => [Word.ann, :bob][bits % 2]
+        '2' => [Word.ann, :bob][bits / 2 % 2]
+        '3' => [Word.ann, :short_int][bits / 4]
+        ',' => :comma
+        else => :cy
+      }))
+    }
+
+    expect_grouped_by_rules(lines)
   }
 }

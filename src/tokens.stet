@@ -94,10 +94,11 @@ pub fn join(tokens: [Token]) -> List<u8> {
   line
 }
 
-// Says whether a token's text is a word, and not a mark or the end of the line.
+// Says whether a token's text is a word, and not a mark or the end of the line. A path or a URL
+// may end in a separator, as /find?q= does, but only a mark begins with one.
 pub fn is_word(text: [u8]) -> Bool {
   text.last() is some(last)
-    and not separators.has(last)
+    and not separators.has(text[0])
     and not stops.has(last)
     and not text.starts_with(colour_start)
 }
