@@ -13,7 +13,7 @@
 7. Lines that differ in a severity never share a template, if it's written in one of the ways that README.md lists.
 
 ## Other rules
-- Fixed text is counted in characters, with punctuation and without spacing.
+- Fixed text is counted in characters, with punctuation and without spacing. In a word that isn't UTF-8, each byte is a character.
 - Only a line feed ends a line, so each line of a stack trace is a message of its own.
 - A word that looks like data (any type but `word`) is always a slot, even if it never varies, so that a new date doesn't make every message new. That includes names such as `ssh2`.
 - A slot gets the narrowest type that accepts all its values.

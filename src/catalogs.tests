@@ -1,5 +1,7 @@
-import ./samples { catalog_of }
-import ./tokens
+import ./kinds { Kind }
+import ./samples { Format, catalog_of }
+import ./templates { Part, Piece }
+import ./tokens { Rules }
 
 test "the template with the most fixed text wins, wherever it stands" {
   line = tokens.split("user root left\n")
@@ -10,6 +12,11 @@ test "the template with the most fixed text wins, wherever it stands" {
 test "one long word outweighs two short ones, and spacing weighs nothing" {
   catalog = catalog_of(["a      b <word>", "<word> <word> lengthy"])
   expect catalog.best(tokens.split("a b lengthy\n")) == 2
+}
+
+test "a pound sign in Latin-1 is fixed text too" {
+  line = concat(["paid 5 ", [0xa3]])
+  expect catalog_of(["paid <int> <word>", `paid <int> \xa3`]).best(tokens.split(line)) == 2
 }
 
 test "a tie goes to the lower number" {
@@ -55,6 +62,61 @@ test "matches trying every template in turn" (words: [Word; 3], choices: List<[C
 
   line = words.map(word => word.text).join(" ")
   expect catalog_of(texts.map(text => text[..])).best(tokens.split(line)) == expected
+}
+
+// How a rival template treats one token of the line. Most of these fit.
+type Treatment = spelled | still_spelled | accepting_slot(u8) | any_slot(Kind)
+data Rival { rules: Rules, treatments: List<Treatment> }
+type Rivals = List<Rival> where it.size <= 6
+
+// Returns the template's text, and how many characters of the line it spells out.
+fn Rival.written_for(self, line: [u8]) -> (List<u8>, Int) {
+  var pieces = List<Piece>(), fixed = 0
+  for at, token in tokens.split(line, @rules) {
+    accepting = Kind.all.filter(kind => Part.slot(kind).accepts(token))
+    part: Part = match @treatments.get(at) else :spelled {
+      :accepting_slot(pick) if not accepting.is_empty() => :slot(accepting[pick % accepting.size])
+      :any_slot(kind) if not accepting.is_empty() => :slot(kind)
+      else => Part.fixed_as(token)
+    }
+
+    // Only é takes two bytes, and it's one character.
+    if part is not :slot(_) {
+      fixed += token.text.size - token.text.find_all_bytes("é").size
+    }
+
+    pieces.push(Piece { gap: token.gap, part })
+  }
+
+  (notation.write(Template { pieces }), fixed)
+}
+
+test "matches trying every template in turn, for any severity, slot and rules" (
+  format: Format,
+  rivals: Rivals,
+) {
+  line = format.line(10).replace([0xff, 0], "")  // The next test has words that aren't UTF-8.
+  var catalog = Catalog.new(), expected: Size? = none, most_fixed = -1
+  for rival in rivals {
+    (text, fixed) = rival.written_for(line)
+    catalog.add(notation.read(text))
+    number = catalog.templates.size
+    if catalog.fits(number, tokens.split(line)) and fixed > most_fixed {
+      (expected, most_fixed) = (number, fixed)
+    }
+  }
+
+  expect catalog.best(tokens.split(line)) == expected
+}
+
+test "a word that's spelled out beats a slot, whatever its encoding" (word: List<u8>) {
+  line = concat(["paid ", word, "\n"])
+  [first, second, last] = tokens.split(line) else return
+  if not Part.slot(:word).accepts(second) or last.gap != "\n".bytes { return }
+
+  pieces = [first, second, last].map(token => Piece { gap: token.gap, part: Part.fixed_as(token) })
+  catalog = Catalog.of([notation.read("paid <word>"), Template { pieces }])
+  expect catalog.best(tokens.split(line)) == 2
 }
 
 test "a slash that joins a severity is a mark, and one that stands alone is a path" {

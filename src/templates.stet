@@ -55,10 +55,19 @@ pub fn Template.fits_by_former_rules(self, line: [Token]) -> Bool {
 // Counts the characters in the fixed words and marks. Spacing doesn't count.
 pub fn Template.fixed_size(self) -> Int {
   @pieces.sum(piece => match piece.part {
-    :fixed(text) => text.count(byte => byte is not 0x80..=0xbf)  // These continue a character.
+    :fixed(text) => character_count(text)
     :joining_slash => 1
     :slot(_) => 0
   })
+}
+
+// In a word that isn't UTF-8, each byte counts as a character.
+fn character_count(text: [u8]) -> Size {
+  // A word that's spelled out always counts for more than a slot.
+  claim min(text.size, 1) <= result <= text.size
+
+  if text.is_ascii() { return text.size }
+  text.utf8()?.char_count() else text.size
 }
 
 // Returns a variation for each piece. The template has to fit the line.

@@ -28,3 +28,8 @@ test "a slot can't be filled without a value" {
 }
 
 test "fixed text is counted in characters, without spacing" { expect weight().fixed_size() == 8 }
+
+test "in a word that isn't UTF-8, each byte is a character" {
+  latin1 = Piece { gap: [], part: :fixed([0xb0, 'C', 0xe9]) }
+  expect Template { pieces: [latin1] }.fixed_size() == 3
+}
