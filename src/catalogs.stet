@@ -1,7 +1,7 @@
 // The numbered templates, and the choice of one for a line.
 import ./index { Index }
 import ./notation
-import ./templates { Template }
+import ./templates { Template, fixed_text }
 import ./tokens { Token }
 
 // The first template has the number 1.
@@ -13,8 +13,43 @@ pub type Catalog {
   // A template never loses its number, and its text never changes.
   claim every method { extends(@templates, old @templates) }
 
+  // The former readings are never stale, and the index has both readings of every template.
+  claim every at, template in @templates {
+    @former_readings.get(at + 1) == notation.former_reading(template)
+      and @index.holds(template, at + 1)
+  }
+  claim every number, former in @former_readings {
+    1 <= number <= @templates.size and @index.holds(former, number)
+  }
+
 pub spec fn extends(later: [Template], earlier: [Template]) -> Bool {
   earlier.size <= later.size and every at in 0..earlier.size { later[at] == earlier[at] }
+}
+
+// A template that was saved under the former rules keeps its lines, if it spells out their
+// severity.
+pub spec fn fits(template: Template, line: [Token]) -> Bool {
+  opaque
+  former = notation.former_reading(template) else template
+  (template.fits(line) returns _ and template.fits(line))
+    or (former.fits_by_former_rules(line) returns _ and former.fits_by_former_rules(line))
+}
+
+pub spec fn none_fits(templates: [Template], line: [Token]) -> Bool {
+  every template in templates { not fits(template, line) }
+}
+
+// Of all the templates that fit, the one with the most fixed text wins, and then the lowest number.
+pub spec fn wins(number: Int, templates: [Template], line: [Token]) -> Bool {
+  opaque
+  1 <= number <= templates.size
+    and fits(templates[number - 1], line)
+    and every at, rival in templates {
+      most = fixed_text(templates[number - 1])
+      if fits(rival, line) {
+        fixed_text(rival) < most or (fixed_text(rival) == most and number <= at + 1)
+      }
+    }
 }
 
 pub fn Catalog.new() -> Catalog {
@@ -57,15 +92,20 @@ pub fn Catalog.has_two_readings(self, number: Int) -> Bool { @former_readings.ha
 
 pub fn Catalog.has(self, number: Int) -> Bool { 1 <= number <= @templates.size }
 
-// A template that was saved under the former rules keeps its lines, if it spells out their
-// severity.
 pub fn Catalog.fits(self, number: Int, line: [Token]) -> Bool {
+  require @has(number)
+  claim result == fits(@templates[number - 1], line)
+
   @template(number).fits(line) or @former_reading(number).fits_by_former_rules(line)
 }
 
 // Returns the number of the line's template, or none if no template fits.
 pub fn Catalog.best(self, line: [Token]) -> Size? {
-  claim if result is some(number) { @has(number) and @fits(number, line) }
+  claim if result is some(number) {
+    wins(number, @templates, line)
+  } else {
+    none_fits(@templates, line)
+  }
 
   var numbers = @index.find(line)
   if tokens.may_split_otherwise(line) {
@@ -78,20 +118,17 @@ pub fn Catalog.best(self, line: [Token]) -> Size? {
 
 fn Catalog.best_among(self, numbers: [Size], line: [Token]) -> Size? {
   require every number in numbers { @has(number) }
-  claim (result is none) == not numbers.any(number => @fits(number, line))
-  claim if result is some(winner) { numbers.has(winner) and @fits(winner, line) }
-
-  // The most fixed text wins, and then the lowest number.
-  claim if result is some(winner) {
-    every rival in numbers {
-      if @fits(rival, line) {
-        @template(rival).fixed_size() < @template(winner).fixed_size()
-          or (@template(rival).fixed_size() == @template(winner).fixed_size() and winner <= rival)
-      }
-    }
+  proved require every at, template in @templates {
+    if fits(template, line) { numbers.has(at + 1) }
   }
 
-  numbers
-    .filter(number => @fits(number, line))
-    .min_by(number => (-@template(number).fixed_size(), number))
+  claim if result is some(number) {
+    wins(number, @templates, line)
+  } else {
+    none_fits(@templates, line)
+  }
+
+  fitting = numbers.filter(number => @fits(number, line))
+  if fitting is [only] { return only }  // Most lines then need no text to be counted.
+  fitting.min_by(number => (-@template(number).fixed_size(), number))
 }

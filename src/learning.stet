@@ -7,8 +7,10 @@ import ./tokens
 pub fn learn(edit catalog: Catalog, lines: [[u8]]) -> List<Size> {
   claim catalogs.extends(catalog.templates, old catalog.templates)
   claim result.size == lines.size
+
+  // Each line gets the best of all the templates, saved or new.
   claim every at, number in result {
-    catalog.has(number) and catalog.fits(number, tokens.split(lines[at]))
+    catalogs.wins(number, catalog.templates, tokens.split(lines[at]))
   }
 
   add_templates(edit catalog, lines.filter(line => catalog.best(tokens.split(line)) is none))
@@ -33,5 +35,7 @@ fn add_templates(edit catalog: Catalog, unknown_lines: [[u8]]) {
 }
 
 fn number_for(catalog: Catalog, line: [u8]) -> Size {
+  claim catalogs.wins(result, catalog.templates, tokens.split(line))
+
   catalog.best(tokens.split(line)) else panic("a template was proposed for every unknown line")
 }

@@ -52,8 +52,23 @@ pub fn Template.fits_by_former_rules(self, line: [Token]) -> Bool {
   line.any(token => tokens.is_severity(token.text))
 }
 
-// Counts the characters in the fixed words and marks. Spacing doesn't count.
+// The number of characters in the fixed words and marks. Spacing doesn't count.
+pub spec fn fixed_text(template: Template) -> Int {
+  template.pieces.sum(piece => match piece.part {
+    :fixed(text) => characters(text)
+    :joining_slash => 1
+    :slot(_) => 0
+  })
+}
+
+// In a word that isn't UTF-8, each byte counts as a character.
+spec fn characters(text: [u8]) -> Int {
+  if is_utf8(text) { text.char_count() } else { text.size }
+}
+
 pub fn Template.fixed_size(self) -> Int {
+  claim result == fixed_text(self)
+
   @pieces.sum(piece => match piece.part {
     :fixed(text) => character_count(text)
     :joining_slash => 1
@@ -61,12 +76,12 @@ pub fn Template.fixed_size(self) -> Int {
   })
 }
 
-// In a word that isn't UTF-8, each byte counts as a character.
 fn character_count(text: [u8]) -> Size {
+  claim result == characters(text)
+
   // A word that's spelled out always counts for more than a slot.
   claim min(text.size, 1) <= result <= text.size
 
-  if text.is_ascii() { return text.size }
   text.utf8()?.char_count() else text.size
 }
 
