@@ -4,7 +4,7 @@ import ./catalogs { Catalog }
 import ./damage { Damage }
 import ./learning
 import ./records
-import ./report
+import ./report { Changes }
 import ./tokens
 
 pub type Damaged = catalog(Damage) | records(Damage)
@@ -18,24 +18,56 @@ pub fn learn(log: [u8], saved: [u8]?) -> Learned {
     catalogs.extends(catalog_file.read(result.catalog), catalog_file.read(file))
   }
 
-  var catalog = if saved is some(file) { read_catalog(file) } else { Catalog.new() }
-  saved_count = catalog.templates.size
+  // The report is the one that `compare` gives.
+  claim if succeeds and saved is some(file) { result.report == compare(log, file) }
+
   lines = tokens.lines(log)
-  numbers = learning.learn(edit catalog, lines)
+  Survey { catalog, numbers, changes } =
+    survey(if saved is some(file) { read_catalog(file) } else { Catalog.new() }, lines)
   Learned {
     catalog: catalog_file.write(catalog.templates),
     records: records.write(catalog, log, numbers),
-    report: report.write(catalog, saved_count, lines, numbers),
+    report: report.write(changes, catalog, lines),
   }
 }
 
 // Returns the report that `learn` would give.
 pub fn compare(log: [u8], saved: [u8]) -> List<u8> {
-  var catalog = read_catalog(saved)
-  saved_count = catalog.templates.size
   lines = tokens.lines(log)
+  Survey { catalog, changes, .. } = survey(read_catalog(saved), lines)
+  report.write(changes, catalog, lines)
+}
+
+// The catalog with the log's new templates, and the number of each line's template.
+data Survey { catalog: Catalog, numbers: List<Size>, changes: Changes }
+
+fn survey(take saved: Catalog, lines: [[u8]]) -> Survey {
+  claim catalogs.extends(result.catalog.templates, old saved.templates)
+
+  // Each line gets the best of all the templates.
+  claim result.numbers.size == lines.size
+  claim every at, number in result.numbers {
+    catalogs.wins(number, result.catalog.templates, tokens.split(lines[at]))
+  }
+
+  // The new templates are those of the lines that no saved template fits, and no others.
+  claim every number: Size {
+    result.changes.new.has(number) == any at, line in lines {
+      result.numbers[at] == number and learning.is_unknown(line, old saved.templates)
+    }
+  }
+
+  // The templates that are gone are the saved ones that no line got, and no others.
+  claim every number: Size {
+    result.changes.gone.has(number)
+      == (1 <= number <= old saved.templates.size and not result.numbers.has(number))
+  }
+
+  saved_count = saved.templates.size
+  var catalog = saved
   numbers = learning.learn(edit catalog, lines)
-  report.write(catalog, saved_count, lines, numbers)
+  changes = Changes.of(saved_count, numbers)
+  Survey { catalog, numbers, changes }
 }
 
 pub fn rebuild(saved: [u8], record_file: [u8]) -> List<u8> {

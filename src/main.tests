@@ -3,6 +3,7 @@ import server/scenarios {
   CommandResult, check_all_or_nothing, check_concurrent, read_file, run_command, start_command,
   write_file,
 }
+import ./samples { Scrap, log_of }
 
 const monday = """
   Jan  4 09:00:01 sshd[311]: user ann logged in from 10.0.0.7
@@ -74,6 +75,17 @@ test "compare gives the same report, and leaves the catalog alone" with scenario
     catalog = read_file("catalog")
     expect run_command(compare_tuesday) == CommandResult { stdout: tuesday_report }
     expect read_file("catalog") == catalog
+  })
+}
+
+test "compare prints what learn then does, for any logs" (logs: [List<List<Scrap>>; 2])
+    with scenarios {
+  with_logs(() => {
+    write_file("monday", log_of(logs[0]))
+    write_file("tuesday", log_of(logs[1]))
+    succeed(learn_monday)
+    compared = run_command("compare tuesday --catalog catalog")
+    expect compared.exit_code == 0 and run_command(learn_tuesday) == compared
   })
 }
 

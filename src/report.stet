@@ -3,15 +3,35 @@ import ./catalogs { Catalog }
 import ./escapes
 import ./notation
 
+// What a log showed of the templates, by their numbers.
+pub data Changes { new: Map<Size, Sightings>, gone: List<Int>, seen_again: Int }
+
+// `first` is the position of a template's first line.
+pub data Sightings { first: Size, count: Size = 0 }
+
 // The catalog had `saved_count` templates before this log. `numbers` has each line's template.
-pub fn write(catalog: Catalog, saved_count: Size, lines: [[u8]], numbers: [Size]) -> List<u8> {
-  var out = List<u8>(), new = Map<Size, Sightings>()
-  for at, number in numbers {
-    if number > saved_count {
-      new.get_or_insert(number, Sightings { first: at }).count += 1
-    }
+pub fn Changes.of(saved_count: Size, numbers: [Size]) -> Changes {
+  // A template is new exactly if it wasn't saved before, and a line got it.
+  claim every number: Size {
+    result.new.has(number) == (number > saved_count and numbers.has(number))
   }
 
+  claim every number, sightings in result.new {
+    numbers.find(number) == sightings.first and numbers.count_of(number) == sightings.count
+  }
+
+  // A template is gone exactly if it was saved before, and no line got it.
+  claim every number: Size {
+    result.gone.has(number) == (1 <= number <= saved_count and not numbers.has(number))
+  }
+
+  gone = gone_numbers(saved_count, numbers)
+  Changes { new: new_sightings(saved_count, numbers), gone, seen_again: saved_count - gone.size }
+}
+
+pub fn write(changes: Changes, catalog: Catalog, lines: [[u8]]) -> List<u8> {
+  Changes { new, gone, seen_again } = changes
+  var out = List<u8>()
   for number in new.keys().sorted() {
     Sightings { first, count } = new[number]
     out.extend("new {number} ({count.with_noun("line", "lines")}): ")
@@ -21,7 +41,6 @@ pub fn write(catalog: Catalog, saved_count: Size, lines: [[u8]], numbers: [Size]
     out.push('\n')
   }
 
-  gone = gone_numbers(saved_count, numbers)
   for number in gone {
     out.extend("gone {number}: ")
     out.append(notation.write(catalog.template(number)))
@@ -29,19 +48,30 @@ pub fn write(catalog: Catalog, saved_count: Size, lines: [[u8]], numbers: [Size]
   }
 
   out.extend("{lines.size.with_noun("line", "lines")}. ")
-  out.extend("Templates: {new.size} new, {saved_count - gone.size} seen again, {gone.size} gone.\n")
+  out.extend("Templates: {new.size} new, {seen_again} seen again, {gone.size} gone.\n")
   out
 }
 
-// `first` is the position of a template's first line.
-data Sightings { first: Size, count: Size = 0 }
+fn new_sightings(saved_count: Size, numbers: [Size]) -> Map<Size, Sightings> {
+  var new = Map<Size, Sightings>()
+  for at, number in numbers {
+    invariant every each: Size {
+      new.has(each) == (each > saved_count and numbers[..at].has(each))
+    }
 
-fn gone_numbers(saved_count: Size, numbers: [Size]) -> List<Int> {
-  // A template is gone exactly if it was saved before, and no line got it.
-  claim every number: Size {
-    result.has(number) == (1 <= number <= saved_count and not numbers.has(number))
+    invariant every each, sightings in new {
+      numbers.find(each) == sightings.first and numbers[..at].count_of(each) == sightings.count
+    }
+
+    if number > saved_count {
+      new.get_or_insert(number, Sightings { first: at }).count += 1
+    }
   }
 
+  new
+}
+
+fn gone_numbers(saved_count: Size, numbers: [Size]) -> List<Int> {
   seen = Set.of(numbers)
   var gone = List<Int>()
   for number in 1..saved_count + 1 {
