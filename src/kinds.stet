@@ -27,6 +27,10 @@ pub type Kinds { bits: u32 = 0 }
 
 // Returns the kinds of slot that accept a token. No slot accepts a mark or a status word.
 pub fn Kinds.accepting(text: [u8]) -> Kinds {
+  claim if tokens.is_severity(text) {
+    every kind: Kind { not result.has(kind) }
+  }
+
   var kinds = Kinds {}
   if not tokens.is_word(text) or is_status(text) { return kinds }
 
@@ -105,7 +109,9 @@ const statuses = word_set("""
 
 fn word_set(words: Str) -> Set<List<u8>> { Set.of(words.words().map(word => copy word.bytes)) }
 
-pub fn is_status(text: [u8]) -> Bool { statuses.has(text.lower_ascii()) }
+pub fn is_status(text: [u8]) -> Bool {
+  tokens.is_severity(text) or statuses.has(text.lower_ascii())
+}
 
 fn is_digits(text: [u8]) -> Bool { not text.is_empty() and text.skip(0, digits) == text.size }
 

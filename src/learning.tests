@@ -75,6 +75,41 @@ fn old_template(line: [u8], picks: u16) -> List<u8> {
   notation.write(Template { pieces })
 }
 
+// What stands in one place of a line. There are few, so that lines often differ in just one.
+table Filler | text: Str | is_severity: Bool {
+  alert      | "ALERT"   | true
+  fatal      | "FATAL"   | true
+  notice     | "NOTICE"  | true
+  name       | "ann"     | false
+  near_miss  | "ALERTS"  | false
+}
+
+type Places = List<[Filler; 3]> where it.size <= 8
+
+fn line_with(formats: [Format; 3], fillers: [Filler; 3]) -> List<u8> {
+  [0, 1, 2].flat_map(at => formats[at].text(fillers[at].text)) + ['\n']
+}
+
+test "lines that differ in a severity at any place never share a template, old or new" (
+  formats: [Format; 3],
+  earlier: List<([Filler; 3], u16)>,
+  logs: [Places; 2],
+) {
+  var catalog = Catalog.new(), severities_of = Map<Size, List<Filler?>>()
+  for (fillers, picks) in earlier.first_items(3) {
+    catalog.add(notation.read(old_template(line_with(formats, fillers), picks)))
+  }
+
+  for log in logs {
+    rows = log + earlier.first_items(3).map(each => each.0)
+    lines = rows.map(fillers => line_with(formats, fillers))
+    for at, number in learn(edit catalog, lines.map(line => line[..])) {
+      severities = rows[at].map(filler => if filler.is_severity { some(filler) } else { none })
+      expect severities_of.get_or_insert(number, severities) == severities
+    }
+  }
+}
+
 test "an old template never gets a line whose severity it doesn't spell out" (
   format: Format,
   picks: u16,

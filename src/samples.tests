@@ -69,8 +69,10 @@ pub type Spelling =
 // A line with a place for a severity.
 pub data Format { before: List<Scrap>, spelling: Spelling, is_bracketed: Bool, after: List<Scrap> }
 
-pub fn Format.line(self, severity: Severity) -> List<u8> {
-  name = severities[severity]
+pub fn Format.line(self, severity: Severity) -> List<u8> { @text(severities[severity]) + ['\n'] }
+
+// Puts any word in the severity's place, and leaves out the line feed.
+pub fn Format.text(self, name: Str) -> List<u8> {
   written = match @spelling {
     :alone => concat([name])
     :before_colon(rest) => concat([name, ":", text_of(rest)])
@@ -84,5 +86,5 @@ pub fn Format.line(self, severity: Severity) -> List<u8> {
   }
 
   (open, close) = if @is_bracketed { ("[", "]") } else { (" ", " ") }
-  concat([text_of(@before), open, written, close, "the ping came back ", line_of(@after)])
+  concat([text_of(@before), open, written, close, "the ping came back ", text_of(@after)])
 }

@@ -137,3 +137,12 @@ pub proof fn fill_undoes_extract(template: Template, line: [u8], rules: Rules) {
   claim template.fill(template.extract(tokens.split(line, rules))) is some(rebuilt)
     and rebuilt == line
 }
+
+// Lines that fit one template word for word have the same severities, in the same places.
+pub proof fn severities_stay_apart(template: Template, line: [Token], other: [Token]) {
+  require template.fits(line), template.fits(other)
+
+  claim line.size == other.size and every at, token in line {
+    if tokens.is_severity(token.text) { other[at].text == token.text }
+  }
+}

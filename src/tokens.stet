@@ -28,12 +28,31 @@ const colour_parameters = ascii_set("0123456789;")
 
 pub spec fn joined(tokens: [Token]) -> [u8] { tokens.flat_map(token => token.gap + token.text) }
 
+// A severity begins the word before : or /, or ends it after a dot, and it isn't a path or a URL.
+pub spec fn has_joined_severity(word: [u8]) -> Bool {
+  starts_with_severity(word)
+    or (ends_with_severity(word) and not is_path(word) and not is_url(word))
+}
+
+spec fn starts_with_severity(word: [u8]) -> Bool {
+  any at, byte in word { byte is ':' | '/' and is_severity(word[..at]) }
+}
+
+spec fn ends_with_severity(word: [u8]) -> Bool {
+  any at, byte in word { byte == '.' and is_severity(word[at + 1..]) }
+}
+
 // Each line keeps its line feed, which the last one may lack.
 pub fn lines(log: [u8]) -> List<[u8]> { log.split_inclusive('\n') }
 
 pub fn split(line: [u8], rules: Rules = :current) -> List<Token> {
   // No byte is lost, added or moved.
   claim joined(result) == line
+
+  // A joined severity is never left inside a word, where a slot could hold it.
+  claim if rules == :current {
+    every token in result { not has_joined_severity(token.text) }
+  }
 
   // Saved files depend on both rules, so they stay as they were.
   claim if rules == :former { result == former_rules.tokens_from(line, 0) }
@@ -44,6 +63,10 @@ pub fn split(line: [u8], rules: Rules = :current) -> List<Token> {
   loop {
     invariant 0 <= at <= line.size and joined(tokens) == line[..at]
     invariant word_end <= line.size and every i in at..word_end { can_be_in_ending(line[i]) }
+    invariant if rules == :current {
+      every token in tokens { not has_joined_severity(token.text) }
+    }
+
     invariant if rules == :former {
       word_end <= at
         and tokens + former_rules.tokens_from(line, at) == former_rules.tokens_from(line, 0)
@@ -143,6 +166,7 @@ spec fn can_be_in_ending(byte: u8) -> Bool { stops.has(byte) or capitals.has(byt
 fn measure(rest: [u8], rules: Rules) -> Sizes {
   claim result.token <= rest.size and result.with_ending <= rest.size
   claim if rest.first() is some(first) and not blanks.has(first) { result.token > 0 }
+  claim if rules == :current { not has_joined_severity(rest[..result.token]) }
   claim every at in result.token..result.with_ending { can_be_in_ending(rest[at]) }
   claim if rules == :former {
     result.token == former_rules.token_size(rest) and result.with_ending <= result.token
@@ -189,6 +213,7 @@ fn measure(rest: [u8], rules: Rules) -> Sizes {
 // Takes off each severity that ends a word after a dot, with the stops before it.
 fn without_ending(word: [u8], rules: Rules) -> [u8] {
   claim result.is_prefix_of(word)
+  claim if rules == :current and ends_with_severity(result) { is_path(result) or is_url(result) }
   claim every at in result.size..word.size { can_be_in_ending(word[at]) }
   claim result == if rules == :former { word } else { current_rules.head_of(word) }
 
@@ -208,6 +233,7 @@ fn without_ending(word: [u8], rules: Rules) -> [u8] {
 // An ending has only severities and stops. The dot before each severity is a mark by itself.
 fn ending_token_size(rest: [u8]) -> Size {
   claim result <= rest.size
+  claim not has_joined_severity(rest[..result])
 
   stops_size = rest.skip(0, stops)
   if stops_size == 0 { rest.skip(0, capitals) } else { max(stops_size - 1, 1) }
@@ -215,7 +241,11 @@ fn ending_token_size(rest: [u8]) -> Size {
 
 // Returns the size of the severity that `rest` begins with, if a colon or a slash follows it.
 fn joined_severity_size(rest: [u8]) -> Size? {
-  claim if result is some(size) { size <= rest.size }
+  claim if result is some(size) {
+    size <= rest.size and is_severity(rest[..size])
+  } else {
+    not starts_with_severity(rest)
+  }
 
   size = rest.skip(0, capitals)
   if starts_with_joint(rest[size..]) and is_severity(rest[..size]) { size } else { none }
@@ -223,7 +253,7 @@ fn joined_severity_size(rest: [u8]) -> Size? {
 
 // Returns the size of the colour code that `rest` begins with, if it has one.
 fn colour_size(rest: [u8]) -> Size? {
-  claim if result is some(size) { size <= rest.size }
+  claim if result is some(size) { size <= rest.size and not has_joined_severity(rest[..size]) }
 
   if not rest.starts_with(colour_start) { return none }
   end = rest.skip(colour_start.size, colour_parameters)
