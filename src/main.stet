@@ -30,6 +30,14 @@ fn learn(log_path: Path?, catalog_path: Path, records_path: Path) {
   // Old records still work with the new catalog, but not the other way around.
   claim before io.save_or_print(_, _) { io.update returned _ }
 
+  // The records only go where the latest check found nothing of value, and no other file is
+  // written.
+  claim before io.save_or_print(path, _) {
+    path is some(target) and last check_replaceable(target) returned _
+  }
+
+  claim never uses files except [files.read, io.update, io.save_or_print]
+
   if log_path is some(path) and io.is_same_file(path, records_path) { fail WouldOverwrite {} }
   check_replaceable(records_path)
   log = io.reader_or_stdin(log_path).read_all()

@@ -151,6 +151,28 @@ test "records don't replace the catalog that the same run creates" with scenario
   })
 }
 
+test "a slip on the command line changes no file" with scenarios {
+  (arguments, exit_code) = each(
+    ("learn tuesday --catalog tuesday --records r", 1),
+    ("learn tuesday --catalog monday.rec --records r", 1),
+    ("learn tuesday --catalog monday.rec --records catalog", 2),
+    ("learn tuesday --catalog catalog --records .", 2),
+    ("learn tuesday --catalog catalog", 2),
+    ("compare tuesday --catalog empty", 1),
+    ("learn tuesday --catalog empty --records r", 1),
+  )
+
+  names = ["monday", "tuesday", "catalog", "monday.rec", "empty", "r"]
+  with_logs(() => {
+    succeed(learn_monday)
+    write_file("empty", "")
+    before = names.map(name => read_file(name))
+    result = run_command(arguments)
+    expect result.exit_code == exit_code and result.stdout == ""
+    expect names.map(name => read_file(name)) == before
+  })
+}
+
 test "the wrong catalog prints no log" with scenarios {
   with_logs(() => {
     succeed(learn_monday)
