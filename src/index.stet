@@ -19,6 +19,7 @@ type Trie {
 // A template that was added, and the nodes that its pieces lead through.
 pub spec data Entry { template: Template, id: Int, route: [Int] }
 
+// The entries are only for proofs, and take no memory.
 pub type Index { trie: Trie, pub readonly entries: ProofOnly<List<Entry>> }
   claim every entry in @entries { leads_to(@trie, entry) }
 
@@ -38,7 +39,6 @@ pub fn Index.add(edit self, template: Template, id: Size) {
   var node: Size = 0
   spec var route: [Int] = [0]
   for at, piece in template.pieces {
-    invariant grows_into((old self).trie, @trie)
     invariant route.size == at + 1 and route[0] == 0 and route[at] == node
     invariant every i in 0..at {
       has_edge(@trie, route[i], template.pieces[i].part, route[i + 1])
@@ -92,9 +92,7 @@ inline fn Trie.follow(self, reached: [Size], token: Token, edit next: List<Size>
     }
 
     if text_id is some(id) and @fixed_edges.get((node, id)) is some(child) { next.push(child) }
-    spec before = next
     for done, (kind, child) in @nodes[node].slots {
-      invariant before.is_prefix_of(next)
       invariant every edge in @nodes[node].slots[..done] {
         if kinds.has(edge.0) { next.has(edge.1) }
       }

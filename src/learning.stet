@@ -2,7 +2,7 @@
 import ./catalogs { Catalog, extends, none_fits, wins }
 import ./discovery
 import ./templates { Template }
-import ./tokens
+import ./tokens { Token }
 
 // Returns the number of each line's template.
 pub fn learn(edit catalog: Catalog, lines: [[u8]]) -> List<Size> {
@@ -29,14 +29,16 @@ pub fn learn(edit catalog: Catalog, lines: [[u8]]) -> List<Size> {
 
   // This comes last, since a new template may also be the best one for a line that was known.
   numbers = lines.map(line => number_for(catalog, line))
-  prove every at, line in lines { wins(numbers[at], catalog.templates, tokens.split(line)) }
-  prove every number in saved.size + 1..catalog.templates.size + 1 {
+  spec all = catalog.templates
+  prove every at, line in lines { wins(numbers[at], all, tokens.split(line)) }
+
+  // A new template wins some unknown line, so it's the one that this line has just got.
+  prove every number in saved.size + 1..all.size + 1 {
     any at, line in lines { numbers[at] == number and is_unknown(line, saved) }
   } by {
-    if unknown_lines.first_where(line => wins(number, catalog.templates, tokens.split(line)))
-        is some(line) {
+    if unknown_lines.first_where(line => wins(number, all, tokens.split(line))) is some(line) {
       if lines.find(line) is some(at) {
-        only_one_wins(number, numbers[at], catalog.templates, tokens.split(line))
+        only_one_wins(number, numbers[at], all, tokens.split(line))
       }
     }
   }
@@ -76,6 +78,7 @@ fn add_templates(edit catalog: Catalog, unknown_lines: [[u8]]) {
   spec saved = catalog.templates
   spec var kept: [Int] = []
   for at, template in proposals.templates {
+    // `kept` has the positions of the proposals that have been added.
     invariant adds_in_order(catalog.templates, saved, proposals.templates, kept)
     invariant every each in kept {
       each < at and wins_some(each + 1, proposals.templates, unknown_lines)
@@ -141,17 +144,9 @@ proof fn keeps_its_line(
   require every line in lines { is_unknown(line, saved) }
   require wins_some(kept[i] + 1, proposals, lines)
   claim wins_some(saved.size + i + 1, all, lines)
-
-  prove every line in lines {
-    if wins(kept[i] + 1, proposals, tokens.split(line)) {
-      wins(saved.size + i + 1, all, tokens.split(line))
-    }
-  } by {
-    prove every at in saved.size..all.size { all[at] == proposals[kept[at - saved.size]] }
-  }
 }
 
-proof fn only_one_wins(a: Int, b: Int, templates: [Template], line: [tokens.Token]) {
+proof fn only_one_wins(a: Int, b: Int, templates: [Template], line: [Token]) {
   require wins(a, templates, line), wins(b, templates, line)
   claim a == b
 }

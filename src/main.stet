@@ -30,12 +30,12 @@ fn learn(log_path: Path?, catalog_path: Path, records_path: Path) {
   // Old records still work with the new catalog, but not the other way around.
   claim before io.save_or_print(_, _) { io.update returned _ }
 
-  // The records only go where the latest check found nothing of value, and no other file is
-  // written.
+  // The records only go where the latest check found nothing of value.
   claim before io.save_or_print(path, _) {
     path is some(target) and last check_replaceable(target) returned _
   }
 
+  // No other file is written.
   claim never uses files except [files.read, io.update, io.save_or_print]
 
   if log_path is some(path) and io.is_same_file(path, records_path) { fail WouldOverwrite {} }
