@@ -123,6 +123,7 @@ test "a slash that joins a severity is a mark, and one that stands alone is a pa
   catalog = catalog_of(["INFO/<int>", "INFO <path> <int>"])
   expect catalog.best(tokens.split("INFO/5")) == 1
   expect catalog.best(tokens.split("INFO / 5")) == 2
+  expect catalog_of(["INFO / <int>"]).best(tokens.split("INFO/5")) is none
   expect catalog_of(["INFO <word> <int>"]).best(tokens.split("INFO/5")) is none
 }
 

@@ -61,6 +61,10 @@ test "a host's name becomes a slot, though it varies less than the message" {
     == ["<word>: cache warmed", "<word>: disk full", "<word>: queue drained"]
 }
 
+test "proposals are in the order of their first lines, whatever their families" {
+  expect found(["cache warmed", "a=1", "disk full"]) == ["cache warmed", "a=<int>", "disk full"]
+}
+
 test "saved templates show what varies, and aren't proposed again" {
   expect found(["user bob left"], saved: ["user ann left", "all done"]) == ["user <word> left"]
   expect found(["took 1.5"], saved: ["took <int>"]) == ["took <number>"]

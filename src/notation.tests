@@ -59,3 +59,26 @@ fn expect_reads_back(line: [u8]) {
 
   expect read(write(Template { pieces })) == Template { pieces }
 }
+
+// Old records count the pieces of this reading, so it has to be the template that was saved.
+fn expect_former_reading(line: [u8]) {
+  pieces = tokens.split(line, :former).map(token => Piece {
+    gap: token.gap,
+    part: if Part.slot(:value).accepts(token) { :slot(:value) } else { Part.fixed_as(token) },
+  })
+
+  text = write(Template { pieces })
+  expect (former_reading(read(text)) else read(text)) == Template { pieces }
+  expect write(read(text)) == text
+}
+
+test "a template of the former rules keeps its text and its pieces" (scraps: List<Scrap>) {
+  expect_former_reading(line_of(scraps))
+}
+
+test "the templates of every short line read back, by either rules" {
+  for line in samples.short_lines() {
+    expect_reads_back(line)
+    expect_former_reading(line)
+  }
+}

@@ -88,3 +88,15 @@ pub fn Format.text(self, name: Str) -> List<u8> {
   (open, close) = if @is_bracketed { ("[", "]") } else { (" ", " ") }
   concat([text_of(@before), open, written, close, "the ping came back ", text_of(@after)])
 }
+
+// Every line of four of these, after nothing or a word. Drawn lines seldom have just the right
+// four.
+pub fn short_lines() -> List<Text> {
+  scraps = ["", " ", "a", "1", ":", ".", "/", "=", "ERR", "\u{1b}[1m"]
+  var lines: List<Text> = ["", "a "]
+  for _ in 0..4 {
+    lines = lines.flat_map(line => scraps.map(scrap => line + scrap))
+  }
+
+  lines.map(line => line + "\n")
+}

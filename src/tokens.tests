@@ -90,6 +90,12 @@ test "both rules split a line alike, unless it says that they may not" (scraps: 
   expect may_split_otherwise(split(line)) or split(line) == split(line, :former)
 }
 
+test "both rules split every short line alike, unless it says that they may not" {
+  for line in samples.short_lines() {
+    expect may_split_otherwise(split(line)) or split(line) == split(line, :former)
+  }
+}
+
 test "each token has the spacing before it, and the last has the line ending" {
   expect split("\ta  b= \r\n").map(token => token.gap.utf8_lossy()) == ["\t", "  ", "", " \r\n"]
 }
