@@ -19,6 +19,7 @@
 - A slot gets the narrowest type that accepts all its values.
 - No slot holds a mark, or a whole word for a severity or an outcome, such as `ERROR`, `failed` or `out` (src/kinds.stet lists them). Inside a longer word, as in `daemon.err` or `job-failed`, one may still fall in a slot.
 - A word is a path or a URL if a slot of that type accepts it. So `/var/app.ERROR` and the path in `to:./app.ERROR` stay whole, but `logs/app.ERROR` is split.
+- A path or a URL keeps its query, and is data even if that ends in `=`, as in `/a?t=YQ==`. A saved template that spells out such a word still fits its lines.
 - The slash in `INFO/5` is a mark, and the one in `INFO / 5` is a path, so those lines don't share a template. Spacing around a joining `:` or `.` doesn't matter, as with any mark.
 - A template that was saved before joined severities and colour codes were split off keeps its lines if it spells out their severity. One that hid it in a slot is reported as gone, and still rebuilds its old records.
 - A line that almost fits a saved template gets a new, wider one, which is reported as new.

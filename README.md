@@ -51,12 +51,16 @@ The log is held in memory. A million typical lines (66 MB) take about 6 seconds 
 ## What's proved and what's tested
 Proved, for every run that finishes:
 - Splitting a line loses no byte, and any template that fits a line gives it back exactly from its values and spacing.
-- A line only gets a template that fits it. That every line has one is checked on each run.
-- Of the templates that were found to fit, the one with the most fixed text wins, and then the lowest number. Finding them all, and counting their fixed text, are only tested.
+- Lines are split as they were when your files were saved. The code agrees with a frozen statement of each of the rules, in src/former_rules.stet and src/current_rules.stet. Reading a saved template by the right rules is only tested.
+- Each line gets, of all the catalog's templates that fit it, the one with the most fixed text, and then the lowest number. What fits, which includes the words that each type of slot accepts, is only tested.
 - The catalog that `learn` produces has every template of the old one, unchanged and under the same number.
-- The templates picked as gone are exactly the saved ones that no line got. Printing them is only tested.
-- Records are only saved after the catalog has been. `compare` and `rebuild` write no file.
+- The templates picked as new are exactly those of the lines that no saved template fits. The ones picked as gone are exactly the saved ones that no line got. From the same log and catalog, `compare` makes the report that `learn` does. Wording and printing it are only tested.
+- No word is left with a severity before `:` or `/` at its start, or after `.` at its end, unless that ends a path or a URL. Lines that fit one template word for word have the same severities in the same places. That a severity between spaces, marks or colour codes becomes a word of its own is only tested. So is the case of a template that fits a line only as earlier versions split it.
+- Records are only saved after the catalog has been, and once the check on the file that they replace has passed. What that check refuses is only tested. `compare` and `rebuild` write no file.
 
-Checked on every run: before anything is saved, the catalog is read back and the whole log is rebuilt from the records. `rebuild` prints nothing unless its result has the original's checksum.
+Checked on every run: that every line has a template. Before anything is saved, the catalog is read back and the whole log is rebuilt from the records. `rebuild` prints nothing unless its result has the original's checksum.
 
-Only tested: how lines are grouped and slots are typed, that severities stay out of slots, that files from earlier versions still rebuild and their templates keep their lines, which templates are reported as new, the refusal to overwrite other files, and what happens in a crash or when runs overlap.
+Only tested:
+- How lines are grouped and slots are typed, against a plain statement of the rules in NOTES.md.
+- That files from earlier versions and from this one still rebuild, and that their templates keep their lines. src/saved/ has a set of each.
+- The refusal to overwrite other files, and what happens in a crash or when runs overlap.
