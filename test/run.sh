@@ -14,6 +14,10 @@ timeout 60 cat pipe > piped.records &
 wait
 cmp piped.records odd.records
 
+# They can't share one with the report, which would spoil them.
+{ "$PROGRAM" learn odd.log --catalog catalog --records /dev/stdout || echo "exit $?"; } | cat > mixed
+[ "$(cat mixed)" = "exit 2" ]
+
 "$PROGRAM" --help | grep -q usage
 
 # A report that can't be printed is an error, but the records are still saved.
