@@ -28,4 +28,5 @@
 - A template is only added if it wins a line that no saved one fits. New ones are numbered in the order of their groups' first lines.
 - `learn` starts a catalog if the file is missing, and `compare` refuses. Both refuse an empty file, which may be a damaged catalog.
 - `--records` replaces an earlier record file or an empty file without asking. It never replaces the log or any other file.
+- The records may go to a pipe of their own, as with `>(gzip > r.gz)`. The file or pipe that is standard input or output is refused before anything is saved.
 - If the records can't be saved, the catalog has still grown and the report is printed. If the report can't be printed, both files are still saved.

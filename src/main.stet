@@ -24,7 +24,11 @@ Command is cli.Cli
 Against is cli.Cli { catalog as "--catalog FILE" }
 Files is cli.Cli { catalog as "--catalog FILE", records as "--records FILE" }
 
-type WouldOverwrite {}
+// Why the records can't go where --records says.
+table Refusal     | message: LogLine {
+  would_overwrite | "--records would overwrite another kind of file"
+  standard_stream | "--records can't be the same as standard input or output"
+}
 
 fn learn(log_path: Path?, catalog_path: Path, records_path: Path) {
   // Old records still work with the new catalog, but not the other way around.
@@ -35,10 +39,13 @@ fn learn(log_path: Path?, catalog_path: Path, records_path: Path) {
     path is some(target) and last check_replaceable(target) returned _
   }
 
+  // Nothing is saved until it's known that this run has no other use for the records' place.
+  claim before io.update(_) { check_unshared(records_path, log_path) returned _ }
+
   // No other file is written.
   claim never uses files except [files.read, io.update, io.save_or_print]
 
-  if log_path is some(path) and io.is_same_file(path, records_path) { fail WouldOverwrite {} }
+  check_unshared(records_path, log_path)
   check_replaceable(records_path)
   log = io.reader_or_stdin(log_path).read_all()
 
@@ -63,13 +70,23 @@ fn learn(log_path: Path?, catalog_path: Path, records_path: Path) {
   if print_error is some(e) { fail e }
 }
 
+// The records need a file or a pipe of their own, apart from the log and the report.
+fn check_unshared(records_path: Path, log_path: Path?) {
+  stat = io.stat(records_path) else return
+  if stat.kind == :char_device { return }  // Nothing is kept by /dev/null or a terminal.
+  if log_path is some(path) and io.is_same_file(path, records_path) { fail Refusal.would_overwrite }
+  if io.is_same_file("/dev/stdin", records_path) or io.is_same_file("/dev/stdout", records_path) {
+    fail Refusal.standard_stream
+  }
+}
+
 // Records may only replace other records, so that a slip of the hand can't cost a log or a catalog.
 fn check_replaceable(records_path: Path) {
   stat = io.stat(records_path) else return
   if stat.kind == :folder { fail io.error(records_path, :is_folder) }
   if stat.kind != :file or stat.size == 0 { return }
   start = io.open(records_path).read_exact(0, records.header.size)
-  if start != records.header.bytes { fail WouldOverwrite {} }
+  if start != records.header.bytes { fail Refusal.would_overwrite }
 }
 
 fn compare(log_path: Path?, catalog_path: Path) {
@@ -111,8 +128,7 @@ fn main() -> u8 {
   run(command) catch failure {
     return match failure {
       Damaged(damaged) => io.report(1, "logtemplates: {system.unquoted_line(describe(damaged))}")
-      WouldOverwrite(_) =>
-        io.report(2, "logtemplates: --records would overwrite another kind of file")
+      Refusal(refusal) => io.report(2, "logtemplates: {refusal.message}")
       io.Error(e) => io.report(2, "logtemplates: {e}")
     }
   }
