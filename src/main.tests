@@ -144,6 +144,15 @@ test "records replace an empty file, unless it's the log" with scenarios {
   })
 }
 
+test "records don't replace a file that only begins with their header's words" with scenarios {
+  notes = "logtemplates records 150,000 lines a second\n"
+  with_logs(() => {
+    write_file("notes", notes)
+    expect run_command("learn monday --catalog c --records notes") == refusal(2, would_overwrite)
+    expect read_file("notes") == notes
+  })
+}
+
 test "records don't replace the catalog that the same run creates" with scenarios {
   with_logs(() => {
     expect run_command("learn monday --catalog c --records ./c").exit_code == 2
