@@ -1,9 +1,9 @@
 // These tests run the real main on a simulated machine.
 import server/scenarios {
-  CommandResult, check_all_or_nothing, check_concurrent, read_file, run_command, start_command,
-  write_file,
+  CommandResult, check_all_or_nothing, check_concurrent, read_file, read_file_bytes, run_command,
+  start_command, write_file,
 }
-import ./samples { Scrap, log_of }
+import ./samples { Scrap, line_of, log_of }
 
 const monday = """
   Jan  4 09:00:01 sshd[311]: user ann logged in from 10.0.0.7
@@ -150,6 +150,25 @@ test "records don't replace a file that only begins with their header's words" w
     write_file("notes", notes)
     expect run_command("learn monday --catalog c --records notes") == refusal(2, would_overwrite)
     expect read_file("notes") == notes
+  })
+}
+
+test "records replace just the files that rebuild takes for records" (
+  has_version: Bool,
+  rest: List<Scrap>,
+  has_line_feed: Bool,
+) with scenarios {
+  var file = concat(["logtemplates records ", if has_version { "1" } else { "" }, line_of(rest)])
+  if not has_line_feed { _ = file.pop() }
+  with_logs(() => {
+    succeed(learn_monday)
+    write_file("monday.rec", file)
+    if run_command(rebuild_monday).stderr.contains("this isn't a record file") {
+      expect run_command(learn_monday) == refusal(2, would_overwrite)
+      expect read_file_bytes("monday.rec") == file
+    } else {
+      succeed(learn_monday)
+    }
   })
 }
 
