@@ -85,8 +85,8 @@ fn check_replaceable(records_path: Path) {
   stat = io.stat(records_path) else return
   if stat.kind == :folder { fail io.error(records_path, :is_folder) }
   if stat.kind != :file or stat.size == 0 { return }
-  start = io.open(records_path).read_exact(0, records.header.size)
-  if start != records.header.bytes { fail Refusal.would_overwrite }
+  start = io.open(records_path).into_reader(max_bytes: records.header_line_size).read_all()
+  if not records.has_header(start) { fail Refusal.would_overwrite }
 }
 
 fn compare(log_path: Path?, catalog_path: Path) {

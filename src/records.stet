@@ -12,7 +12,8 @@ import ./escapes
 import ./templates { Variation }
 import ./tokens
 
-pub const header = "logtemplates records 1"
+const header = "logtemplates records 1"
+pub const header_line_size = header.size + "\r\n".size
 
 table Brackets | open: Str | close: u8 {
   square       | "["       | ']'
@@ -49,11 +50,11 @@ pub fn write(catalog: Catalog, log: [u8], numbers: [Size]) -> List<u8> {
 pub fn rebuild(catalog: Catalog, file: [u8]) -> List<u8> {
   claim if succeeds { file.lines().last() == footer(result).bytes }
 
-  lines = file.lines()
-  if lines.first() != header.bytes {
+  if not has_header(file) {
     fail Damage { line_number: 1, problem: "this isn't a record file" }
   }
 
+  lines = file.lines()
   last = lines[lines.size - 1]
   if not last.starts_with("end\t") {
     fail Damage { line_number: lines.size, problem: "the records are cut short" }
@@ -72,6 +73,11 @@ pub fn rebuild(catalog: Catalog, file: [u8]) -> List<u8> {
   }
 
   log
+}
+
+// Says whether this is a record file, whole or damaged. Its first `header_line_size` bytes will do.
+pub fn has_header(file: [u8]) -> Bool {
+  file.first_items(header_line_size).lines().first() == header.bytes
 }
 
 fn footer(log: [u8]) -> Text { "end\t{xxh.xxh64(log).hex(16)}" }
