@@ -232,6 +232,17 @@ test "two runs that share a catalog act as if one came after the other" with sce
   with_logs(() => check_concurrent(learn_monday, learn_tuesday))
 }
 
+test "records don't replace the catalog that another run creates" with scenarios {
+  with_logs(
+    () => check_concurrent(
+      "learn monday --catalog other --records catalog",
+      learn_tuesday,
+      reads: [rebuild_tuesday],
+      busy: [would_overwrite],
+    )
+  )
+}
+
 test "a rebuild during a run gives the old log or the new one" with scenarios {
   with_logs(() => {
     succeed(learn_monday)
