@@ -1,4 +1,6 @@
 // These tests run the real main on a simulated machine.
+import sim
+import tasks
 import server/scenarios {
   CommandResult, check_all_or_nothing, check_concurrent, read_file, read_file_bytes, run_command,
   start_command, write_file,
@@ -241,6 +243,24 @@ test "records don't replace the catalog that another run creates" with scenarios
       busy: [would_overwrite],
     )
   )
+}
+
+test "a catalog that a run has saved is kept, whichever files another is given" with scenarios {
+  (catalog, target) = (each("a", "b", "c"), each("a", "b", "c"))
+  runs = [("monday --catalog a", "b"), ("tuesday --catalog {catalog}", target)]
+  with_logs(() => {
+    sim.set_max_delay(4s)
+    results = simulate(only: [], () => {
+      tasks.map(runs, ((inputs, output)) => run_command("learn {inputs} --records {output}"))
+    })
+
+    // A run prints its report once its catalog is saved, even if its records are then refused.
+    expect results.any(result => result.stdout != "")
+    for at, (inputs, _) in runs {
+      has_catalog = run_command("compare {inputs}").stdout.contains("0 new, 2 seen again")
+      expect has_catalog == (results[at].stdout != "")
+    }
+  })
 }
 
 test "a rebuild during a run gives the old log or the new one" with scenarios {
