@@ -32,18 +32,13 @@ table Refusal     | message: LogLine {
 
 fn learn(log_path: Path?, catalog_path: Path, records_path: Path) {
   // Old records still work with the new catalog, but not the other way around.
-  claim before io.save_or_print(_, _) { io.update returned _ }
-
-  // The records only go where the latest check found nothing of value.
-  claim before io.save_or_print(path, _) {
-    path is some(target) and last check_replaceable(target) returned _
-  }
+  claim before save_records(_, _) { io.update(catalog_path) returned _ }
 
   // Nothing is saved until it's known that this run has no other use for the records' place.
   claim before io.update(_) { check_unshared(records_path, log_path) returned _ }
 
   // No other file is written.
-  claim never uses files except [files.read, io.update, io.save_or_print]
+  claim never uses files except [files.read, io.update, save_records]
 
   check_unshared(records_path, log_path)
   check_replaceable(records_path)
@@ -65,9 +60,29 @@ fn learn(log_path: Path?, catalog_path: Path, records_path: Path) {
     if e.reason != :closed { print_error = e }
   }
 
-  check_replaceable(records_path)  // By now, it may be the name of a new catalog.
-  io.save_or_print(records_path, add => add(record_file))
+  save_records(records_path, record_file)
   if print_error is some(e) { fail e }
+}
+
+// A name that was free may have become a catalog's, in this run or another.
+fn save_records(records_path: Path, record_file: [u8]) {
+  // A file is only replaced if the latest check found nothing of value in it.
+  claim before io.save_or_print(path, _) {
+    path is some(target) and last check_replaceable(target) returned _
+  }
+
+  claim never uses files except [files.read, io.update, io.save_or_print]
+
+  if io.exists(records_path) {
+    check_replaceable(records_path)
+    io.save_or_print(records_path, add => add(record_file))
+  } else {
+    // This takes turns with any run that's starting a catalog there.
+    io.update(records_path, found => {
+      if found is some(file) { check_contents(file) }
+      copy record_file
+    })
+  }
 }
 
 // The records need a file or a pipe of their own, apart from the log and the report.
@@ -85,8 +100,11 @@ fn check_replaceable(records_path: Path) {
   stat = io.stat(records_path) else return
   if stat.kind == :folder { fail io.error(records_path, :is_folder) }
   if stat.kind != :file or stat.size == 0 { return }
-  start = io.open(records_path).into_reader(max_bytes: records.header_line_size).read_all()
-  if not records.has_header(start) { fail Refusal.would_overwrite }
+  check_contents(io.open(records_path).into_reader(max_bytes: records.header_line_size).read_all())
+}
+
+fn check_contents(start: [u8]) {
+  if not start.is_empty() and not records.has_header(start) { fail Refusal.would_overwrite }
 }
 
 fn compare(log_path: Path?, catalog_path: Path) {
