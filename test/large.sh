@@ -29,6 +29,18 @@ check service 4
 awk "$name"' BEGIN { for (i = 0; i < 100000; i++) print name(i), name(i), name(i) }' > unrelated
 check unrelated 100000
 
+# 50,000 templates have their own mix of <int> and <number>, and 150,000 idle lines fit how each one
+# begins. This takes seconds, but many minutes if each line is tried against each template.
+awk "$name"' BEGIN {
+  for (i = 0; i < 50000; i++) {
+    for (j = 0; j < 16; j++) printf "%s ", (int(i / 2 ^ j) % 2 ? "0.5" : "0")
+    print name(i), name(i)
+    for (j = 0; j < 3; j++) print "0 0 0 0 0 0 0 0 0 0 0 0 0 0 0 0 all idle"
+  }
+}' > metrics
+timeout 120 "$PROGRAM" learn metrics --catalog metrics.catalog --records metrics.records > report
+tail -n 1 report | grep -F "Templates: 50001 new,"
+
 # Two lines of 400,000 words.
 awk 'BEGIN { for (i = 0; i < 400000; i++) printf "n %d%s", i, (i % 200000 == 199999 ? "\n" : " ") }' > long
 check long 1
