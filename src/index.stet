@@ -53,7 +53,7 @@ pub fn Index.add(edit self, template: Template, id: Size) {
 }
 
 // Returns the ids of the templates that fit, in no special order. It takes any slash for any other,
-// so it may return some more.
+// and any type of data for any other, so it may return some more.
 pub fn Index.find(self, line: [Token]) -> List<Size> {
   claim every entry in @entries {
     if entry.template.fits(line) returns _ and entry.template.fits(line) { result.has(entry.id) }
@@ -110,7 +110,8 @@ fn Trie.child(edit self, node: Size, part: Part) -> Size {
   child = match part {
     :fixed(text) => @fixed_child(node, text)
     :joining_slash => @fixed_child(node, "/")
-    :slot(kind) => {
+    :slot(slot_kind) => {
+      kind = edge_kind(slot_kind)
       if @nodes[node].slots.first_where(edge => edge.0 == kind) is some(edge) { return edge.1 }
       @nodes[node].slots.push((kind, unused))
       unused
@@ -119,6 +120,11 @@ fn Trie.child(edit self, node: Size, part: Part) -> Size {
 
   if child == unused { @nodes.push(Node {}) }
   child
+}
+
+// All types of data share an edge. Otherwise a line's routes could double at each number in it.
+fn edge_kind(kind: Kind) -> Kind {
+  if kind == :word { :word } else { :value }
 }
 
 fn Trie.fixed_child(edit self, node: Size, text: [u8]) -> Size {
@@ -131,7 +137,7 @@ spec fn has_edge(trie: Trie, node: Int, part: Part, child: Int) -> Bool {
     :fixed(text) => has_fixed_edge(trie, node, text, child)
     :joining_slash => has_fixed_edge(trie, node, "/", child)
     :slot(kind) => 0 <= node < trie.nodes.size
-      and any edge in trie.nodes[node].slots { edge.0 == kind and edge.1 == child }
+      and any edge in trie.nodes[node].slots { edge.0 == edge_kind(kind) and edge.1 == child }
   }
 }
 

@@ -31,6 +31,11 @@ pub fn Kinds.accepting(text: [u8]) -> Kinds {
     every kind: Kind { not result.has(kind) }
   }
 
+  // Every type of data is a value, which the index relies on.
+  claim every kind: Kind {
+    if kind != :word and result.has(kind) { result.has(:value) }
+  }
+
   var kinds = Kinds {}
   if not tokens.is_word(text) or is_status(text) { return kinds }
 
