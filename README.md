@@ -30,7 +30,7 @@ gone 2: <month>  <int> <time> cache warmed in <quantity>
 2 lines. Templates: 1 new, 1 seen again, 1 gone.
 ```
 
-`compare` saves nothing. `learn` prints the same report, adds the new templates to the catalog and saves the records. A log named `-` is standard input. The exit code is 0 whether or not anything changed, 1 for a damaged or mismatched catalog or record file, and 2 for a wrong command line or a file that can't be read or saved.
+`compare` saves nothing. `learn` prints the same report, adds the new templates to the catalog and saves the records. A log named `-` is standard input. The exit code is 0 whether or not anything changed, 1 for a damaged or mismatched catalog or record file, and 2 for a wrong command line or a file that can't be read or saved. If their reader leaves early, as `| head` does, `compare` and `rebuild` end with 141.
 
 ## Templates
 A line is split into words and punctuation. It fits a template if each of those matches, whatever the spacing. A slot holds one word, so a message with free text gets a template for each length. Grouping is a heuristic, which NOTES.md describes.
@@ -42,21 +42,23 @@ The severities are TRACE, DEBUG, INFO, NOTICE, WARN, WARNING, ERR, ERROR, CRIT, 
 - begins a word and `:` or `/` follows, as in `ERROR:api:GET` or `[ERROR/Worker-2]`.
 - ends a word after `.`, as in `shop.ERROR:`, unless that word is a path or a URL.
 
-The joining character is a mark, and the rest of the word can still vary, as in `INFO:web:<ip>`. **Other spellings, such as `daemon.err`, `E0106` or `app:ERROR:db`, may still fall in a slot,** and then an error can share a template with a healthy line.
+The joining character is a mark, and the rest of the word can still vary, as in `INFO:web:<ip>`. **Other spellings, such as `daemon.err`, `E0106` or `app:ERROR:db`, may still fall in a slot,** and then an error can share a template with a healthy line. So may a severity that directly follows a byte-order mark.
 
-You can add a template by hand, with the next number. Don't change or remove one, since records depend on it. Both files escape with `\\`, `\t`, `\r`, `\n`, `\s` (a space), `\<` and `\xHH`. In a record, a field such as `[3]\s\s` gives the spacing after the third word or mark, where that isn't the template's. Earlier versions didn't split off joined severities or colour codes. In a template that they could have saved, `[3]` still counts as they did, and `{3}` counts as above.
+You can add a template by hand, with the next number. Don't change or remove one, since records depend on it. Its slots have to match the line's words: `10.0.0.1:80` is one word, which fits `<ip>` and not `<ip>:<int>`. Both files escape with `\\`, `\t`, `\r`, `\n`, `\s` (a space), `\<` and `\xHH`. In a record, a field such as `[3]\s\s` gives the spacing after the third word or mark, where that isn't the template's. Earlier versions didn't split off joined severities or colour codes. In a template that they could have saved, `[3]` still counts as they did, and `{3}` counts as above.
 
-The log is held in memory. A million typical lines (66 MB) take about 6 seconds and 250 MB. Joined severities can double the time. A log in which no two lines are alike takes some 60 times its size.
+The log is held in memory. A million typical lines (66 MB) take about 6 seconds and 250 MB. Joined severities can double the time. A log in which no two lines are alike takes 60 to 300 times its size in memory, the more the shorter its words are.
+
+Two unusual kinds of log take much longer. One has very wide lines that each stand out in another column: 1,200 lines of 1,200 words take about 70 seconds. The other has thousands of templates that begin alike but for which slots are `<word>`, and many lines that fit all those beginnings: 8,000 of each take about 30 seconds.
 
 ## What's proved and what's tested
 Proved, for every run that finishes:
 - Splitting a line loses no byte, and any template that fits a line gives it back exactly from its values and spacing.
 - Lines are split as they were when your files were saved. The code agrees with a frozen statement of each of the rules, in src/former_rules.stet and src/current_rules.stet. Reading a saved template by the right rules is only tested.
-- Each line gets, of all the catalog's templates that fit it, the one with the most fixed text, and then the lowest number. What fits, which includes the words that each type of slot accepts, is only tested.
-- The catalog that `learn` produces has every template of the old one, unchanged and under the same number.
+- Each line gets, of all the catalog's templates that fit it, the one with the most fixed text, and then the lowest number. What fits, which includes the words that each type of slot accepts, is only tested. So is writing that template's number in the line's record.
+- The catalog that `learn` produces has every template of the old one, with the same words, slots and spacing, and under the same number.
 - The templates picked as new are exactly those of the lines that no saved template fits. The ones picked as gone are exactly the saved ones that no line got. From the same log and catalog, `compare` makes the report that `learn` does. Wording and printing it are only tested.
 - No word is left with a severity before `:` or `/` at its start, or after `.` at its end, unless that ends a path or a URL. Lines that fit one template word for word have the same severities in the same places. That a severity between spaces, marks or colour codes becomes a word of its own is only tested. So is the case of a template that fits a line only as earlier versions split it.
-- Records are only saved after the catalog has been, and once the check on the file that they replace has passed. What that check refuses is only tested. `compare` and `rebuild` write no file.
+- Nothing is saved until `--records` has been checked against the log and the standard streams. Records are only saved after the catalog has been. If their file exists by then, it's checked before it's replaced. What those checks refuse is only tested, and so is a file that appears during the save. `compare` and `rebuild` write no file.
 
 Checked on every run: that every line has a template. Before anything is saved, the catalog is read back and the whole log is rebuilt from the records. `rebuild` prints nothing unless its result has the original's checksum.
 
