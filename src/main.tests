@@ -416,3 +416,97 @@ test "files from before severities were split off still work" with scenarios {
       == CommandResult { stdout: later }
   })
 }
+
+const compare_input = "compare - --catalog catalog"
+const rebuild_input = "rebuild --catalog catalog --records records"
+
+test "a byte-order mark makes no false change, and is rebuilt" with scenarios {
+  log = """
+    \u{feff}[2027-01-06 10:00:00] cache warmed in 120ms\r
+    [2027-01-06 10:00:01] queue depth is 4\r
+    [2027-01-06 10:00:02] cache warmed in 90ms\r
+
+    """
+  later = """
+    \u{feff}[2027-01-07 09:00:00] queue depth is 9\r
+    \u{feff}\u{feff}[2027-01-08 09:00:00] cache warmed in 75ms\r
+
+    """
+  with_logs(() => {
+    expect run_command(learn_input, input: log) == CommandResult {
+      stdout: """
+        new 1 (2 lines): [<date> <time>] cache warmed in <quantity>\\r
+            line 1: [2027-01-06 10:00:00] cache warmed in 120ms
+        new 2 (1 line): [<date> <time>] queue depth is <int>\\r
+            line 2: [2027-01-06 10:00:01] queue depth is 4
+        3 lines. Templates: 2 new, 0 seen again, 0 gone.
+
+        """,
+    }
+
+    expect run_command(compare_input, input: later)
+      == CommandResult { stdout: "2 lines. Templates: 0 new, 2 seen again, 0 gone.\n" }
+    expect run_command(rebuild_input) == CommandResult { stdout: log }
+  })
+}
+
+test "a byte-order mark doesn't hide an error" with scenarios {
+  log = "\u{feff}ERROR charge for order 7\nvisa charge for order 8\n"
+  with_logs(() => {
+    write_file("catalog", "logtemplates catalog 1\n1\t<word> charge for order <int>\nend\n")
+    expect run_command(compare_input, input: log) == CommandResult {
+      stdout: """
+        new 2 (1 line): ERROR charge for order <int>
+            line 1: ERROR charge for order 7
+        2 lines. Templates: 1 new, 1 seen again, 0 gone.
+
+        """,
+    }
+  })
+}
+
+test "a saved template with a leading byte-order mark is gone, but still rebuilds" with scenarios {
+  catalog = """
+    logtemplates catalog 1
+    1\t\u{feff}INFO charge for order <int>
+    2\tINFO charge for order <int>
+    3\t<value> export done
+    end
+
+    """
+  old_records = "logtemplates records 1\n1\t7\n2\t8\n3\t\u{feff}2027-01-06\nend\t87e1035c66a95f0f\n"
+  later = "\u{feff}INFO charge for order 9\n\u{feff}2027-01-07 export done\n"
+  with_logs(() => {
+    write_file("catalog", catalog)
+    write_file("old.rec", old_records)
+    expect run_command(learn_input, input: later) == CommandResult {
+      stdout: """
+        gone 1: \u{feff}INFO charge for order <int>
+        2 lines. Templates: 0 new, 2 seen again, 1 gone.
+
+        """,
+    }
+
+    expect read_file("catalog") == catalog
+    expect run_command(rebuild_input) == CommandResult { stdout: later }
+    expect run_command("rebuild --catalog catalog --records old.rec") == CommandResult {
+      stdout: """
+        \u{feff}INFO charge for order 7
+        INFO charge for order 8
+        \u{feff}2027-01-06 export done
+
+        """,
+    }
+  })
+}
+
+test "a last line of only byte-order marks is a blank line" with scenarios {
+  log = each("\u{feff}", "\u{feff}\u{feff}")
+  with_logs(() => {
+    expect run_command(learn_input, input: log).stdout
+      == "new 1 (1 line): \n    line 1: \n1 line. Templates: 1 new, 0 seen again, 0 gone.\n"
+    expect run_command(rebuild_input) == CommandResult { stdout: log }
+    expect run_command(compare_input, input: "\n{log}").stdout
+      == "2 lines. Templates: 0 new, 1 seen again, 0 gone.\n"
+  })
+}
