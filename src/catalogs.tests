@@ -80,9 +80,9 @@ fn Rival.written_for(self, line: [u8]) -> (List<u8>, Int) {
       else => Part.fixed_as(token)
     }
 
-    // Only é takes two bytes, and it's one character.
+    // Only é and a byte-order mark take more than a byte, and each is one character.
     if part is not :slot(_) {
-      fixed += token.text.size - token.text.find_all_bytes("é").size
+      fixed += token.text.replace("é", "e").replace("\u{feff}", "m").size
     }
 
     pieces.push(Piece { gap: token.gap, part })

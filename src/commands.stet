@@ -38,6 +38,18 @@ pub fn compare(log: [u8], saved: [u8]) -> List<u8> {
   report.write(changes, catalog, lines)
 }
 
+// Byte-order marks at the start of any lines change neither the report nor the catalog.
+pub proof fn byte_order_marks_are_ignored(marked: [u8], log: [u8], saved: [u8]?) {
+  require tokens.lines(marked).size == tokens.lines(log).size
+  require every at, line in tokens.lines(log) {
+    tokens.is_after_byte_order_marks(line, tokens.lines(marked)[at])
+  }
+
+  claim if learn(marked, saved) returns learned and learn(log, saved) returns expected {
+    learned.report == expected.report and learned.catalog == expected.catalog
+  }
+}
+
 // The catalog with the log's new templates, and the number of each line's template.
 data Survey { catalog: Catalog, numbers: List<Size>, changes: Changes }
 

@@ -28,6 +28,7 @@ pub table Scrap   | bytes: [u8] {
   colour          | "\u{1b}[1;31m"
   colour_reset    | "\u{1b}[m"
   escape          | "\u{1b}["
+  byte_order_mark | "\u{feff}"
 }
 
 const not_utf8_bytes: [u8; 2] = [0xff, 0]

@@ -42,6 +42,14 @@ spec fn ends_with_severity(word: [u8]) -> Bool {
   any at, byte in word { byte == '.' and is_severity(word[at + 1..]) }
 }
 
+// `line` is any number of byte-order marks, and then `rest`.
+pub spec fn is_after_byte_order_marks(rest: [u8], line: [u8]) -> Bool {
+  decreases line.size
+
+  line == rest
+    or (line.starts_with([0xef, 0xbb, 0xbf]) and is_after_byte_order_marks(rest, line[3..]))
+}
+
 // Each line keeps its line feed, which the last one may lack.
 pub fn lines(log: [u8]) -> List<[u8]> { log.split_inclusive('\n') }
 
