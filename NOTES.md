@@ -3,22 +3,25 @@
 ## Open questions
 - **What becomes of an older template whose slots hold pieces of colour codes,** such as `\x1b[<quantity> INFO\x1b[<quantity> ping`? It spells out its severity, so it keeps its lines, in any colour. It doesn't get a line that has no severity, or one whose severity or outcome would fall in a slot.
 - **Should such a slot tell a colour code from what only resembles one?** It doesn't. An older `INFO \x1b[<int>;mERROR` gets both `1;mERROR`, where ERROR is a severity, and `-1;mERROR`, where it's part of a word. That's an exception to rule 7, though both lines say ERROR. A template learned today from `\x1b[2K INFO done` also gets `\x1b[32m INFO done`, since a catalog doesn't say which templates are older. Keeping colour codes out of slots would take older templates' lines away.
-- **Should a byte-order mark be split off?** It's part of the first word, so an ERROR that directly follows one can fall in a slot. Splitting it off, or more spellings such as `daemon.err`, needs a third set of splitting rules.
+- **Should a saved template that spells out a leading byte-order mark count as evidence of what varies?** It does, like any other. If `Starting job <int> now` was only ever saved with the mark, its lines now get `<word> job <int> now`, which is wider than a new catalog would give them. No severity or outcome can fall in that slot.
 - **Should new records be as private as their log?** They hold its values, but get the usual permissions for a new file, as a new catalog does.
 - **Should a catalog survive an editor that trims lines?** A blank line's template is a number and a tab. Without the tab, the catalog is refused as damaged.
 
 ## Rules that must always hold
-1. I get my log back byte for byte from the catalog and the records, whatever its spacing, line endings or encoding.
+1. I get my log back byte for byte from the catalog and the records, whatever its spacing, line endings, byte-order marks or encoding.
 2. A saved template keeps its number and its text, so my old records still rebuild byte for byte with a later catalog or a later version of the program.
 3. When several templates fit a line, the one with the most fixed text wins. A tie goes to the lower number.
 4. A message that the catalog doesn't fit is reported as new, and every template in the catalog that no line of this log got is reported as gone. Nothing else is.
 5. If the records are damaged, or the catalog is the wrong one, I get an error and not a wrong log.
 6. A crash, a mistyped file name or a second run at the same time never costs me my log or my catalog.
 7. Lines that differ in a severity never share a template, if it's written in one of the ways that README.md lists.
+8. A line gets the same template with byte-order marks at its start as without them.
 
 ## Other rules
 - Fixed text is counted in characters, with punctuation and without spacing. In a word that isn't UTF-8, each byte is a character.
 - Only a line feed ends a line, so each line of a stack trace is a message of its own.
+- A last line that has only byte-order marks, and no line feed, is a blank line.
+- A saved template that spells out a leading byte-order mark no longer gets the lines that it was made for, so it's reported as gone. It still rebuilds its old records.
 - A word that looks like data (any type but `word`) is always a slot, even if it never varies, so that a new date doesn't make every message new. That includes names such as `ssh2`.
 - A slot gets the narrowest type that accepts all its values.
 - No slot holds a mark, or a whole word for a severity or an outcome, such as `ERROR`, `failed` or `out` (src/kinds.stet lists them). Inside a longer word, as in `daemon.err` or `job-failed`, one may still fall in a slot.

@@ -35,6 +35,8 @@ gone 2: <month>  <int> <time> cache warmed in <quantity>
 ## Templates
 A line is split into words and punctuation. It fits a template if each of those matches, whatever the spacing. A slot holds one word, so a message with free text gets a template for each length. Grouping is a heuristic, which NOTES.md describes.
 
+Byte-order marks (the bytes EF BB BF) that begin a line are no part of its message. The line is grouped, matched and reported as if they weren't there, and `rebuild` gives them back. Anywhere else, even after a space, they're treated as letters are.
+
 The types of slot are `int`, `number`, `quantity` (12ms), `hex`, `uuid`, `ip`, `date`, `time`, `timestamp`, `month`, `weekday`, `url`, `path`, `email`, `value` (any of those, or another word with a digit) and `word`.
 
 The severities are TRACE, DEBUG, INFO, NOTICE, WARN, WARNING, ERR, ERROR, CRIT, CRITICAL, ALERT, FATAL, PANIC and SEVERE, in capitals. One is a word of its own, which no slot holds, when it:
@@ -42,9 +44,9 @@ The severities are TRACE, DEBUG, INFO, NOTICE, WARN, WARNING, ERR, ERROR, CRIT, 
 - begins a word and `:` or `/` follows, as in `ERROR:api:GET` or `[ERROR/Worker-2]`.
 - ends a word after `.`, as in `shop.ERROR:`, unless that word is a path or a URL.
 
-The joining character is a mark, and the rest of the word can still vary, as in `INFO:web:<ip>`. **Other spellings, such as `daemon.err`, `E0106` or `app:ERROR:db`, may still fall in a slot,** and then an error can share a template with a healthy line. So may a severity that directly follows a byte-order mark.
+The joining character is a mark, and the rest of the word can still vary, as in `INFO:web:<ip>`. **Other spellings, such as `daemon.err`, `E0106` or `app:ERROR:db`, may still fall in a slot,** and then an error can share a template with a healthy line. So may a severity that directly follows a byte-order mark later in a line.
 
-You can add a template by hand, with the next number. Don't change or remove one, since records depend on it. Its slots have to match the line's words: `10.0.0.1:80` is one word, which fits `<ip>` and not `<ip>:<int>`. Both files escape with `\\`, `\t`, `\r`, `\n`, `\s` (a space), `\<` and `\xHH`. In a record, a field such as `[3]\s\s` gives the spacing after the third word or mark, where that isn't the template's. Earlier versions didn't split off joined severities or colour codes. In a template that they could have saved, `[3]` still counts as they did, and `{3}` counts as above.
+You can add a template by hand, with the next number. Don't change or remove one, since records depend on it. Its slots have to match the line's words: `10.0.0.1:80` is one word, which fits `<ip>` and not `<ip>:<int>`. Both files escape with `\\`, `\t`, `\r`, `\n`, `\s` (a space), `\<` and `\xHH`. In a record, a field such as `[3]\s\s` gives the spacing after the third word or mark, where that isn't the template's. A field that begins `[0]` also holds the line's leading byte-order marks. Earlier versions didn't split off joined severities or colour codes. In a template that they could have saved, `[3]` still counts as they did, and `{3}` counts as above.
 
 The log is held in memory. A million typical lines (66 MB) take about 6 seconds and 250 MB. Joined severities can double the time. A log in which no two lines are alike takes 60 to 300 times its size in memory, the more the shorter its words are.
 
@@ -55,6 +57,7 @@ Proved, for every run that finishes:
 - Splitting a line loses no byte, and any template that fits a line gives it back exactly from its values and spacing.
 - Lines are split as they were when your files were saved. The code agrees with a frozen statement of each of the rules, in src/former_rules.stet and src/current_rules.stet. Reading a saved template by the right rules is only tested.
 - Each line gets, of all the catalog's templates that fit it, the one with the most fixed text, and then the lowest number. What fits, which includes the words that each type of slot accepts, is only tested. So is writing that template's number in the line's record.
+- Putting byte-order marks before any of a log's lines changes neither the report nor the catalog. That the records then have the same template numbers is only tested, and so is a last line that has nothing but byte-order marks.
 - The catalog that `learn` produces has every template of the old one, with the same words, slots and spacing, and under the same number.
 - The templates picked as new are exactly those of the lines that no saved template fits. The ones picked as gone are exactly the saved ones that no line got. From the same log and catalog, `compare` makes the report that `learn` does. Wording and printing it are only tested.
 - No word is left with a severity before `:` or `/` at its start, or after `.` at its end, unless that ends a path or a URL. Lines that fit one template word for word have the same severities in the same places. That a severity between spaces, marks or colour codes becomes a word of its own is only tested. So is the case of a template that fits a line only as earlier versions split it.

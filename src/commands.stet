@@ -21,21 +21,21 @@ pub fn learn(log: [u8], saved: [u8]?) -> Learned {
   // The report is the one that `compare` gives.
   claim if succeeds and saved is some(file) { result.report == compare(log, file) }
 
-  lines = tokens.lines(log)
+  messages = tokens.messages(log)
   Survey { catalog, numbers, changes } =
-    survey(if saved is some(file) { read_catalog(file) } else { Catalog.new() }, lines)
+    survey(if saved is some(file) { read_catalog(file) } else { Catalog.new() }, messages)
   Learned {
     catalog: catalog_file.write(catalog.templates),
     records: records.write(catalog, log, numbers),
-    report: report.write(changes, catalog, lines),
+    report: report.write(changes, catalog, messages),
   }
 }
 
 // Returns the report that `learn` would give.
 pub fn compare(log: [u8], saved: [u8]) -> List<u8> {
-  lines = tokens.lines(log)
-  Survey { catalog, changes, .. } = survey(read_catalog(saved), lines)
-  report.write(changes, catalog, lines)
+  messages = tokens.messages(log)
+  Survey { catalog, changes, .. } = survey(read_catalog(saved), messages)
+  report.write(changes, catalog, messages)
 }
 
 // Byte-order marks at the start of any lines change neither the report nor the catalog.
@@ -48,6 +48,19 @@ pub proof fn byte_order_marks_are_ignored(marked: [u8], log: [u8], saved: [u8]?)
   claim if learn(marked, saved) returns learned and learn(log, saved) returns expected {
     learned.report == expected.report and learned.catalog == expected.catalog
   }
+
+  spec with_marks = tokens.messages(marked)
+  spec without = tokens.messages(log)
+  prove every at in 0..without.size { with_marks[at] == without[at] } by {
+    tokens.has_same_message(
+      tokens.lines(marked)[at],
+      with_marks[at],
+      tokens.lines(log)[at],
+      without[at],
+    )
+  }
+
+  prove with_marks == without
 }
 
 // The catalog with the log's new templates, and the number of each line's template.

@@ -2,6 +2,7 @@
 // checksum. A record's fields are separated by tabs. They are the template's number and the slots'
 // values, in order. Where the spacing isn't the template's, a field such as [3]\s\s comes between
 // them, with the spacing that follows the third word or mark. No value begins with a bracket.
+// Byte-order marks that begin a line count as spacing, so they're in the field that begins [0].
 //
 // The former rules split some templates into other pieces, and [3] still counts those, as it does
 // in saved records. To count such a template's pieces by the current rules, the field begins {3}.
@@ -29,9 +30,9 @@ pub fn write(catalog: Catalog, log: [u8], numbers: [Size]) -> List<u8> {
   for at, line in tokens.lines(log) {
     number = numbers[at]
     template = catalog.template(number)
-    words = tokens.split(line)
+    words = tokens.split_whole_line(line)
     if tokens.may_split_otherwise(words) and not template.fits(words) {
-      variations = catalog.former_reading(number).extract(tokens.split(line, :former))
+      variations = catalog.former_reading(number).extract(tokens.split_whole_line(line, :former))
       add_record(edit file, number, variations, :square)
     } else {
       brackets: Brackets = if catalog.has_two_readings(number) { :curly } else { :square }

@@ -19,7 +19,7 @@ test "a record has its template's number, its values and any unusual spacing" {
 
 fn expect_round_trip(original: [u8]) {
   var learned = Catalog.new()
-  numbers = learning.learn(edit learned, tokens.lines(original))
+  numbers = learning.learn(edit learned, tokens.messages(original))
   expect rebuild(learned, write(learned, original, numbers)) == original
 }
 
@@ -57,4 +57,22 @@ test "curly brackets count the pieces of a template that the former rules split 
   templates = catalog_of(["shop.INFO: paid", "INFO:web:<ip> left"])
   file = write(templates, "shop. INFO:  paid\nINFO:web:10.0.0.1  left\n", [1, 2])
   expect file.utf8_lossy().lines()[1..3] == ["1\t\{2}\\s\t\{4}\\s\\s", "2\t10.0.0.1\t[5]\\s\\s"]
+}
+
+test "byte-order marks that begin a line are kept with the spacing before its first word" {
+  templates = catalog_of(["<word> left", "", "shop.INFO: paid", `\x1b[<quantity> INFO up`])
+  marked = """
+    \u{feff}ann left
+    \u{feff}\u{feff} \u{feff}bob left
+    \u{feff}shop.INFO: paid
+    \u{feff}\u{1b}[32m INFO up
+    \u{feff}
+    """
+  expect write(templates, marked, [1, 1, 3, 4, 2]).utf8_lossy().lines()[1..6] == [
+    "1\t[0]\u{feff}\tann",
+    "1\t[0]\u{feff}\u{feff}\\s\t\u{feff}bob",
+    "3\t\{0}\u{feff}",
+    "4\t[0]\u{feff}\t32m",
+    "2\t[0]\u{feff}",
+  ]
 }

@@ -132,9 +132,9 @@ spec fn restores(template: Template, variations: [Variation], line: [Token]) -> 
 
 // Any template that fits a line gives it back exactly, from the values and spacing that it took.
 pub proof fn fill_undoes_extract(template: Template, line: [u8], rules: Rules) {
-  require template.fits(tokens.split(line, rules))
+  require template.fits(tokens.split_whole_line(line, rules))
 
-  claim template.fill(template.extract(tokens.split(line, rules))) is some(rebuilt)
+  claim template.fill(template.extract(tokens.split_whole_line(line, rules))) is some(rebuilt)
     and rebuilt == line
 }
 

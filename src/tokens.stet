@@ -22,6 +22,8 @@ const word_ends = ascii_set_where(byte => blanks.has(byte) or separators.has(byt
 const location_ends = ascii_set_where(byte => word_ends.has(byte) and byte != '=')
 const label_bytes = ascii_set_where(byte => byte.is_letter() or byte.is_digit() or "_-+.".has(byte))
 
+const byte_order_mark = "\u{feff}"
+
 const capitals = ascii_set_where(byte => byte is 'A'..='Z')
 const colour_start = "\u{1b}["
 const colour_parameters = ascii_set("0123456789;")
@@ -52,6 +54,63 @@ pub spec fn is_after_byte_order_marks(rest: [u8], line: [u8]) -> Bool {
 
 // Each line keeps its line feed, which the last one may lack.
 pub fn lines(log: [u8]) -> List<[u8]> { log.split_inclusive('\n') }
+
+// Returns what each line says. Only records keep the rest of it.
+pub fn messages(log: [u8]) -> List<[u8]> {
+  claim result.size == lines(log).size
+  claim every at, line in lines(log) { is_message_of(result[at], line) }
+
+  lines(log).map(line => message(line))
+}
+
+// A line's message is all that follows the byte-order marks at its start.
+pub spec fn is_message_of(rest: [u8], line: [u8]) -> Bool {
+  is_after_byte_order_marks(rest, line) and not rest.starts_with([0xef, 0xbb, 0xbf])
+}
+
+fn message(line: [u8]) -> [u8] {
+  claim is_message_of(result, line)
+  claim line.ends_with(result)
+
+  var rest = line
+  while rest.strip_prefix(byte_order_mark) is some(after) {
+    invariant line.ends_with(rest)
+    invariant every each: [u8] {
+      if is_after_byte_order_marks(each, rest) { is_after_byte_order_marks(each, line) }
+    }
+
+    rest = after
+  }
+
+  rest
+}
+
+// More byte-order marks before a line leave its message the same.
+pub proof fn has_same_message(marked: [u8], marked_message: [u8], line: [u8], line_message: [u8]) {
+  require is_after_byte_order_marks(line, marked)
+  require is_message_of(marked_message, marked), is_message_of(line_message, line)
+  decreases marked.size
+  claim marked_message == line_message
+
+  if marked.starts_with([0xef, 0xbb, 0xbf]) {
+    has_same_message(
+      marked[3..],
+      marked_message,
+      if marked == line { line[3..] } else { line },
+      line_message,
+    )
+  }
+}
+
+// Splits a line's message, and keeps the byte-order marks before it in the first token's spacing.
+pub fn split_whole_line(line: [u8], rules: Rules = :current) -> List<Token> {
+  claim joined(result) == line
+
+  text = message(line)
+  var tokens = split(text, rules)
+  tokens[0].gap = line[..line.size - text.size + tokens[0].gap.size]
+  tokens
+}
 
 pub fn split(line: [u8], rules: Rules = :current) -> List<Token> {
   // No byte is lost, added or moved.

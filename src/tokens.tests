@@ -115,3 +115,9 @@ test "only a line feed ends a line" {
   expect lines("a\n").size == 1
   expect lines("").is_empty()
 }
+
+test "only whole byte-order marks at the very start are left out of a message" {
+  rest = each("", "\n", " \u{feff}a", "a\u{feff}", "\r\u{feff}", "\u{fefe}").bytes
+  expect message(concat(["\u{feff}".repeat(each(0..4)), rest])) == rest
+  expect message([0xef, 0xbb]) == [0xef, 0xbb]
+}

@@ -62,3 +62,12 @@ awk 'BEGIN {
   for (i = 1; i <= 4; i++) { for (j = 0; j < 100000; j++) printf "%s", links[i]; print "" }
 }' > chains
 check chains 4
+
+# 200,000 lines of one message begin with up to two byte-order marks, and one with a million.
+LC_ALL=C awk 'BEGIN {
+  for (i = 0; i <= 200000; i++) {
+    for (j = (i < 200000 ? i % 3 : 1000000); j > 0; j--) printf "\357\273\277"
+    printf "INFO ping took %dms\r\n", i
+  }
+}' > marked
+check marked 1
