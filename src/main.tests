@@ -510,3 +510,29 @@ test "a last line of only byte-order marks is a blank line" with scenarios {
       == "2 lines. Templates: 0 new, 1 seen again, 0 gone.\n"
   })
 }
+
+test "every command takes a catalog whose blank line has lost its tab" with scenarios {
+  log = "user ann left\n\ndisk /var is full\n\u{feff}"
+  catalog = "logtemplates catalog 1\n1\tuser <word> left\n2\t\n3\tdisk <path> is full\nend\n"
+  trimmed = catalog.replace("2\t", "2").replace("\n", each("\n", "\r\n"))
+  unchanged = CommandResult { stdout: "4 lines. Templates: 0 new, 3 seen again, 0 gone.\n" }
+  with_logs(() => {
+    write_file("catalog", catalog)
+    expect run_command(learn_input, input: log) == unchanged
+
+    write_file("catalog", trimmed)
+    expect run_command(compare_input, input: log) == unchanged
+    expect run_command(rebuild_input) == CommandResult { stdout: log }
+    expect run_command(learn_input, input: log) == unchanged
+    expect read_file("catalog") == catalog
+  })
+}
+
+test "a catalog line with a wrong number, or with text and no tab, is refused" with scenarios {
+  line = each("23", "3", "02", "", "2 ", " 2", "2 a", "2a", "23\t")
+  with_logs(() => {
+    write_file("catalog", "logtemplates catalog 1\n1\tuser <word> left\n{line}\nend\n")
+    expect run_command(compare_input, input: "user ann left\n")
+      == refusal(1, "line 3 of the catalog: expected the number 2 and a tab")
+  })
+}
