@@ -1,4 +1,5 @@
-import ./samples { Scrap, line_of }
+import ./commands
+import ./samples { Scrap, line_of, log_of }
 
 const sample = "logtemplates catalog 1\n1\tuser <word> left\n2\t\n3\t  took <int>\\r\nend\n"
 
@@ -10,6 +11,15 @@ test "a catalog is written as it was read" {
 
 test "a catalog that was given CR LF line endings means the same" {
   expect read(sample.replace("\n", "\r\n")) == read(sample)
+}
+
+test "any catalog means the same after an editor has trimmed its lines" (
+  lines: List<List<Scrap>>,
+  has_crlf: Bool,
+) {
+  file = commands.learn(log_of(lines), none).catalog
+  ending = if has_crlf { "\r\n" } else { "\n" }
+  expect read(file.lines().flat_map(line => concat([line.trim_end(), ending]))) == read(file)
 }
 
 test "a catalog that was cut short is refused" {
