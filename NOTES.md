@@ -5,7 +5,6 @@
 - **Should such a slot tell a colour code from what only resembles one?** It doesn't. An older `INFO \x1b[<int>;mERROR` gets both `1;mERROR`, where ERROR is a severity, and `-1;mERROR`, where it's part of a word. That's an exception to rule 7, though both lines say ERROR. A template learned today from `\x1b[2K INFO done` also gets `\x1b[32m INFO done`, since a catalog doesn't say which templates are older. Keeping colour codes out of slots would take older templates' lines away.
 - **Should a saved template that spells out a leading byte-order mark count as evidence of what varies?** It does, like any other. If `Starting job <int> now` was only ever saved with the mark, its lines now get `<word> job <int> now`, which is wider than a new catalog would give them. No severity or outcome can fall in that slot.
 - **Should new records be as private as their log?** They hold its values, but get the usual permissions for a new file, as a new catalog does.
-- **Should a catalog survive an editor that trims lines?** A blank line's template is a number and a tab. Without the tab, the catalog is refused as damaged.
 
 ## Rules that must always hold
 1. I get my log back byte for byte from the catalog and the records, whatever its spacing, line endings, byte-order marks or encoding.
@@ -35,6 +34,7 @@
 - A template is only added if it wins a line that no saved one fits. New ones are numbered in the order of their groups' first lines.
 - `learn` starts a catalog if the file is missing, and `compare` refuses. Both refuse an empty file, which may be a damaged catalog.
 - `learn` writes a template that was added by hand with its own escapes, such as `\t` for a tab. It means the same.
+- A catalog line that has the right number and nothing else is the blank line's template, and `learn` writes its tab back. A wrong number is refused, and so is any text after the number with no tab between, even a space.
 - `--records` replaces an earlier record file or an empty file without asking. It never replaces the log or any other file.
 - The records may go to a pipe of their own, as with `>(gzip > r.gz)`. The file or pipe that is standard input or output is refused before anything is saved.
 - If the records can't be saved, the catalog has still grown and the report is printed. If the report can't be printed, both files are still saved.

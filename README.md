@@ -46,7 +46,7 @@ The severities are TRACE, DEBUG, INFO, NOTICE, WARN, WARNING, ERR, ERROR, CRIT, 
 
 The joining character is a mark, and the rest of the word can still vary, as in `INFO:web:<ip>`. **Other spellings, such as `daemon.err`, `E0106` or `app:ERROR:db`, may still fall in a slot,** and then an error can share a template with a healthy line. So may a severity that directly follows a byte-order mark later in a line.
 
-You can add a template by hand, with the next number. Don't change or remove one, since records depend on it. Its slots have to match the line's words: `10.0.0.1:80` is one word, which fits `<ip>` and not `<ip>:<int>`. Both files escape with `\\`, `\t`, `\r`, `\n`, `\s` (a space), `\<` and `\xHH`. In a record, a field such as `[3]\s\s` gives the spacing after the third word or mark, where that isn't the template's. A field that begins `[0]` also holds the line's leading byte-order marks. Earlier versions didn't split off joined severities or colour codes. In a template that they could have saved, `[3]` still counts as they did, and `{3}` counts as above.
+You can add a template by hand, with the next number. Don't change or remove one, since records depend on it. Your editor may trim the lines, or end them in CRLF. Its slots have to match the line's words: `10.0.0.1:80` is one word, which fits `<ip>` and not `<ip>:<int>`. Both files escape with `\\`, `\t`, `\r`, `\n`, `\s` (a space), `\<` and `\xHH`. In a record, a field such as `[3]\s\s` gives the spacing after the third word or mark, where that isn't the template's. A field that begins `[0]` also holds the line's leading byte-order marks. Earlier versions didn't split off joined severities or colour codes. In a template that they could have saved, `[3]` still counts as they did, and `{3}` counts as above.
 
 The log is held in memory. A million typical lines (66 MB) take about 6 seconds and 250 MB. Joined severities can double the time. A log in which no two lines are alike takes 60 to 300 times its size in memory, the more the shorter its words are.
 
@@ -68,4 +68,5 @@ Checked on every run: that every line has a template. Before anything is saved, 
 Only tested:
 - How lines are grouped and slots are typed, against a plain statement of the rules in NOTES.md.
 - That files from earlier versions and from this one still rebuild, and that their templates keep their lines. src/saved/ has a set of each.
+- That a catalog means the same after an editor has trimmed its lines.
 - The refusal to overwrite other files, and what happens in a crash or when runs overlap.

@@ -38,9 +38,13 @@ pub fn read(file: [u8]) -> List<Template> {
   var templates = List<Template>()
   for number in 1..lines.size - 1 {
     line_number = number + 1
-    text = lines[number].strip_prefix("{number}\t")
-      else fail Damage { line_number, problem: "expected the number {number} and a tab" }
-    templates.push(notation.read(text) catch mistake {
+    (label, text) = lines[number].cut('\t')
+    if label != "{number}".bytes {
+      fail Damage { line_number, problem: "expected the number {number} and a tab" }
+    }
+
+    // A number alone is a blank line's template, whose tab an editor has trimmed.
+    templates.push(notation.read(text else "".bytes) catch mistake {
       fail Damage { line_number, problem: mistake.message }
     })
   }
