@@ -1,9 +1,10 @@
 // These tests run the real main on a simulated machine.
+import file_details
 import sim
 import tasks
 import server/scenarios {
-  CommandResult, check_all_or_nothing, check_concurrent, read_file, read_file_bytes, run_command,
-  start_command, write_file,
+  CommandResult, check_all_or_nothing, check_concurrent, main_host, set_disk_fault, read_file,
+  read_file_bytes, run_command, start_command, write_file,
 }
 import ./samples { Scrap, line_of, log_of }
 
@@ -534,5 +535,40 @@ test "a catalog line with a wrong number, or with text and no tab, is refused" w
     write_file("catalog", "logtemplates catalog 1\n1\tuser <word> left\n{line}\nend\n")
     expect run_command(compare_input, input: "user ann left\n")
       == refusal(1, "line 3 of the catalog: expected the number 2 and a tab")
+  })
+}
+
+// Returns the mode of each file in the working folder, hidden or not, but for the two logs.
+fn saved_modes() -> Map<Text, Int> {
+  main_host().run_function(() => {
+    var modes = Map<Text, Int>()
+    for name in io.list_names(".") {
+      if name is "monday" | "tuesday" { continue }
+      if file_details.metadata("./{name}", follow: false) is some(file) { modes[name] = file.mode }
+    }
+
+    modes
+  })
+}
+
+test "no other user can read a file that learn creates, even while it's being saved"
+    with scenarios {
+  with_logs(() => {
+    set_disk_fault(:slow(1s))
+
+    // The first run creates both files, and the second replaces them.
+    for log in ["monday", "tuesday"] {
+      process = start_command("learn {log} --catalog catalog --records records")
+      var drafts = Set<Text>()
+      while process.wait_for_exit(100ms) is none {
+        for name, mode in saved_modes() {
+          expect mode == 0o600
+          if name is not "catalog" | "records" { drafts.add(name) }
+        }
+      }
+
+      expect process.exit_code() == 0 and drafts.size >= 2
+      expect saved_modes() == Map.of_pairs([("catalog", 0o600), ("records", 0o600)])
+    }
   })
 }
