@@ -4,7 +4,6 @@
 - **What becomes of an older template whose slots hold pieces of colour codes,** such as `\x1b[<quantity> INFO\x1b[<quantity> ping`? It spells out its severity, so it keeps its lines, in any colour. It doesn't get a line that has no severity, or one whose severity or outcome would fall in a slot.
 - **Should such a slot tell a colour code from what only resembles one?** It doesn't. An older `INFO \x1b[<int>;mERROR` gets both `1;mERROR`, where ERROR is a severity, and `-1;mERROR`, where it's part of a word. That's an exception to rule 7, though both lines say ERROR. A template learned today from `\x1b[2K INFO done` also gets `\x1b[32m INFO done`, since a catalog doesn't say which templates are older. Keeping colour codes out of slots would take older templates' lines away.
 - **Should a saved template that spells out a leading byte-order mark count as evidence of what varies?** It does, like any other. If `Starting job <int> now` was only ever saved with the mark, its lines now get `<word> job <int> now`, which is wider than a new catalog would give them. No severity or outcome can fall in that slot.
-- **Should new records be as private as their log?** They hold its values, but get the usual permissions for a new file, as a new catalog does.
 
 ## Rules that must always hold
 1. I get my log back byte for byte from the catalog and the records, whatever its spacing, line endings, byte-order marks or encoding.
@@ -15,6 +14,7 @@
 6. A crash, a mistyped file name or a second run at the same time never costs me my log or my catalog.
 7. Lines that differ in a severity never share a template, if it's written in one of the ways that README.md lists.
 8. A line gets the same template with byte-order marks at its start as without them.
+9. No other user can read a file that `learn` creates, even while it's being saved.
 
 ## Other rules
 - Fixed text is counted in characters, with punctuation and without spacing. In a word that isn't UTF-8, each byte is a character.

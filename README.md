@@ -32,6 +32,8 @@ gone 2: <month>  <int> <time> cache warmed in <quantity>
 
 `compare` saves nothing. `learn` prints the same report, adds the new templates to the catalog and saves the records. A log named `-` is standard input. The exit code is 0 whether or not anything changed, 1 for a damaged or mismatched catalog or record file, and 2 for a wrong command line or a file that can't be read or saved. If their reader leaves early, as `| head` does, `compare` and `rebuild` end with 141.
 
+A catalog or record file that `learn` creates has mode 600, so no other user can read it, whatever the log's mode and also when the log is standard input. A file that already exists keeps its permissions, so a catalog that you've shared by `chmod` stays shared. So does a file that an earlier version left readable, until you `chmod` it.
+
 ## Templates
 A line is split into words and punctuation. It fits a template if each of those matches, whatever the spacing. A slot holds one word, so a message with free text gets a template for each length. Grouping is a heuristic, which NOTES.md describes.
 
@@ -69,4 +71,5 @@ Only tested:
 - How lines are grouped and slots are typed, against a plain statement of the rules in NOTES.md.
 - That files from earlier versions and from this one still rebuild, and that their templates keep their lines. src/saved/ has a set of each.
 - That a catalog means the same after an editor has trimmed its lines.
+- That new files are private, even while they're being saved, and that others keep their permissions.
 - The refusal to overwrite other files, and what happens in a crash or when runs overlap.

@@ -142,6 +142,9 @@ fn describe(damaged: Damaged) -> Text {
 }
 
 fn main() -> u8 {
+  // The saved files give away their log. One that already exists still keeps its permissions.
+  system.private_file_modes()
+
   command = cli.read<Command>("logtemplates") catch e { return cli.report(e) }
   run(command) catch failure {
     return match failure {

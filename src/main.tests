@@ -538,12 +538,12 @@ test "a catalog line with a wrong number, or with text and no tab, is refused" w
   })
 }
 
-// Returns the mode of each file in the working folder, hidden or not, but for the two logs.
+// Returns the mode of each file in the working folder, hidden or not, that a run has made.
 fn saved_modes() -> Map<Text, Int> {
   main_host().run_function(() => {
     var modes = Map<Text, Int>()
     for name in io.list_names(".") {
-      if name is "monday" | "tuesday" { continue }
+      if name is "monday" | "tuesday" | "data" { continue }  // The machine starts with these.
       if file_details.metadata("./{name}", follow: false) is some(file) { modes[name] = file.mode }
     }
 
