@@ -1,8 +1,6 @@
 # Notes
 
 ## Open questions
-- **What becomes of an older template whose slots hold pieces of colour codes,** such as `\x1b[<quantity> INFO\x1b[<quantity> ping`? It spells out its severity, so it keeps its lines, in any colour. It doesn't get a line that has no severity, or one whose severity or outcome would fall in a slot.
-- **Should such a slot tell a colour code from what only resembles one?** It doesn't. An older `INFO \x1b[<int>;mERROR` gets both `1;mERROR`, where ERROR is a severity, and `-1;mERROR`, where it's part of a word. That's an exception to rule 7, though both lines say ERROR. A template learned today from `\x1b[2K INFO done` also gets `\x1b[32m INFO done`, since a catalog doesn't say which templates are older. Keeping colour codes out of slots would take older templates' lines away.
 - **Should a saved template that spells out a leading byte-order mark count as evidence of what varies?** It does, like any other. If `Starting job <int> now` was only ever saved with the mark, its lines now get `<word> job <int> now`, which is wider than a new catalog would give them. No severity or outcome can fall in that slot.
 
 ## Rules that must always hold
@@ -12,7 +10,7 @@
 4. A message that the catalog doesn't fit is reported as new, and every template in the catalog that no line of this log got is reported as gone. Nothing else is.
 5. If the records are damaged, or the catalog is the wrong one, I get an error and not a wrong log.
 6. A crash, a mistyped file name or a second run at the same time never costs me my log or my catalog.
-7. Lines that differ in a severity never share a template, if it's written in one of the ways that README.md lists.
+7. Lines that differ in a severity never share a template, if it's written in one of the ways that README.md lists. The one exception is a slot that holds a piece of a colour code, which doesn't tell that from what only resembles one. So an older `INFO \x1b[<int>;mERROR` gets both `1;mERROR`, where ERROR is a severity, and `-1;mERROR`, where it's part of a word. Both lines say ERROR.
 8. A line gets the same template with byte-order marks at its start as without them.
 9. No other user can read a file that `learn` creates, even while it's being saved.
 
@@ -28,6 +26,8 @@
 - A path or a URL keeps its query, and is data even if that ends in `=`, as in `/a?t=YQ==`. A saved template that spells out such a word still fits its lines.
 - The slash in `INFO/5` is a mark, and the one in `INFO / 5` is a path, so those lines don't share a template. Spacing around a joining `:` or `.` doesn't matter, as with any mark.
 - A template that was saved before joined severities and colour codes were split off keeps its lines if it spells out their severity. One that hid it in a slot is reported as gone, and still rebuilds its old records.
+- An older template whose slots hold pieces of colour codes, such as `\x1b[<quantity> INFO\x1b[<quantity> ping`, keeps its lines in any colour if it spells out their severity. It doesn't get a line that has no severity, or one whose severity or outcome would fall in a slot.
+- A catalog doesn't say which templates are older, so one that's learned today from `\x1b[2K INFO done` also gets `\x1b[32m INFO done`.
 - A line that almost fits a saved template gets a new, wider one, which is reported as new.
 - Other words become slots if the lines have the same length and punctuation, and the template keeps more fixed words than `<word>` slots. Equally many will do once four wordings have been seen. Two `<word>` slots are never side by side.
 - Saved templates count as evidence of what varies: with `user ann left` saved, `user bob left` adds `user <word> left`.

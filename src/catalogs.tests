@@ -134,3 +134,9 @@ test "an old template's slots may hold colour codes, but no severity or outcome"
   expect catalog.best(tokens.split("INFO job \u{1b}[1m{hidden}\u{1b}[0m")) is none
   expect catalog.best(tokens.split("job \u{1b}[1mnightly\u{1b}[0m")) is none
 }
+
+test "a slot doesn't tell a piece of a colour code from what only resembles one" {
+  catalog = catalog_of([`INFO \x1b[<int>;mERROR`, `\x1b[<quantity> INFO done`])
+  expect catalog.best(tokens.split("INFO \u{1b}[{each("1", "-1")};mERROR")) == 1
+  expect catalog.best(tokens.split("\u{1b}[{each("2K", "32m")} INFO done")) == 2
+}
