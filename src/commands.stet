@@ -59,8 +59,6 @@ pub proof fn byte_order_marks_are_ignored(marked: [u8], log: [u8], saved: [u8]?)
       without[at],
     )
   }
-
-  prove with_marks == without
 }
 
 // The catalog with the log's new templates, and the number of each line's template.

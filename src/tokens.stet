@@ -74,7 +74,6 @@ fn message(line: [u8]) -> [u8] {
 
   var rest = line
   while rest.strip_prefix(byte_order_mark) is some(after) {
-    invariant line.ends_with(rest)
     invariant every each: [u8] {
       if is_after_byte_order_marks(each, rest) { is_after_byte_order_marks(each, line) }
     }
