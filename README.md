@@ -32,12 +32,12 @@ gone 2: <month>  <int> <time> cache warmed in <quantity>
 
 `compare` saves nothing. `learn` prints the same report, adds the new templates to the catalog and saves the records. A log named `-` is standard input. The exit code is 0 whether or not anything changed, 1 for a damaged or mismatched catalog or record file, and 2 for a wrong command line or a file that can't be read or saved. If their reader leaves early, as `| head` does, `compare` and `rebuild` end with 141.
 
-A catalog or record file that `learn` creates has mode 600, so no other user can read it, whatever the log's mode and also when the log is standard input. A file that already exists keeps its permissions, so a catalog that you've shared by `chmod` stays shared. So does a file that an earlier version left readable, until you `chmod` it.
+A catalog or record file that `learn` creates has mode 600, so no other user can read it, whatever the log's mode and also when the log is standard input. A file that already exists keeps its permissions, so a catalog that you've shared by `chmod` stays shared. Files that an earlier version left readable stay so until you `chmod` them.
 
 ## Templates
 A line is split into words and punctuation. It fits a template if each of those matches, whatever the spacing. A slot holds one word, so a message with free text gets a template for each length. Grouping is a heuristic, which NOTES.md describes.
 
-Byte-order marks (the bytes EF BB BF) that begin a line are no part of its message. The line is grouped, matched and reported as if they weren't there, and `rebuild` gives them back. Anywhere else, even after a space, they're treated as letters are.
+Byte-order marks (the bytes EF BB BF) that begin a line are no part of its message. The line is grouped, matched and reported as if they weren't there, and `rebuild` gives them back. Anywhere else, even after a space, one is a word or part of a word.
 
 The types of slot are `int`, `number`, `quantity` (12ms), `hex`, `uuid`, `ip`, `date`, `time`, `timestamp`, `month`, `weekday`, `url`, `path`, `email`, `value` (any of those, or another word with a digit) and `word`.
 
@@ -48,7 +48,7 @@ The severities are TRACE, DEBUG, INFO, NOTICE, WARN, WARNING, ERR, ERROR, CRIT, 
 
 The joining character is a mark, and the rest of the word can still vary, as in `INFO:web:<ip>`. **Other spellings, such as `daemon.err`, `E0106` or `app:ERROR:db`, may still fall in a slot,** and then an error can share a template with a healthy line. So may a severity that directly follows a byte-order mark later in a line.
 
-You can add a template by hand, with the next number. Don't change or remove one, since records depend on it. Your editor may trim the lines, or end them in CRLF. Its slots have to match the line's words: `10.0.0.1:80` is one word, which fits `<ip>` and not `<ip>:<int>`. Both files escape with `\\`, `\t`, `\r`, `\n`, `\s` (a space), `\<` and `\xHH`. In a record, a field such as `[3]\s\s` gives the spacing after the third word or mark, where that isn't the template's. A field that begins `[0]` also holds the line's leading byte-order marks. Earlier versions didn't split off joined severities or colour codes. In a template that they could have saved, `[3]` still counts as they did, and `{3}` counts as above.
+You can add a template by hand, with the next number. Don't change or remove one, since records depend on it. Its slots have to match the line's words: `10.0.0.1:80` is one word, which fits `<ip>` and not `<ip>:<int>`. Your editor may trim the ends of the catalog's lines, or save it with CRLF. Both files escape with `\\`, `\t`, `\r`, `\n`, `\s` (a space), `\<` and `\xHH`. In a record, a field such as `[3]\s\s` gives the spacing after the third word or mark, where that isn't the template's. The field for the spacing before the first one also holds the line's leading byte-order marks. Earlier versions didn't split off joined severities or colour codes. In a template that they could have saved, `[3]` still counts as they did, and `{3}` counts as above.
 
 The log is held in memory. A million typical lines (66 MB) take about 6 seconds and 250 MB. Joined severities can double the time. A log in which no two lines are alike takes 60 to 300 times its size in memory, the more the shorter its words are.
 
