@@ -140,3 +140,17 @@ test "a slot doesn't tell a piece of a colour code from what only resembles one"
   expect catalog.best(tokens.split("INFO \u{1b}[{each("1", "-1")};mERROR")) == 1
   expect catalog.best(tokens.split("\u{1b}[{each("2K", "32m")} INFO done")) == 2
 }
+
+test "a list holds words, with a comma between each two" {
+  catalog = catalog_of(["sent to [<list>]"])
+  held = each("4", "ann", "7, x9,ann", " /a ,  1.5 ")
+  expect catalog.best(tokens.split("sent to [{held}]")) == 1
+  refused = each("", ",", "a,", ",a", "a,,b", "a b", "a;b", "a, failed", "ERROR", "a], [b", "[a]")
+  expect catalog.best(tokens.split("sent to [{refused}]")) is none
+}
+
+test "what a list holds isn't fixed text, though a comma between two slots is" {
+  catalog = catalog_of(["to [<list>]", "to [<word>, <word>]", "to [<word>]"])
+  expect catalog.best(tokens.split("to [ann, bob]")) == 2
+  expect catalog.best(tokens.split(each("to [ann]", "to [ann, bob, cy]"))) == 1
+}

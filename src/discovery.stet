@@ -4,11 +4,12 @@
 // words form a family. A family becomes one template if that still reads as a sentence. If not,
 // it's divided by the position that varies least, which is the likeliest to be fixed text.
 import ./kinds { Kinds }
+import ./stretches { Stretch }
 import ./templates { Part, Piece, Template }
 import ./tokens { Token }
 
 // One position in a shape. A slot has the kinds that accept every word that was seen there.
-type Cell = fixed([u8]) | joining_slash | slot(Kinds)
+type Cell = fixed([u8]) | joining_slash | slot(Kinds) | stretch(Stretch)
 
 // What some lines have in common.
 type Shape {
@@ -167,6 +168,7 @@ fn cell_for_part(part: Part) -> Cell {
     :fixed(text) => :fixed(text)
     :joining_slash => :joining_slash
     :slot(kind) => :slot(Kinds.covering(kind))
+    :stretch(stretch) => :stretch(stretch)
   }
 }
 
@@ -175,13 +177,14 @@ fn Cell.part(self) -> Part {
     :fixed(text) => :fixed(text)
     :joining_slash => :joining_slash
     :slot(kinds) => :slot(kinds.narrowest() else panic("a family only varies in words"))
+    :stretch(stretch) => :stretch(stretch)
   }
 }
 
 fn Cell.kinds(self) -> Kinds {
   match self {
     :fixed(text) => Kinds.accepting(text)
-    :joining_slash => Kinds.empty()
+    :joining_slash | :stretch(_) => Kinds.empty()
     :slot(kinds) => kinds
   }
 }

@@ -138,7 +138,7 @@ fn evidence_in_template(template: Template) -> List<Evidence> {
       word = Word.all.first_where(word => word.text.bytes == text) else panic("it was drawn")
       Evidence { text: word.text, kinds: word.kinds.words().map(name => copy name) }
     }
-    :joining_slash => panic("none was drawn")
+    :joining_slash | :stretch(_) => panic("none was drawn")
   })
 }
 

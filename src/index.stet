@@ -1,11 +1,14 @@
 // Finds the templates that fit a line, without trying each in turn. It's a trie with an edge for
-// each piece of a template.
+// each piece of a template. A slot of several words leads to a node that has the same edge to
+// itself.
 import ./kinds { Kind, Kinds }
+import ./stretches { Stretch }
 import ./templates { Part, Template }
 import ./tokens { Token }
 
 type Node {
   slots: List<(Kind, Size)> = [],
+  stretches: List<(Stretch, Size)> = [],
   ending_here: List<Size> = [],  // These are the ids of templates.
 }
 
@@ -53,7 +56,7 @@ pub fn Index.add(edit self, template: Template, id: Size) {
 }
 
 // Returns the ids of the templates that fit, in no special order. It takes any slash for any other,
-// and any type of data for any other, so it may return some more.
+// any type of data for any other, and a stretch's tokens in any order, so it may return some more.
 pub fn Index.find(self, line: [Token]) -> List<Size> {
   claim every entry in @entries {
     if entry.template.fits(line) returns _ and entry.template.fits(line) { result.has(entry.id) }
@@ -99,6 +102,10 @@ inline fn Trie.follow(self, reached: [Size], token: Token, edit next: List<Size>
 
       if kinds.has(kind) { next.push(child) }
     }
+
+    for (stretch, child) in @nodes[node].stretches {
+      if stretch.may_hold(token) { next.push_unique(child) }
+    }
   }
 }
 
@@ -116,6 +123,7 @@ fn Trie.child(edit self, node: Size, part: Part) -> Size {
       @nodes[node].slots.push((kind, unused))
       unused
     }
+    :stretch(stretch) => return @stretch_child(node, stretch)
   }
 
   if child == unused { @nodes.push(Node {}) }
@@ -125,6 +133,14 @@ fn Trie.child(edit self, node: Size, part: Part) -> Size {
 // All types of data share an edge. Otherwise a line's routes could double at each number in it.
 fn edge_kind(kind: Kind) -> Kind {
   if kind == :word { :word } else { :value }
+}
+
+fn Trie.stretch_child(edit self, node: Size, stretch: Stretch) -> Size {
+  if @nodes[node].stretches.first_where(edge => edge.0 == stretch) is some(edge) { return edge.1 }
+  child = @nodes.size
+  @nodes[node].stretches.push((stretch, child))
+  @nodes.push(Node { stretches: [(stretch, child)] })
+  child
 }
 
 fn Trie.fixed_child(edit self, node: Size, text: [u8]) -> Size {
@@ -138,6 +154,7 @@ spec fn has_edge(trie: Trie, node: Int, part: Part, child: Int) -> Bool {
     :joining_slash => has_fixed_edge(trie, node, "/", child)
     :slot(kind) => 0 <= node < trie.nodes.size
       and any edge in trie.nodes[node].slots { edge.0 == edge_kind(kind) and edge.1 == child }
+    :stretch(_) => false
   }
 }
 

@@ -1,6 +1,7 @@
 // How a template is written for people and in a catalog, as in `user <word> left at <time>`.
 import ./escapes
 import ./kinds { Kind }
+import ./stretches { Stretch }
 import ./templates { Part, Piece, Template }
 import ./tokens { Rules, Token }
 
@@ -25,6 +26,7 @@ pub fn write(template: Template) -> List<u8> {
       :fixed(text) => escapes.add_escaped(edit out, text, "<")
       :joining_slash => out.push('/')
       :slot(kind) => out.extend("<{kind.name}>")
+      :stretch(stretch) => out.extend("<{stretch.name}>")
     }
   }
 
@@ -46,11 +48,11 @@ pub fn former_reading(template: Template) -> Template? {
 
 // Puts a word in place of each slot, and splits the result just as a log's line would be.
 fn read_by(text: [u8], rules: Rules) -> Template {
-  var sample = List<u8>(), slots = Map<Int, Kind>(), rest = text
+  var sample = List<u8>(), slots = Map<Int, Part>(), rest = text
   while find_slot(rest) is some(at) {
     sample.append(unescape(rest[..at]))
     (name, some(after)) = rest[at + 1..].cut('>') else fail Mistake.unknown_slot
-    slots[sample.size] = Kind.from_name(name.utf8_lossy()) else fail Mistake.unknown_slot
+    slots[sample.size] = slot_named(name.utf8_lossy()) else fail Mistake.unknown_slot
     sample.extend(stand_in)
     rest = after
   }
@@ -62,8 +64,8 @@ fn read_by(text: [u8], rules: Rules) -> Template {
   var pieces = List<Piece>(), offset = 0
   for token in tokens.split(sample, rules) {
     offset += token.gap.size
-    part: Part = if token.text == stand_in.bytes and slots.swap_remove(offset) is some(kind) {
-      :slot(kind)
+    part: Part = if token.text == stand_in.bytes and slots.swap_remove(offset) is some(slot) {
+      slot
     } else {
       Part.fixed_as(token)
     }
@@ -76,13 +78,18 @@ fn read_by(text: [u8], rules: Rules) -> Template {
   Template { pieces }
 }
 
+fn slot_named(name: Str) -> Part? {
+  if Stretch.from_name(name) is some(stretch) { return :stretch(stretch) }
+  :slot(try Kind.from_name(name))
+}
+
 const stand_in = "x"
 
 fn sample_text(part: Part) -> [u8] {
   match part {
     :fixed(text) => text
     :joining_slash => "/".bytes
-    :slot(_) => stand_in.bytes
+    :slot(_) | :stretch(_) => stand_in.bytes
   }
 }
 

@@ -12,7 +12,7 @@ test "text that looks like a slot stays fixed" {
 }
 
 test "a template is written as it was read" {
-  text = each("", `  a\t<ip>:`, `C\\ <path>`, `x <word> x\s\r`, `\<<int>>\xff`)
+  text = each("", `  a\t<ip>:`, `C\\ <path>`, `x <word> x\s\r`, `\<<int>>\xff`, "(<list>)")
   expect write(read(text)) == text.bytes
 }
 
@@ -20,7 +20,7 @@ test "mistakes are named" {
   expect read(`a \q`) fails :bad_escape
   expect read(`a\nb`) fails :line_feed
   expect read(each("<float>", "a < b", "<int")) fails :unknown_slot
-  expect read(each("id-<int>", "<int>ms", "<int><int>")) fails :slot_inside_word
+  expect read(each("id-<int>", "<int>ms", "<int><int>", "<list>s")) fails :slot_inside_word
 }
 
 test "any line's template reads back, whichever words are slots" (scraps: List<Scrap>, picks: u8) {

@@ -122,8 +122,8 @@ fn rebuild_line(catalog: Catalog, record: [u8]) -> List<u8> {
       next += 1
     }
 
-    if piece.part is :slot(_) and next < fields.size {
-      variation.value = fields[next][..]
+    if piece.part.is_slot() and next < fields.size {
+      variation.value = fields[next]
       next += 1
     }
 

@@ -76,3 +76,9 @@ test "byte-order marks that begin a line are kept with the spacing before its fi
     "2\t[0]\u{feff}",
   ]
 }
+
+test "a list is one field, with its inner spacing, and each takes as little as it can" {
+  templates = catalog_of(["to <list>, <list> sent"])
+  file = write(templates, "to  a, b,\tc ,d  sent\n", [1])
+  expect file.utf8_lossy().lines()[1] == "1\t[1]\\s\\s\ta\tb,\\tc\\s,d\t[4]\\s\\s"
+}

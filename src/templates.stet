@@ -1,33 +1,92 @@
 // A template is a sentence with slots. It takes a line apart into what varies, and puts it back.
 import ./kinds { Kind, Kinds }
+import ./stretches { Held, Stretch }
 import ./tokens { Rules, Token }
 
-pub type Part = fixed(List<u8>) | joining_slash | slot(Kind)
+pub type Part = fixed(List<u8>) | joining_slash | slot(Kind) | stretch(Stretch)
 
-// What a template has for one token. `gap` is only the usual spacing: a line with other spacing
-// still fits, or "Jan  9" and "Jan 10" would be two kinds of message.
+// What a template has for one token, or for a stretch of them. `gap` is only the usual spacing: a
+// line with other spacing still fits, or "Jan  9" and "Jan 10" would be two kinds of message.
 pub data Piece { gap: List<u8>, part: Part }
 
 // Like a line's last token, the last piece has no text, and holds the line ending.
 pub data Template { pieces: List<Piece> }
 
 // What a line has at one piece that the template doesn't tell: unusual spacing, or a slot's value.
-pub data Variation { gap: [u8]? = none, value: [u8]? = none }
+pub data Variation { gap: [u8]? = none, value: List<u8>? = none }
+
+// How far some tokens have come through a template: the pieces begun, and what the last one holds.
+pub data Progress { begun: Size, held: Held }
 
 pub fn Part.fixed_as(token: Token) -> Part {
   if token.is_joining_slash { :joining_slash } else { :fixed(token.text) }
 }
 
+pub fn Part.is_slot(self) -> Bool { self is :slot(_) | :stretch(_) }
+
+// Says whether the token is all that this part needs, and all that it can take.
 pub fn Part.accepts(self, token: Token) -> Bool {
   match self {
     :fixed(text) => not token.is_joining_slash and token.text == text
     :joining_slash => token.is_joining_slash and token.text == "/".bytes
     :slot(kind) => not token.is_joining_slash and Kinds.accepting(token.text).has(kind)
+    :stretch(_) => false
   }
 }
 
+pub fn Template.has_stretch(self) -> Bool { @pieces.any(piece => piece.part is :stretch(_)) }
+
 pub fn Template.fits(self, line: [Token]) -> Bool {
+  if @has_stretch() { return @search(line) is not none }
   @pieces.size == line.size and every at in 0..line.size { @pieces[at].part.accepts(line[at]) }
+}
+
+// Finds the way to fit the line in which each slot, from the left, takes as little as it can. A way
+// is the progress before each token, and at the end. No dead end is tried twice, so the time is at
+// most in proportion to the pieces times the tokens.
+fn Template.search(self, line: [Token]) -> List<Progress>? {
+  var way: List<Progress> = [Progress { begun: 0, held: :enough }]
+  var dead_ends = Set<(Size, Progress)>()
+  while way.last() is some(last) {
+    progress = copy last
+    at = way.size - 1
+    if at == line.size {
+      if progress.begun == @pieces.size and progress.held.can_end { return way }
+    } else if @begin_piece(progress, line[at]) is some(next) and not dead_ends.has((at + 1, next)) {
+      way.push(next)
+      continue
+    } else if @go_on(progress, line[at]) is some(next) and not dead_ends.has((at + 1, next)) {
+      way.push(next)
+      continue
+    }
+
+    dead_ends.add((at, progress))
+    way.pop()
+  }
+
+  none
+}
+
+// Gives the token to the next piece.
+fn Template.begin_piece(self, progress: Progress, token: Token) -> Progress? {
+  if not progress.held.can_end { return none }
+  piece = try @pieces.get(progress.begun)
+  begun = progress.begun + 1
+  if piece.part.accepts(token) { return Progress { begun, held: :enough } }
+  @go_on(Progress { begun, held: :nothing }, token)
+}
+
+// Gives the token to the piece that was begun last.
+fn Template.go_on(self, progress: Progress, token: Token) -> Progress? {
+  :stretch(stretch) = (try @pieces.get(progress.begun - 1)).part else return none
+  Progress { ..progress, held: try stretch.after(progress.held, token) }
+}
+
+// Returns the position of the piece that holds each token. The template has to fit the line.
+fn Template.holders(self, line: [Token]) -> List<Int> {
+  if not @has_stretch() { return List.filled_by(line.size, at => at) }
+  way = @search(line) else panic("the template fits the line")
+  way[1..].map(progress => progress.begun - 1)
 }
 
 // Says whether a template of the former rules fits the line as they split it, and spells out its
@@ -40,8 +99,8 @@ pub fn Template.fits_by_former_rules(self, line: [Token]) -> Bool {
 
   // Both rules leave out the same spacing, so the other bytes line up.
   var is_in_slot = List<Bool>(), offset = 0
-  for at, token in former {
-    is_in_slot.grow_by(token.text.size, @pieces[at].part is :slot(_))
+  for at, holder in @holders(former) {
+    is_in_slot.grow_by(former[at].text.size, @pieces[holder].part.is_slot())
   }
 
   for token in line {
@@ -57,7 +116,7 @@ pub spec fn fixed_text(template: Template) -> Int {
   template.pieces.sum(piece => match piece.part {
     :fixed(text) => characters(text)
     :joining_slash => 1
-    :slot(_) => 0
+    :slot(_) | :stretch(_) => 0
   })
 }
 
@@ -72,7 +131,7 @@ pub fn Template.fixed_size(self) -> Int {
   @pieces.sum(piece => match piece.part {
     :fixed(text) => character_count(text)
     :joining_slash => 1
-    :slot(_) => 0
+    :slot(_) | :stretch(_) => 0
   })
 }
 
@@ -87,11 +146,19 @@ fn character_count(text: [u8]) -> Size {
 
 // Returns a variation for each piece. The template has to fit the line.
 pub fn Template.extract(self, line: [Token]) -> List<Variation> {
-  require line.size == @pieces.size
   claim if @fits(line) { restores(self, result, line) }
 
   var variations = List<Variation>()
-  for at, token in line { variations.push(@pieces[at].variation(token)) }
+  for at, holder in @holders(line) {
+    token = line[at]
+    if holder == variations.size {
+      variations.push(@pieces[holder].variation(token))
+    } else if edit variations[holder].value is some(value) {
+      value.extend(token.gap)
+      value.extend(token.text)
+    }
+  }
+
   variations
 }
 
@@ -112,7 +179,7 @@ pub fn Template.fill(self, variations: [Variation]) -> List<u8>? {
 fn Piece.variation(self, token: Token) -> Variation {
   Variation {
     gap: if token.gap == @gap { none } else { token.gap },
-    value: if @part is :slot(_) { token.text } else { none },
+    value: if @part.is_slot() { token.text } else { none },
   }
 }
 
@@ -121,7 +188,7 @@ fn Piece.token(self, variation: Variation) -> Token? {
   match @part {
     :fixed(text) => Token { gap, text }
     :joining_slash => Token { gap, text: "/".bytes, is_joining_slash: true }
-    :slot(_) => Token { gap, text: try variation.value }
+    :slot(_) | :stretch(_) => Token { gap, text: try variation.value }
   }
 }
 
