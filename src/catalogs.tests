@@ -154,3 +154,36 @@ test "what a list holds isn't fixed text, though a comma between two slots is" {
   expect catalog.best(tokens.split("to [ann, bob]")) == 2
   expect catalog.best(tokens.split(each("to [ann]", "to [ann, bob, cy]"))) == 1
 }
+
+test "text holds words and marks, but no severity, and no outcome as its only word" {
+  catalog = catalog_of(["INFO said <text>"])
+  held = each("a", "...", "sign in", "not ok", "disk error", "Jo \"JJ\" (x)", "\u{1b}[1ma")
+  expect catalog.best(tokens.split("INFO said {held}")) == 1
+  refused = each("", "failed", "(in)!", "error", "a ERROR b", "a WARN:b:c", "a b.ERR", "ERR/a b")
+  expect catalog.best(tokens.split("INFO said {refused}")) is none
+}
+
+test "text never holds the quote or bracket that comes right after it" {
+  marks = ["\"", "'", ")", "]", "}"]
+  closer = marks[each(0..5)]
+  inner = marks[each(0..5)]
+  catalog = catalog_of(["a <text>{each("", " ")}{closer} b"])
+  expect (catalog.best(tokens.split("a x{inner} y{closer} b")) == 1) == (inner != closer)
+  expect catalog_of(["a <text>> b"]).best(tokens.split("a x> y> b")) == 1
+}
+
+test "text may stand in an old template, but hides no severity or colour code there" {
+  catalog = catalog_of([`INFO:/a?b=<text>`, `\x1b[<quantity> WARN <text>`, "ERR <text> <quantity>"])
+  expect catalog.best(tokens.split("INFO:/a?b=sign in")) == 1
+  expect catalog.best(tokens.split("\u{1b}[32m WARN sign in")) == 2
+  hidden = each("failed", "a ERROR:b:c", "a b.ERR", "\u{1b}[1mfailed")
+  expect catalog.best(tokens.split("INFO:/a?b=, {hidden}")) is none
+  expect catalog.best(tokens.split("\u{1b}[32m WARN {hidden}")) is none
+  expect catalog.best(tokens.split("ERR a\u{1b}[0m")) is none
+}
+
+test "ten slots against 2,000 words don't try each way to divide them" {
+  catalog = catalog_of(["{"<text> a ".repeat(9)}<text> b"])
+  expect catalog.best(tokens.split("{"a ".repeat(2000)}b")) == 1
+  expect not catalog.fits(1, tokens.split("{"a ".repeat(2000)}b c"))
+}

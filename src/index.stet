@@ -2,13 +2,13 @@
 // each piece of a template. A slot of several words leads to a node that has the same edge to
 // itself.
 import ./kinds { Kind, Kinds }
-import ./stretches { Stretch }
+import ./stretches { WideSlot }
 import ./templates { Part, Template }
 import ./tokens { Token }
 
 type Node {
   slots: List<(Kind, Size)> = [],
-  stretches: List<(Stretch, Size)> = [],
+  wide_slots: List<(WideSlot, Size)> = [],
   ending_here: List<Size> = [],  // These are the ids of templates.
 }
 
@@ -47,7 +47,12 @@ pub fn Index.add(edit self, template: Template, id: Size) {
       has_edge(@trie, route[i], template.pieces[i].part, route[i + 1])
     }
 
-    node = @trie.child(node, piece.part)
+    node = if template.wide_slot(at) is some(slot) {
+      @trie.wide_child(node, slot)
+    } else {
+      @trie.child(node, piece.part)
+    }
+
     spec route = route + [node]
   }
 
@@ -103,8 +108,8 @@ inline fn Trie.follow(self, reached: [Size], token: Token, edit next: List<Size>
       if kinds.has(kind) { next.push(child) }
     }
 
-    for (stretch, child) in @nodes[node].stretches {
-      if stretch.may_hold(token) { next.push_unique(child) }
+    for (slot, child) in @nodes[node].wide_slots {
+      if slot.may_hold(token) { next.push_unique(child) }
     }
   }
 }
@@ -123,7 +128,7 @@ fn Trie.child(edit self, node: Size, part: Part) -> Size {
       @nodes[node].slots.push((kind, unused))
       unused
     }
-    :stretch(stretch) => return @stretch_child(node, stretch)
+    :stretch(_) => panic("wide_child makes this edge")
   }
 
   if child == unused { @nodes.push(Node {}) }
@@ -135,11 +140,11 @@ fn edge_kind(kind: Kind) -> Kind {
   if kind == :word { :word } else { :value }
 }
 
-fn Trie.stretch_child(edit self, node: Size, stretch: Stretch) -> Size {
-  if @nodes[node].stretches.first_where(edge => edge.0 == stretch) is some(edge) { return edge.1 }
+fn Trie.wide_child(edit self, node: Size, slot: WideSlot) -> Size {
+  if @nodes[node].wide_slots.first_where(edge => edge.0 == slot) is some(edge) { return edge.1 }
   child = @nodes.size
-  @nodes[node].stretches.push((stretch, child))
-  @nodes.push(Node { stretches: [(stretch, child)] })
+  @nodes[node].wide_slots.push((slot, child))
+  @nodes.push(Node { wide_slots: [(slot, child)] })
   child
 }
 

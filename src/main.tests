@@ -572,3 +572,47 @@ test "no other user can read a file that learn creates, even while it's being sa
     }
   })
 }
+
+test "slots of several words can be added by hand, and the most fixed text still wins"
+    with scenarios {
+  catalog = """
+    logtemplates catalog 1
+    1\tpayment <hex> failed: <text>
+    2\tpayment <hex> failed: broken pipe
+    3\tOrder <int> placed by <text>
+    4\tOrder <int> placed by <word>
+    5\tsent to [<list>]
+    6\tsent to [<word>, <word>]
+    end
+
+    """
+  log = """
+    payment 0x1f failed: broken pipe
+    Order 7 placed by Ann
+    Order 8 placed by Jo "JJ" O'Brien
+    sent to [ann, bob]
+
+    """
+  report = """
+    gone 1: payment <hex> failed: <text>
+    gone 4: Order <int> placed by <word>
+    gone 5: sent to [<list>]
+    4 lines. Templates: 0 new, 3 seen again, 3 gone.
+
+    """
+  with_logs(() => {
+    write_file("catalog", catalog)
+    expect run_command(each(compare_input, learn_input), input: log)
+      == CommandResult { stdout: report }
+    expect read_file("catalog") == catalog
+  })
+}
+
+test "a long line that almost fits ten slots gets its own template" with scenarios {
+  template = "{"<text> a ".repeat(9)}<text> b"
+  with_logs(() => {
+    write_file("catalog", "logtemplates catalog 1\n1\t{template}\n2\t<text> b c\nend\n")
+    expect run_command(compare_input, input: "{"a ".repeat(2000)}b c\n").stdout
+      == "gone 1: {template}\n1 line. Templates: 0 new, 1 seen again, 1 gone.\n"
+  })
+}

@@ -1,7 +1,8 @@
 // A record file has a header, a line for each line of the log, and a last line with the log's
 // checksum. A record's fields are separated by tabs. They are the template's number and the slots'
 // values, in order. Where the spacing isn't the template's, a field such as [3]\s\s comes between
-// them, with the spacing that follows the third word or mark. No value begins with a bracket.
+// them, with the spacing that follows the third word, mark or slot. A bracket that begins a value
+// is escaped, so that the value isn't taken for spacing.
 // Byte-order marks that begin a line count as spacing, so they're in the field that begins [0].
 //
 // The former rules split some templates into other pieces, and [3] still counts those, as it does
@@ -20,6 +21,8 @@ table Brackets | open: Str | close: u8 {
   square       | "["       | ']'
   curly        | "\{"      | '}'
 }
+
+const opening_brackets = ascii_set("[\{")
 
 // `numbers` has the number of a template that fits, for each line of the log.
 pub fn write(catalog: Catalog, log: [u8], numbers: [Size]) -> List<u8> {
@@ -93,7 +96,9 @@ fn add_record(edit file: List<u8>, number: Size, variations: [Variation], bracke
 
     if variation.value is some(value) {
       file.push('\t')
-      escapes.add_escaped(edit file, value, " ")
+      bracket_size = if opening_brackets.has(value[0]) { 1 } else { 0 }
+      escapes.add_escaped(edit file, value[..bracket_size], opening_brackets)
+      escapes.add_escaped(edit file, value[bracket_size..], " ")
     }
   }
 
@@ -107,17 +112,20 @@ table Flaw     | message: Str {
 }
 
 fn rebuild_line(catalog: Catalog, record: [u8]) -> List<u8> {
-  fields = record.split('\t').map(field => escapes.unescape(field) else fail Flaw.bad_escape)
+  written = record.split('\t').list()
+  fields = written.map(field => escapes.unescape(field) else fail Flaw.bad_escape)
   number = fields[0].parse_digits(10) else fail Flaw.no_template
   if not catalog.has(number) { fail Flaw.no_template }
-  is_curly = fields.any(field => field.starts_with(Brackets.curly.open))
+  is_curly = written.any(field => field.starts_with(Brackets.curly.open))
   brackets: Brackets = if is_curly { :curly } else { :square }
   template = if is_curly { catalog.template(number) } else { catalog.former_reading(number) }
 
   var variations = List<Variation>(), next = 1
   for at, piece in template.pieces {
     var variation = Variation {}
-    if fields.get(next) is some(field) and spacing_at(field, at, brackets) is some(gap) {
+    if written.get(next) is some(field)
+        and field.starts_with(brackets.open)
+        and spacing_at(fields[next], at, brackets) is some(gap) {
       variation.gap = gap
       next += 1
     }

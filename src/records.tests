@@ -82,3 +82,16 @@ test "a list is one field, with its inner spacing, and each takes as little as i
   file = write(templates, "to  a, b,\tc ,d  sent\n", [1])
   expect file.utf8_lossy().lines()[1] == "1\t[1]\\s\\s\ta\tb,\\tc\\s,d\t[4]\\s\\s"
 }
+
+test "text that looks like a field of spacing is still a value" {
+  templates = catalog_of(["<text>", "a.INFO <text>"])
+  file = write(templates, "[0] a [1]\na.INFO \{3}\t\\\n", [1, 2])
+  expect file.utf8_lossy().lines()[1..3] == ["1\t\\x5b0]\\sa\\s[1]", "2\t\\x7b3}\\t\\\\"]
+}
+
+test "awkward lines are rebuilt exactly from slots of several words" (lines: List<List<Scrap>>) {
+  var learned = catalog_of(["<text>", "<text> <list>", "<text>.ERR <text>", "INFO <text>"])
+  original = log_of(lines)
+  numbers = learning.learn(edit learned, tokens.messages(original))
+  expect rebuild(learned, write(learned, original, numbers)) == original
+}

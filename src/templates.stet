@@ -1,6 +1,6 @@
 // A template is a sentence with slots. It takes a line apart into what varies, and puts it back.
 import ./kinds { Kind, Kinds }
-import ./stretches { Held, Stretch }
+import ./stretches { Held, Stretch, WideSlot }
 import ./tokens { Rules, Token }
 
 pub type Part = fixed(List<u8>) | joining_slash | slot(Kind) | stretch(Stretch)
@@ -35,6 +35,13 @@ pub fn Part.accepts(self, token: Token) -> Bool {
 }
 
 pub fn Template.has_stretch(self) -> Bool { @pieces.any(piece => piece.part is :stretch(_)) }
+
+// Returns the slot at this position, if it's one of several words.
+pub fn Template.wide_slot(self, at: Int) -> WideSlot? {
+  :stretch(stretch) = (try @pieces.get(at)).part else return none
+  if @pieces.get(at + 1) is some(next) and next.part is :fixed(text) { return stretch.before(text) }
+  WideSlot { stretch, closer: none }
+}
 
 pub fn Template.fits(self, line: [Token]) -> Bool {
   if @has_stretch() { return @search(line) is not none }
@@ -78,8 +85,8 @@ fn Template.begin_piece(self, progress: Progress, token: Token) -> Progress? {
 
 // Gives the token to the piece that was begun last.
 fn Template.go_on(self, progress: Progress, token: Token) -> Progress? {
-  :stretch(stretch) = (try @pieces.get(progress.begun - 1)).part else return none
-  Progress { ..progress, held: try stretch.after(progress.held, token) }
+  slot = try @wide_slot(progress.begun - 1)
+  Progress { ..progress, held: try slot.after(progress.held, token) }
 }
 
 // Returns the position of the piece that holds each token. The template has to fit the line.
@@ -91,6 +98,7 @@ fn Template.holders(self, line: [Token]) -> List<Int> {
 
 // Says whether a template of the former rules fits the line as they split it, and spells out its
 // severity. A slot may then hold part of a colour code, but never of a severity or an outcome.
+// One of several words keeps its own rule for outcomes, and holds no part of a colour code.
 pub fn Template.fits_by_former_rules(self, line: [Token]) -> Bool {
   if not tokens.may_split_otherwise(line) { return false }
   text = tokens.join(line)
@@ -98,17 +106,27 @@ pub fn Template.fits_by_former_rules(self, line: [Token]) -> Bool {
   if not @fits(former) { return false }
 
   // Both rules leave out the same spacing, so the other bytes line up.
-  var is_in_slot = List<Bool>(), offset = 0
-  for at, holder in @holders(former) {
-    is_in_slot.grow_by(former[at].text.size, @pieces[holder].part.is_slot())
-  }
+  var holder_of_byte = List<Int>(), offset = 0
+  for at, holder in @holders(former) { holder_of_byte.grow_by(former[at].text.size, holder) }
 
   for token in line {
-    if kinds.is_status(token.text) and is_in_slot[offset] { return false }
+    for holder in holder_of_byte[offset..offset + token.text.size] {
+      if @pieces[holder].part.would_hide(token.text) { return false }
+    }
+
     offset += token.text.size
   }
 
   line.any(token => tokens.is_severity(token.text))
+}
+
+// Says whether this part mustn't hold any of a token that the former rules split otherwise.
+fn Part.would_hide(self, text: [u8]) -> Bool {
+  match self {
+    :fixed(_) | :joining_slash => false
+    :slot(_) => kinds.is_status(text)
+    :stretch(_) => tokens.is_severity(text) or tokens.is_colour_code(text)
+  }
 }
 
 // The number of characters in the fixed words and marks. Spacing doesn't count.

@@ -189,8 +189,10 @@ pub fn is_word(text: [u8]) -> Bool {
   text.last() is some(last)
     and not separators.has(text[0])
     and not stops.has(last)
-    and not text.starts_with(colour_start)
+    and not is_colour_code(text)
 }
+
+pub fn is_colour_code(text: [u8]) -> Bool { text.starts_with(colour_start) }
 
 pub table is_severity(text: [u8]) -> Bool {
   "TRACE" or "DEBUG" or "INFO" or "NOTICE" or "WARN" or "WARNING" or "ERR" or "ERROR" => true
@@ -202,7 +204,7 @@ pub table is_severity(text: [u8]) -> Bool {
 // split it alike.
 pub fn may_split_otherwise(line: [Token]) -> Bool {
   for at, token in line {
-    if token.text.starts_with(colour_start) { return true }
+    if is_colour_code(token.text) { return true }
     if not is_severity(token.text) { continue }
     if line.get(at - 1)?.text == ".".bytes { return true }
     if line[at + 1..] is [next, after, ..] and starts_with_joint(next.text) {
