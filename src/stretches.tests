@@ -1,0 +1,112 @@
+import ./samples { catalog_of }
+
+// A plain statement of what slots hold. It asks the program nothing about these words.
+table Item | text: Str | is_word: Bool | is_plain: Bool {
+  name     | "ann"     | true          | true
+  number   | "12"      | true          | true
+  outcome  | "failed"  | true          | false
+  severity | "ERROR"   | true          | false
+  comma    | ","       | false         | false
+  quote    | "\""      | false         | false
+  bracket  | "]"       | false         | false
+}
+
+type Place = spelled(Item) | word_slot | text_slot | list_slot
+
+fn Place.written(self) -> Str {
+  match self {
+    :spelled(item) => item.text
+    :word_slot => "<word>"
+    :text_slot => "<text>"
+    :list_slot => "<list>"
+  }
+}
+
+fn Place.holds(self, items: [Item], next: Place?) -> Bool {
+  match self {
+    :spelled(item) => items == [item]
+    :word_slot => items is [item] and item.is_plain
+    :text_slot => not items.has(:severity)
+      and items.filter(item => item.is_word) != [Item.outcome]
+      and not [Item.quote, :bracket].any(mark => next == :spelled(mark) and items.has(mark))
+    :list_slot => items.size % 2 == 1 and every at in 0..items.size {
+      if at % 2 == 0 { items[at].is_plain } else { items[at] == :comma }
+    }
+  }
+}
+
+fn spelled_out(items: [Item]) -> Text { items.map(item => item.text).join(" ") }
+
+// Tries each way to divide the line, the shortest first, and returns what the slots hold.
+fn plain_values(places: [Place], line: [Item]) -> List<Text>? {
+  place = places.first() else return if line.is_empty() { [] } else { none }
+  for size in 1..=line.size {
+    if place.holds(line[..size], places.get(1))
+        and plain_values(places[1..], line[size..]) is some(rest) {
+      return if place is :spelled(_) { rest } else { [spelled_out(line[..size])] + rest }
+    }
+  }
+
+  none
+}
+
+fn expect_as_stated(rivals: [List<Place>], line: [Item]) {
+  texts = rivals.map(places => places.map(place => place.written()).join(" "))
+  catalog = catalog_of(texts.map(text => text[..]))
+  written = "{spelled_out(line)}\n"
+  words = tokens.split(written)
+  var best: Size? = none, most_fixed = -1
+  for at, places in rivals {
+    template = catalog.template(at + 1)
+    expected = plain_values(places, line)
+    expect template.fits(words) == (expected is not none)
+    values = expected else continue
+
+    variations = template.extract(words)
+    expect variations.filter_map(variation => variation.value?.utf8_lossy()) == values
+    expect template.fill(variations) is some(back) and back == written.bytes
+
+    fixed = places.sum(place => if place is :spelled(item) { item.text.size } else { 0 })
+    if fixed > most_fixed { (best, most_fixed) = (at + 1, fixed) }
+  }
+
+  expect catalog.best(words) == best
+}
+
+// How a template treats one token of its line. A slot goes on until the next place begins.
+type Treatment = spelled | begins(Place) | continues
+type Line = List<Item> where it.size <= 10
+type Rivals = List<List<Treatment>> where it.size <= 5
+
+test "templates fit, win and divide a drawn line as stated" (line: Line, rivals: Rivals) {
+  expect_as_stated(
+    rivals.map(treatments => {
+      var places = List<Place>()
+      for at, item in line {
+        match treatments.get(at) else :continues {
+          :spelled => places.push(:spelled(item))
+          :begins(place) => places.push(place)
+          :continues => if places.is_empty() { places.push(:text_slot) }
+        }
+      }
+
+      places
+    }),
+    line,
+  )
+}
+
+test "each short template fits and divides each short line as stated" {
+  items: List<Item> = [:name, :outcome, :comma, :quote]
+  places: List<Place> = [:text_slot, :list_slot, :word_slot, :spelled(:comma), :spelled(:quote)]
+  first = places[each(0..5)]
+  second = places[each(0..5)]
+  rivals: List<List<Place>> =
+    [[first], [first, second]] + places.map(third => [first, second] + [third])
+
+  var lines: List<List<Item>> = [[]]
+  for _ in 0..5 {
+    lines = lines.flat_map(line => items.map(item => line + [item]))
+    for line in lines { expect_as_stated(rivals, line) }
+  }
+}
