@@ -1,4 +1,6 @@
-// The types of slot that hold several words, and what each one may hold.
+// The types of slot that hold several words, what each one may hold, and where a line could get
+// one.
+import unicode
 import ./kinds { Kinds }
 import ./tokens { Token }
 
@@ -58,6 +60,69 @@ table list_after(held: Held, is_comma: Bool) -> Held? {
   :nothing or :last_comma | false => :enough
   :enough                 | true  => :last_comma
   _                       | _     => none
+}
+
+// The tokens between a pair of quotes or brackets.
+pub data Span { stretch: Stretch, start: Size, end: Size }
+
+// Returns the stretches of a line that could become slots, in order.
+pub fn find(line: [Token]) -> List<Span> {
+  var spans = List<Span>(), at: Size = 0
+  while at < line.size {
+    span = span_opened_at(line, at) else {
+      at += 1
+      continue
+    }
+
+    if span.stretch.could_hold(line[span.start..span.end]) { spans.push(span) }
+    at = span.end + 1
+  }
+
+  spans
+}
+
+fn span_opened_at(line: [Token], at: Size) -> Span? {
+  [mark] = line[at].text else return none
+  start = at + 1
+  rest = line[start..]
+  if mark is '"' | '\'' and can_open_quote(line[..start]) {
+    size = try rest.find_where(token => token.text == [mark])
+    return Span { stretch: :text, start, end: start + size }
+  }
+
+  closer = try closing_bracket(mark)
+  size = try rest.find_where(token => not is_word(token) and not is_comma(token))
+  if rest[size].text == [closer] { Span { stretch: :list, start, end: start + size } } else { none }
+}
+
+table closing_bracket(mark: u8) -> u8? {
+  '['  => ']'
+  '('  => ')'
+  else => none
+}
+
+// `head` ends with the quote. One after = or : often opens the message itself, as in msg="…".
+fn can_open_quote(head: [Token]) -> Bool {
+  match head {
+    [.., lead, quote] if not quote.gap.is_empty() => is_plain_word(lead)
+    [.., lead, escape, _] =>
+      escape.text == "\\".bytes and not escape.gap.is_empty() and is_plain_word(lead)
+    else => false
+  }
+}
+
+fn is_plain_word(token: Token) -> Bool {
+  is_word(token)
+    and token.text.utf8_lossy().chars.any(char => unicode.is_letter(char))
+    and not Kinds.accepting(token.text).has(:value)
+    and not tokens.is_severity(token.text)
+}
+
+fn Stretch.could_hold(self, inside: [Token]) -> Bool {
+  slot = WideSlot { stretch: self, closer: none }
+  var held = Held.nothing
+  for token in inside { held = slot.after(held, token) else return false }
+  held.can_end
 }
 
 fn is_word(token: Token) -> Bool { not token.is_joining_slash and tokens.is_word(token.text) }

@@ -1,5 +1,61 @@
 import ./samples { catalog_of }
 
+// Returns the line with a slot in place of each stretch.
+fn marked(line: Str) -> Text {
+  var words = tokens.split(line)
+  for span in reverse find(tokens.split(line)) {
+    words.remove_range(span.start + 1, span.end)
+    words[span.start].text = if span.stretch == :text { "<text>".bytes } else { "<list>".bytes }
+  }
+
+  tokens.join(words).utf8_lossy()
+}
+
+test "quoted text runs to the next of the same quote, with any brackets and other quotes" {
+  expect marked(`for "[1] kid's bag" or 'a "b"' [c]`) == `for "<text>" or '<text>' [<list>]`
+  expect marked(`for "a " b "c"`) == `for "<text> " b "<text>"`
+  expect marked(`for "a [1]`) == `for "a [<list>]`
+  expect marked(`"msg":"for \"a b\" took"`) == `"msg":"for \"<text>" took"`
+}
+
+test "an opening quote follows spacing and a plain word" {
+  lead = each("for ", "for\t", "for \\", "failed ", "поиск ", "a-b ")
+  expect marked("{lead}\"a b\"") == "{lead}\"<text>\""
+}
+
+test "any other quote opens nothing" {
+  lead = each(
+    "",
+    " ",
+    "for",
+    "for\\",
+    "for \\ ",
+    "msg=",
+    "msg: ",
+    "- ",
+    "→ ",
+    "12 ",
+    "ssh2 ",
+    "Jan ",
+    "INFO ",
+    "INFO \\",
+    " \\",
+    "\u{1b}[0m ",
+  )
+  expect marked("{lead}'a b'") == "{lead}'a b'"
+}
+
+test "a list is between square or round brackets of one kind" {
+  expect marked("a[1] (b, c) [[d],[e,f]] msg=\"(g)\"")
+    == "a[<list>] (<list>) [[<list>],[<list>]] msg=\"(<list>)\""
+}
+
+test "what no slot could hold isn't a stretch, and nor is what's within such quotes" {
+  line =
+    each(`a ""`, `a "failed"`, `a "ERROR [1] b 'c'"`, "[]", "[a b]", "[a,]", "[ok]", "[a)", "\{a}")
+  expect marked(line) == line
+}
+
 // A plain statement of what slots hold. It asks the program nothing about these words.
 table Item | text: Str | is_word: Bool | is_plain: Bool {
   name     | "ann"     | true          | true
