@@ -3,8 +3,11 @@
 // Words that look like data are slots from the start. Lines with the same length, marks and status
 // words form a family. A family becomes one template if that still reads as a sentence. If not,
 // it's divided by the position that varies least, which is the likeliest to be fixed text.
+// Before that, quoted text and lists may become slots, which outlines.stet decides.
+part outlines
+
 import ./kinds { Kinds }
-import ./stretches { Stretch }
+import ./stretches { Span, Stretch }
 import ./templates { Part, Piece, Template }
 import ./tokens { Token }
 
@@ -14,8 +17,9 @@ type Cell = fixed([u8]) | joining_slash | slot(Kinds) | stretch(Stretch)
 // What some lines have in common.
 type Shape {
   cells: List<Cell>,
-  first_line: Size?,   // This is none if the shape comes only from saved templates.
-  wordings: Size = 1,  // This many different wordings were merged into it.
+  first_line: Size?,          // This is none if the shape comes only from saved templates.
+  wordings: Size = 1,         // This many different wordings were merged into it.
+  outlines: List<Size> = [],  // If it's a group of outlines, these are their positions.
 }
 
 // A template that's half word slots needs this many wordings. So "cache hit" and "cache miss" stay
@@ -25,46 +29,80 @@ const min_wordings_for_half_slots = 4
 // Returns templates, in order of first appearance, so that each line fits at least one. The saved
 // templates count as evidence of what varies: after "user ann left", bob's line gets a slot.
 pub fn propose(lines: [[u8]], saved: [Template]) -> List<Template> {
-  var wordings = Map<List<Cell>, Shape>()
+  var seen = Wordings { plain: Map(), with_stretches: Map() }
   for at, line in lines {
-    cells = tokens.split(line).map(token => cell_for_token(token))
-    add_wording(edit wordings, Shape { cells, first_line: at })
+    words = tokens.split(line)
+    cells = words.map(token => cell_for_token(token))
+    seen.add(Shape { cells, first_line: at }, stretches.find(words))
   }
 
   for template in saved {
     cells = template.pieces.map(piece => cell_for_part(piece.part))
-    add_wording(edit wordings, Shape { cells, first_line: none })
+    words = template.pieces.map(piece => sample_token(piece))
+    seen.add(Shape { cells, first_line: none }, stretches.find(words))
   }
 
+  Wordings { plain, with_stretches } = take seen
+  outlines = with_stretches.map(((_, spans), shape) => Outline.of(shape, spans))
+  Sorted { with_slots, unchanged } = take slot_stretches(outlines)
+  var wordings = plain
+  for shape in take unchanged { add_wording(edit wordings, shape) }
+
   var proposals = List<(Size, Template)>()
-  for family in take divide(wordings.values(), shape => shape.cells.map(cell => cell.skeleton())) {
-    for shape in generalize(family) {
-      if shape.first_line is some(at) { proposals.push((at, shape.template(lines[at]))) }
-    }
+  for shape in with_slots + grouped(wordings.values()) {
+    if shape.first_line is some(at) { proposals.push((at, shape.template(lines[at]))) }
   }
 
   proposals.sort_by(proposal => proposal.0)
   proposals.map(proposal => proposal.1)
 }
 
-fn add_wording(edit wordings: Map<List<Cell>, Shape>, take shape: Shape) {
-  wording = shape.wording()
-  if edit wordings.get(wording) is some(known) {
-    known.widen(shape)
+// A shape for each wording. Spacing decides whether a quote opens a stretch, so one wording may be
+// seen both with and without it.
+type Wordings {
+  plain: Map<List<Cell>, Shape>,
+  with_stretches: Map<(List<Cell>, List<Span>), Shape>,
+}
+
+fn Wordings.add(edit self, take shape: Shape, take spans: List<Span>) {
+  if spans.is_empty() and not shape.has_stretch() {
+    add_wording(edit @plain, shape)
   } else {
-    wordings[wording] = shape
+    add_shape(edit @with_stretches, (shape.wording(), spans), shape)
   }
 }
 
-// Merges as many of a family's shapes as it can. They all have different wordings.
-fn generalize(take shapes: List<Shape>) -> List<Shape> {
+fn add_wording(edit wordings: Map<List<Cell>, Shape>, take shape: Shape) {
+  add_shape(edit wordings, shape.wording(), shape)
+}
+
+fn add_shape<K: Key + Copy>(edit shapes: Map<K, Shape>, take key: K, take shape: Shape) {
+  if edit shapes.get(key) is some(known) { known.widen(shape) } else { shapes[key] = shape }
+}
+
+// Merges as many of these shapes as it can. They all have different wordings.
+fn grouped(take shapes: List<Shape>) -> List<Shape> {
+  var merged = List<Shape>()
+  for family in take families(shapes) {
+    merged.append(generalize(family, shape => shape.is_sentence()))
+  }
+
+  merged
+}
+
+fn families(take shapes: List<Shape>) -> List<List<Shape>> {
+  divide(shapes, shape => shape.skeleton())
+}
+
+// Merges as many of a family's shapes as it's allowed to.
+fn generalize(take shapes: List<Shape>, is_allowed: fn(Shape) -> Bool) -> List<Shape> {
   whole = merge(shapes)
-  if shapes.size == 1 or whole.is_sentence() { return [whole] }
+  if shapes.size == 1 or is_allowed(whole) { return [whole] }
 
   column = least_varied_column(shapes)
   var parts = List<Shape>()
   for part in take divide(shapes, shape => shape.cells[column].wording()) {
-    parts.append(generalize(part))
+    parts.append(generalize(part, is_allowed))
   }
 
   // The column may have been a variable with few values, such as a host's name. If so, the same
@@ -72,7 +110,7 @@ fn generalize(take shapes: List<Shape>) -> List<Shape> {
   var rejoined = List<Shape>()
   for twins in take divide(parts, shape => shape.wording_without(column)) {
     joined = merge(twins)
-    if joined.is_sentence() { rejoined.push(joined) } else { rejoined.append(twins) }
+    if is_allowed(joined) { rejoined.push(joined) } else { rejoined.append(twins) }
   }
 
   rejoined
@@ -122,6 +160,7 @@ fn Shape.widen(edit self, other: Shape) {
   }
 
   if other.first_line is some(line) { @first_line = min(line, @first_line else line) }
+  @outlines.extend(other.outlines)
 }
 
 // Says whether there's enough fixed text to tell one message from another. Two word slots in a row
@@ -131,13 +170,25 @@ fn Shape.is_sentence(self) -> Bool {
     if @cells[at - 1].is_word_slot() and @cells[at].is_word_slot() { return false }
   }
 
-  word_slots = @cells.count(cell => cell.is_word_slot())
-  fixed_words = @cells.count(cell => cell is :fixed(text) and tokens.is_word(text))
-  fixed_words > word_slots
-    or (fixed_words == word_slots and @wordings >= min_wordings_for_half_slots)
+  word_slots = @cells.count(cell => cell.is_word_slot() or cell is :stretch(_))
+
+  // A stretch is only a slot once it has had enough wordings of its own.
+  has_varied = @wordings >= min_wordings_for_half_slots or @has_stretch()
+  fixed = fixed_words(@cells)
+  fixed > word_slots or (fixed == word_slots and has_varied)
 }
 
-fn Shape.wording(self) -> List<Cell> { @cells.map(cell => cell.wording()) }
+fn fixed_words(cells: [Cell]) -> Int {
+  cells.count(cell => cell is :fixed(text) and tokens.is_word(text))
+}
+
+fn Shape.has_stretch(self) -> Bool { @cells.any(cell => cell is :stretch(_)) }
+
+fn Shape.skeleton(self) -> List<Cell> { @cells.map(cell => cell.skeleton()) }
+
+fn Shape.wording(self) -> List<Cell> { wording_of(@cells) }
+
+fn wording_of(cells: [Cell]) -> List<Cell> { cells.map(cell => cell.wording()) }
 
 fn Shape.wording_without(self, column: Size) -> List<Cell> {
   var wording = @wording()
@@ -147,9 +198,14 @@ fn Shape.wording_without(self, column: Size) -> List<Cell> {
 
 // The template takes its usual spacing from one of its lines.
 fn Shape.template(self, line: [u8]) -> Template {
-  var pieces = List<Piece>()
-  for at, token in tokens.split(line) {
-    pieces.push(Piece { gap: token.gap, part: @cells[at].part() })
+  words = tokens.split(line)
+  var pieces = List<Piece>(), at = 0
+  for column, cell in @cells {
+    pieces.push(Piece { gap: words[at].gap, part: cell.part() })
+    at += 1
+
+    // A stretch ends at its closing mark, which is the next cell.
+    while cell is :stretch(_) and @cells[column + 1] != :fixed(words[at].text) { at += 1 }
   }
 
   if not line.ends_with("\n") { pieces[pieces.size - 1].gap.push('\n') }
@@ -169,6 +225,16 @@ fn cell_for_part(part: Part) -> Cell {
     :joining_slash => :joining_slash
     :slot(kind) => :slot(Kinds.covering(kind))
     :stretch(stretch) => :stretch(stretch)
+  }
+}
+
+// A token that the piece could have been made from, for finding a saved template's stretches.
+fn sample_token(piece: Piece) -> Token {
+  match piece.part {
+    :fixed(text) => Token { gap: piece.gap, text }
+    :joining_slash => Token { gap: piece.gap, text: "/".bytes, is_joining_slash: true }
+    :slot(:word) => Token { gap: piece.gap, text: "x".bytes }
+    :slot(_) | :stretch(_) => Token { gap: piece.gap, text: "0".bytes }
   }
 }
 

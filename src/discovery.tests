@@ -70,6 +70,103 @@ test "saved templates show what varies, and aren't proposed again" {
   expect found(["took 1.5"], saved: ["took <int>"]) == ["took <number>"]
 }
 
+// Returns a line for each wording, which takes the place of the _.
+fn with_each(frame: Str, wordings: [Str]) -> List<Text> {
+  wordings.map(wording => frame.replace("_", wording))
+}
+
+fn found_in(lines: [Text], saved: [Str] = []) -> List<Text> {
+  found(lines.map(line => line[..]), saved)
+}
+
+const phrases: [Str; 4] = ["red shoes", "bag", "set of six", "a, b"]
+const lists: [Str; 4] = ["1", "1, 2", "1,2,3", "ann"]
+
+test "a stretch becomes a slot once it has four wordings" {
+  expect found_in(with_each(`search "_"`, phrases)) == [`search "<text>"`]
+  expect found_in(with_each("sent (_)", lists)) == ["sent (<list>)"]
+  expect found_in(with_each(`search "_"`, phrases[..3])).size == 3
+}
+
+test "spacing and data make no new wording" {
+  expect found_in(with_each("retried jobs [_]", ["1", "2, 3", "4,5", "6, 7, 8", "/a, 0.5"])) == [
+    "retried jobs [<int>]",
+    "retried jobs [<value>, <number>]",
+    "retried jobs [<int>, <int>, <int>]",
+  ]
+}
+
+test "a stretch stays as it is if slots of one word already give one template" {
+  expect found_in(with_each(`dropped the table "_"`, ["orders", "users", "items", "carts"]))
+    == [`dropped the table "<word>"`]
+  expect found_in(with_each("moved to (_)", ["1, 2", "3, 4", "5, 6", "7, 8"]))
+    == ["moved to (<int>, <int>)"]
+  expect found_in(with_each(`find "_"`, ["a b", "c d", "e f", "g h"])) == [`find "<text>"`]
+}
+
+test "a field such as msg never becomes one slot" {
+  frame = each(`a b msg="_"`, `{"level":"a","msg":"_"}`, `a b msg: "_"`, `a b INFO "_"`)
+  expect found_in(with_each(frame, phrases)).size == 4
+}
+
+test "wordings only add up among lines that would share a template" {
+  expect found_in(
+    with_each(`we sold "_"`, phrases[..2]) + with_each(`you lost "_"`, phrases[2..])
+  ).size == 4
+  expect found_in(
+    with_each(`we sold "_"`, phrases[..2]) + with_each(`we lost it "_"`, phrases[2..])
+  ).size == 4
+  expect found_in(
+    with_each(`ann looked for "_"`, phrases[..2]) + with_each(`bob looked for "_"`, phrases[2..])
+  ) == [`<word> looked for "<text>"`]
+}
+
+test "wordings add up across hosts, though the lines are first divided by host" {
+  var lines = List<Text>()
+  for message in ["we sold", "you lost", "they kept"] {
+    lines.append(with_each(`east: ` + message + ` "_"`, phrases[..2]))
+    lines.append(with_each(`west: ` + message + ` "_"`, phrases[2..]))
+  }
+
+  expect found_in(lines)
+    == [`<word>: we sold "<text>"`, `<word>: you lost "<text>"`, `<word>: they kept "<text>"`]
+}
+
+test "a stretch's slot counts as a word slot against the fixed words" {
+  expect found_in(with_each("12 [_]", lists)).size == 4
+  expect found_in(with_each(`ann said "_"`, phrases) + with_each(`bob said "_"`, phrases))
+    == [`ann said "<text>"`, `bob said "<text>"`]
+  expect found([`ann said "a b"`, `bob said "c"`, `cy said "d e f"`, `di said "g, h"`])
+    == [`ann said "a b"`, `bob said "c"`, `cy said "d e f"`, `di said "g, h"`]
+}
+
+test "if two slots would be too many, the stretch that varies less stays fixed" {
+  lines = ["a", "b", "c", "d"].flat_map(name => with_each("[{name}] said '_'", phrases + ["hat"]))
+  expect found_in(lines) == with_each("[_] said '<text>'", ["a", "b", "c", "d"])
+}
+
+test "a line's other stretches are grouped like the rest of it" {
+  lines = with_each(`app[7] (east) found "_" at [1]`, phrases)
+    + [`app[8] (west) found "hat" at [2]`, `app[9] (east) found "cap" at [1, 2]`]
+  expect found_in(lines) == [
+    `app[<int>] (<word>) found "<text>" at [<int>]`,
+    `app[<int>] (east) found "<text>" at [<int>, <int>]`,
+  ]
+}
+
+test "saved templates count as wordings, and one that has the slot is enough" {
+  expect found(["find 'a b'"], saved: ["find 'c d'", "find '<word>'", "find '<int> e'"])
+    == ["find '<text>'"]
+  expect found(["find '5 b'"], saved: ["find 'c d'", "find '<word>'", "find '<ip> b'"])
+    == ["find '<value> b'"]
+  expect found(["bob looked for 'hat'"], saved: ["ann looked for '<text>'"])
+    == ["<word> looked for '<text>'"]
+  expect found(["sent [1] in 1.5"], saved: ["sent [<list>] in <int>"])
+    == ["sent [<list>] in <number>"]
+  expect found([`user bob had msg="a b"`], saved: [`user ann had msg="<text>"`])
+    == [`user bob had msg="a b"`]
+}
+
 test "every line fits a proposal" (scraps: List<List<Scrap>>, saved_scraps: List<List<Scrap>>) {
   lines = scraps.map(line => line_of(line))
   earlier = saved_scraps.map(line => line_of(line))
@@ -224,4 +321,38 @@ test "every small log is grouped by the rules" {
 
     expect_grouped_by_rules(lines)
   }
+}
+
+// What stands between the quotes or brackets of a drawn line.
+type Inside = List<Word> where it.size <= 3
+
+fn could_hold(is_quoted: Bool, inside: [Word]) -> Bool {
+  if is_quoted {
+    return not inside.is_empty() and inside.filter(word => word != :comma) != [Word.outcome]
+  }
+
+  inside.size % 2 == 1 and every at in 0..inside.size {
+    if at % 2 == 0 { inside[at].kinds != "" } else { inside[at] == :comma }
+  }
+}
+
+test "a drawn stretch becomes a slot just when the rules say" (
+  is_quoted: Bool,
+  insides: List<Inside>,
+) {
+  (open, slot, close) = if is_quoted { (`cy "`, "<text>", `"`) } else { ("cy [", "<list>", "]") }
+  lines = insides.map(inside => open + inside.map(word => word.text).join(" ") + close)
+  held = insides.filter(inside => could_hold(is_quoted, inside))
+  wordings =
+    Set.of(held.map(inside => inside.map(word => if word.is_data() { "" } else { word.text })))
+
+  // Commas stand in for the quotes or brackets.
+  evidence = held.map(inside => evidence_in_line([Word.cy, :comma] + inside + [:comma]))
+  is_slot = wordings.size >= 4
+    and (held.any(inside => inside.size != held[0].size) or plain_template(evidence) is none)
+
+  written = found_in(lines)
+  expect written.filter(text => text.contains(slot))
+    == if is_slot { [open + slot + close] } else { [] }
+  if is_slot and held.size == insides.size { expect written.size == 1 }
 }

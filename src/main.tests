@@ -616,3 +616,101 @@ test "a long line that almost fits ten slots gets its own template" with scenari
       == "gone 1: {template}\n1 line. Templates: 0 new, 1 seen again, 1 gone.\n"
   })
 }
+
+test "quoted text and lists are learned as slots, which take no severity or lone outcome"
+    with scenarios {
+  log = """
+    INFO search for "red shoes" found 3 results
+    INFO search for "cheap  winter\tcoat, size 9 " found 0 results
+    INFO search for "sign in" found 12 results
+    INFO search for "[1] kid's bag" found 7 results
+    INFO reindexed items [4]
+    INFO reindexed items [4, 8]
+    INFO reindexed items [15,16,23]
+    INFO reindexed items [ 1, 2,  3, 42]
+
+    """
+  later = """
+    INFO search for "garden chair (set of six)" found 1 results
+    INFO search for "ERROR 404" found 2 results
+    INFO search for "hat" or "cap" found 2 results
+    INFO search for "failed" found 2 results
+    INFO reindexed items []
+    INFO reindexed items [7, x9, ann]
+
+    """
+  with_logs(() => {
+    expect run_command(learn_input, input: log).stdout == """
+      new 1 (4 lines): INFO search for "<text>" found <int> results
+          line 1: INFO search for "red shoes" found 3 results
+      new 2 (4 lines): INFO reindexed items [<list>]
+          line 5: INFO reindexed items [4]
+      8 lines. Templates: 2 new, 0 seen again, 0 gone.
+
+      """
+    expect run_command(rebuild_input) == CommandResult { stdout: log }
+    expect run_command(compare_input, input: later).stdout == """
+      new 3 (1 line): INFO search for "ERROR <int>" found <int> results
+          line 2: INFO search for "ERROR 404" found 2 results
+      new 4 (1 line): INFO search for "hat" or "cap" found <int> results
+          line 3: INFO search for "hat" or "cap" found 2 results
+      new 5 (1 line): INFO search for "failed" found <int> results
+          line 4: INFO search for "failed" found 2 results
+      new 6 (1 line): INFO reindexed items []
+          line 5: INFO reindexed items []
+      6 lines. Templates: 4 new, 2 seen again, 0 gone.
+
+      """
+  })
+}
+
+test "quoted text inside JSON becomes a slot, but the message doesn't" with scenarios {
+  messages = [
+    `search for \"red shoes\" took 3ms`,
+    `search for \"cheap winter coat\" took 5ms`,
+    `search for \"bag\" took 1ms`,
+    `search for \"set of six chairs\" took 9ms`,
+    "cache warmed",
+    "queue is empty again",
+    "nightly export wrote 5 rows",
+    "ready",
+  ]
+  log = messages.map(message => "\{\"level\":\"info\",\"msg\":\"{message}\"}\n").join("")
+  expect_first_report(log, """
+    new 1 (4 lines): \{"level":"info","msg":"search for \\\\"<text>" took <quantity>"}
+        line 1: \{"level":"info","msg":"search for \\\\"red shoes\\\\" took 3ms"}
+    new 2 (1 line): \{"level":"info","msg":"cache warmed"}
+        line 5: \{"level":"info","msg":"cache warmed"}
+    new 3 (1 line): \{"level":"info","msg":"queue is empty again"}
+        line 6: \{"level":"info","msg":"queue is empty again"}
+    new 4 (1 line): \{"level":"info","msg":"nightly export wrote <int> rows"}
+        line 7: \{"level":"info","msg":"nightly export wrote 5 rows"}
+    new 5 (1 line): \{"level":"info","msg":"ready"}
+        line 8: \{"level":"info","msg":"ready"}
+    8 lines. Templates: 5 new, 0 seen again, 0 gone.
+
+    """)
+}
+
+test "saved wordings lead to a slot, and still win their own lines" with scenarios {
+  catalog = """
+    logtemplates catalog 1
+    1\tuser ann searched for 'red shoes'
+    2\tuser ann searched for 'big winter coat'
+    3\tuser ann searched for 'bag'
+    end
+
+    """
+  log = "user ann searched for 'red shoes'\nuser bob searched for 'set of six chairs'\n"
+  with_logs(() => {
+    write_file("catalog", catalog)
+    expect run_command(learn_input, input: log).stdout == """
+      new 4 (1 line): user <word> searched for '<text>'
+          line 2: user bob searched for 'set of six chairs'
+      gone 2: user ann searched for 'big winter coat'
+      gone 3: user ann searched for 'bag'
+      2 lines. Templates: 1 new, 1 seen again, 2 gone.
+
+      """
+  })
+}
