@@ -3,7 +3,7 @@
 // itself.
 import ./kinds { Kind, Kinds }
 import ./stretches { WideSlot }
-import ./templates { Part, Template }
+import ./templates { Part, Template, lines_up, pieces_begun }
 import ./tokens { Token }
 
 type Node {
@@ -43,9 +43,7 @@ pub fn Index.add(edit self, template: Template, id: Size) {
   spec var route: [Int] = [0]
   for at, piece in template.pieces {
     invariant route.size == at + 1 and route[0] == 0 and route[at] == node
-    invariant every i in 0..at {
-      has_edge(@trie, route[i], template.pieces[i].part, route[i + 1])
-    }
+    invariant every i in 0..at { has_step(@trie, route[i], template, i, route[i + 1]) }
 
     node = if template.wide_slot(at) is some(slot) {
       @trie.wide_child(node, slot)
@@ -70,18 +68,33 @@ pub fn Index.find(self, line: [Token]) -> List<Size> {
   var reached: List<Size> = [0], next = List<Size>()
   for at, token in line {
     invariant every entry in @entries {
-      if entry.template.fits(line) returns _ and entry.template.fits(line) {
-        reached.has(entry.route[at])
+      every holders: [Int] {
+        if lines_up(entry.template, line, holders) {
+          reached.has(entry.route[pieces_begun(holders, at)])
+        }
       }
     }
 
     @trie.follow(reached, token, edit next)
+    prove every entry in @entries {
+      every holders: [Int] {
+        if lines_up(entry.template, line, holders) { next.has(entry.route[holders[at] + 1]) }
+      }
+    }
+
     if next.is_empty() { return [] }
     swap(edit reached, edit next)
     next.clear()
   }
 
-  reached.flat_map(node => copy @trie.nodes[node].ending_here)
+  ids = reached.flat_map(node => copy @trie.nodes[node].ending_here)
+  prove every entry in @entries {
+    if any holders: [Int] { lines_up(entry.template, line, holders) } { ids.has(entry.id) }
+  } by {
+    prove reached.has(entry.route[entry.template.pieces.size])
+  }
+
+  ids
 }
 
 // Adds to `next` the nodes that a token leads to from those that have been reached.
@@ -89,6 +102,7 @@ inline fn Trie.follow(self, reached: [Size], token: Token, edit next: List<Size>
   claim every node in reached {
     has_fixed_child(self, node, token.text, next)
       and has_slot_children(self, node, Kinds.accepting(token.text), next)
+      and has_wide_children(self, node, token, next)
   }
 
   text_id = @text_ids.get(token.text)
@@ -96,7 +110,9 @@ inline fn Trie.follow(self, reached: [Size], token: Token, edit next: List<Size>
   kinds = if has_slots { Kinds.accepting(token.text) } else { Kinds.empty() }
   for at, node in reached {
     invariant every done in reached[..at] {
-      has_fixed_child(self, done, token.text, next) and has_slot_children(self, done, kinds, next)
+      has_fixed_child(self, done, token.text, next)
+        and has_slot_children(self, done, kinds, next)
+        and has_wide_children(self, done, token, next)
     }
 
     if text_id is some(id) and @fixed_edges.get((node, id)) is some(child) { next.push(child) }
@@ -108,7 +124,11 @@ inline fn Trie.follow(self, reached: [Size], token: Token, edit next: List<Size>
       if kinds.has(kind) { next.push(child) }
     }
 
-    for (slot, child) in @nodes[node].wide_slots {
+    for done, (slot, child) in @nodes[node].wide_slots {
+      invariant every edge in @nodes[node].wide_slots[..done] {
+        if edge.0.may_hold(token) { next.has(edge.1) }
+      }
+
       if slot.may_hold(token) { next.push_unique(child) }
     }
   }
@@ -141,16 +161,36 @@ fn edge_kind(kind: Kind) -> Kind {
 }
 
 fn Trie.wide_child(edit self, node: Size, slot: WideSlot) -> Size {
-  if @nodes[node].wide_slots.first_where(edge => edge.0 == slot) is some(edge) { return edge.1 }
-  child = @nodes.size
-  @nodes[node].wide_slots.push((slot, child))
-  @nodes.push(Node { wide_slots: [(slot, child)] })
+  claim has_wide_edge(self, node, slot, result) and has_wide_edge(self, result, slot, result)
+  claim grows_into(old self, self)
+
+  known = @nodes[node].wide_slots.first_where(edge => edge.0 == slot)?.1
+  child = known else @nodes.size
+  if known is none {
+    @nodes[node].wide_slots.push((slot, child))
+    @nodes.push(Node {})
+  }
+
+  @nodes[child].wide_slots.push_unique((slot, child))
   child
 }
 
 fn Trie.fixed_child(edit self, node: Size, text: [u8]) -> Size {
   text_id = @text_ids.get_or_insert(text, @text_ids.size)
   @fixed_edges.get_or_insert((node, text_id), @nodes.size)
+}
+
+spec fn has_step(trie: Trie, node: Int, template: Template, at: Int, child: Int) -> Bool {
+  if template.wide_slot(at) is some(slot) {
+    has_wide_edge(trie, node, slot, child) and has_wide_edge(trie, child, slot, child)
+  } else {
+    0 <= at < template.pieces.size and has_edge(trie, node, template.pieces[at].part, child)
+  }
+}
+
+spec fn has_wide_edge(trie: Trie, node: Int, slot: WideSlot, child: Int) -> Bool {
+  0 <= node < trie.nodes.size
+    and any edge in trie.nodes[node].wide_slots { edge.0 == slot and edge.1 == child }
 }
 
 spec fn has_edge(trie: Trie, node: Int, part: Part, child: Int) -> Bool {
@@ -183,6 +223,12 @@ spec fn has_slot_children(trie: Trie, node: Size, kinds: Kinds, next: [Size]) ->
   }
 }
 
+spec fn has_wide_children(trie: Trie, node: Size, token: Token, next: [Size]) -> Bool {
+  node < trie.nodes.size and every edge in trie.nodes[node].wide_slots {
+    if edge.0.may_hold(token) { next.has(edge.1) }
+  }
+}
+
 spec fn ends_at(trie: Trie, node: Int, id: Int) -> Bool {
   0 <= node < trie.nodes.size and any each in trie.nodes[node].ending_here { each == id }
 }
@@ -192,7 +238,9 @@ spec fn leads_to(trie: Trie, entry: Entry) -> Bool {
   route.size == template.pieces.size + 1
     and route[0] == 0
     and ends_at(trie, route[template.pieces.size], id)
-    and every at, piece in template.pieces { has_edge(trie, route[at], piece.part, route[at + 1]) }
+    and every at in 0..template.pieces.size {
+      has_step(trie, route[at], template, at, route[at + 1])
+    }
 }
 
 // No edge or id is lost.
@@ -202,6 +250,7 @@ spec fn grows_into(earlier: Trie, later: Trie) -> Bool {
     and (every key, child in earlier.fixed_edges { later.fixed_edges.get(key) == child })
     and every at, node in earlier.nodes {
       node.slots.is_prefix_of(later.nodes[at].slots)
+        and node.wide_slots.is_prefix_of(later.nodes[at].wide_slots)
         and node.ending_here.is_prefix_of(later.nodes[at].ending_here)
     }
 }

@@ -1,4 +1,5 @@
 // A template is a sentence with slots. It takes a line apart into what varies, and puts it back.
+import ./current_rules
 import ./kinds { Kind, Kinds }
 import ./stretches { Held, Stretch, WideSlot }
 import ./tokens { Rules, Token }
@@ -17,6 +18,8 @@ pub data Variation { gap: [u8]? = none, value: List<u8>? = none }
 
 // How far some tokens have come through a template: the pieces begun, and what the last one holds.
 pub data Progress { begun: Size, held: Held }
+
+const start = Progress { begun: 0, held: :enough }
 
 pub fn Part.fixed_as(token: Token) -> Part {
   if token.is_joining_slash { :joining_slash } else { :fixed(token.text) }
@@ -43,8 +46,48 @@ pub fn Template.wide_slot(self, at: Int) -> WideSlot? {
   WideSlot { stretch, closer: none }
 }
 
+// `holders` has the position of the piece that holds each token. The pieces take their turns, each
+// with one token that it accepts, or with some that its slot of several words may hold.
+pub spec fn lines_up(template: Template, line: [Token], holders: [Int]) -> Bool {
+  holders.size == line.size
+    and pieces_begun(holders, line.size) == template.pieces.size
+    and every at in 0..line.size {
+      takes_turn(template, pieces_begun(holders, at), holders[at], line[at])
+    }
+}
+
+// The number of pieces that the first `count` tokens have begun.
+pub spec fn pieces_begun(holders: [Int], count: Int) -> Int {
+  if 0 < count <= holders.size { holders[count - 1] + 1 } else { 0 }
+}
+
+pub spec fn takes_turn(template: Template, begun: Int, holder: Int, token: Token) -> Bool {
+  0 <= holder < template.pieces.size
+    and if template.wide_slot(holder) is some(slot) {
+      begun - 1 <= holder <= begun and slot.may_hold(token)
+    } else {
+      holder == begun and template.pieces[holder].part.accepts(token)
+    }
+}
+
 pub fn Template.fits(self, line: [Token]) -> Bool {
-  if @has_stretch() { return @search(line) is not none }
+  claim if result {
+    any holders: [Int] { lines_up(self, line, holders) }
+  }
+
+  claim result == if @has_stretch() { @search(line) is not none } else { @fits_word_for_word(line) }
+
+  if @has_stretch() {
+    way = @search(line) else return false
+    prove lines_up(self, line, way[1..].map(progress => progress.begun - 1))
+    return true
+  }
+
+  prove if @fits_word_for_word(line) { lines_up(self, line, range_list(0, line.size)) }
+  @fits_word_for_word(line)
+}
+
+fn Template.fits_word_for_word(self, line: [Token]) -> Bool {
   @pieces.size == line.size and every at in 0..line.size { @pieces[at].part.accepts(line[at]) }
 }
 
@@ -52,9 +95,25 @@ pub fn Template.fits(self, line: [Token]) -> Bool {
 // is the progress before each token, and at the end. No dead end is tried twice, so the time is at
 // most in proportion to the pieces times the tokens.
 fn Template.search(self, line: [Token]) -> List<Progress>? {
-  var way: List<Progress> = [Progress { begun: 0, held: :enough }]
+  claim if result is some(way) { is_way(self, line, way) }
+
+  // Skipping dead ends never loses a way.
+  claim if result is none {
+    every other: [Progress] { not is_way(self, line, other) }
+  }
+
+  var way: List<Progress> = [start]
   var dead_ends = Set<(Size, Progress)>()
   while way.last() is some(last) {
+    invariant way.size <= line.size + 1
+    invariant if way.is_empty() { dead_ends.has((0, start)) } else { way[0] == start }
+    invariant every i in 0..way.size - 1 { leads(self, way[i], line[i], way[i + 1]) }
+    invariant every other: [Progress] {
+      if is_way(self, line, other) {
+        every i in 0..other.size { not dead_ends.has((i, other[i])) }
+      }
+    }
+
     progress = copy last
     at = way.size - 1
     if at == line.size {
@@ -74,6 +133,18 @@ fn Template.search(self, line: [Token]) -> List<Progress>? {
   none
 }
 
+spec fn is_way(template: Template, line: [Token], way: [Progress]) -> Bool {
+  way.size == line.size + 1
+    and way[0] == start
+    and way[line.size].begun == template.pieces.size
+    and way[line.size].held.can_end
+    and every at in 0..line.size { leads(template, way[at], line[at], way[at + 1]) }
+}
+
+spec fn leads(template: Template, before: Progress, token: Token, after: Progress) -> Bool {
+  template.begin_piece(before, token) == after or template.go_on(before, token) == after
+}
+
 // Gives the token to the next piece.
 fn Template.begin_piece(self, progress: Progress, token: Token) -> Progress? {
   if not progress.held.can_end { return none }
@@ -91,6 +162,8 @@ fn Template.go_on(self, progress: Progress, token: Token) -> Progress? {
 
 // Returns the position of the piece that holds each token. The template has to fit the line.
 fn Template.holders(self, line: [Token]) -> List<Int> {
+  claim if @fits(line) { lines_up(self, line, result) }
+
   if not @has_stretch() { return List.filled_by(line.size, at => at) }
   way = @search(line) else panic("the template fits the line")
   way[1..].map(progress => progress.begun - 1)
@@ -167,7 +240,12 @@ pub fn Template.extract(self, line: [Token]) -> List<Variation> {
   claim if @fits(line) { restores(self, result, line) }
 
   var variations = List<Variation>()
-  for at, holder in @holders(line) {
+  holders = @holders(line)
+  for at, holder in holders {
+    invariant if lines_up(self, line, holders) {
+      variations.size == pieces_begun(holders, at) and spells(@pieces, variations, line[..at])
+    }
+
     token = line[at]
     if holder == variations.size {
       variations.push(@pieces[holder].variation(token))
@@ -182,15 +260,18 @@ pub fn Template.extract(self, line: [Token]) -> List<Variation> {
 
 // Returns the line, or none unless there's a variation for each piece, and a value for each slot.
 pub fn Template.fill(self, variations: [Variation]) -> List<u8>? {
-  claim every original: [Token] {
-    if restores(self, variations, original) {
-      result is some(rebuilt) and rebuilt == tokens.joined(original)
-    }
+  claim if variations.size == @pieces.size and has_values(@pieces, variations) {
+    result is some(rebuilt) and rebuilt == spelled(@pieces, variations)
   }
 
   if variations.size != @pieces.size { return none }
   var line = List<Token>()
-  for at, piece in @pieces { line.push(try piece.token(variations[at])) }
+  for at, piece in @pieces {
+    invariant tokens.joined(line) == spelled(@pieces, variations[..at])
+
+    line.push(try piece.token(variations[at]))
+  }
+
   tokens.join(line)
 }
 
@@ -211,23 +292,88 @@ fn Piece.token(self, variation: Variation) -> Token? {
 }
 
 spec fn restores(template: Template, variations: [Variation], line: [Token]) -> Bool {
-  template.pieces.size == variations.size == line.size
-    and every at in 0..line.size { template.pieces[at].token(variations[at]) == line[at] }
+  template.pieces.size == variations.size and spells(template.pieces, variations, line)
+}
+
+// The first pieces, as many as there are variations, come to the same bytes as these tokens.
+spec fn spells(pieces: [Piece], variations: [Variation], line: [Token]) -> Bool {
+  has_values(pieces, variations) and spelled(pieces, variations) == tokens.joined(line)
+}
+
+spec fn has_values(pieces: [Piece], variations: [Variation]) -> Bool {
+  variations.size <= pieces.size and every at, variation in variations {
+    pieces[at].part.is_slot() == (variation.value is not none)
+  }
+}
+
+spec fn spelled(pieces: [Piece], variations: [Variation]) -> [u8] {
+  decreases variations.size
+
+  last = variations.size - 1
+  if not (0 <= last < pieces.size) { return [] }
+  token = pieces[last].token(variations[last]) else return []
+  spelled(pieces, variations[..last]) + token.gap + token.text
 }
 
 // Any template that fits a line gives it back exactly, from the values and spacing that it took.
 pub proof fn fill_undoes_extract(template: Template, line: [u8], rules: Rules) {
   require template.fits(tokens.split_whole_line(line, rules))
 
-  claim template.fill(template.extract(tokens.split_whole_line(line, rules))) is some(rebuilt)
-    and rebuilt == line
+  claim if template.extract(tokens.split_whole_line(line, rules)) returns variations {
+    template.fill(variations) is some(rebuilt) and rebuilt == line
+  }
 }
 
 // Lines that fit one template word for word have the same severities, in the same places.
 pub proof fn severities_stay_apart(template: Template, line: [Token], other: [Token]) {
   require template.fits(line), template.fits(other)
 
-  claim line.size == other.size and every at, token in line {
-    if tokens.is_severity(token.text) { other[at].text == token.text }
+  claim if not template.has_stretch() {
+    line.size == other.size and every at, token in line {
+      if tokens.is_severity(token.text) { other[at].text == token.text }
+    }
+  }
+
+  // With slots of several words, a place is a piece of the template.
+  claim if template.holders(line) returns holders and template.holders(other) returns others {
+    every at, token in line {
+      if tokens.is_severity(token.text) {
+        any there in 0..other.size {
+          others[there] == holders[at] and other[there].text == token.text
+        }
+      }
+    }
+  }
+
+  if template.holders(other) returns others {
+    no_piece_is_skipped(template, other, others, other.size)
+  }
+}
+
+// Every piece that some tokens have begun holds one of them.
+proof fn no_piece_is_skipped(template: Template, line: [Token], holders: [Int], count: Int) {
+  require lines_up(template, line, holders), 0 <= count <= line.size
+  decreases count
+  claim every piece in 0..pieces_begun(holders, count) {
+    any at in 0..count { holders[at] == piece }
+  }
+
+  if count > 0 { no_piece_is_skipped(template, line, holders, count - 1) }
+}
+
+// A slot of several words never holds a severity, or the quote or bracket that closes it.
+pub proof fn wide_slots_stay_in_bounds(template: Template, line: [Token]) {
+  require template.fits(line)
+
+  claim if template.holders(line) returns holders {
+    every at, holder in holders {
+      if template.pieces[holder].part is :stretch(_) {
+        not current_rules.is_severity(line[at].text)
+          and not (line[at].text is "\"" | "'" | ")" | "]" | "}"
+            and holder + 1 < template.pieces.size
+            and template.pieces[holder + 1].part is :fixed(next)
+            and next == line[at].text)
+      }
+    }
   }
 }
