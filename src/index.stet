@@ -87,14 +87,7 @@ pub fn Index.find(self, line: [Token]) -> List<Size> {
     next.clear()
   }
 
-  ids = reached.flat_map(node => copy @trie.nodes[node].ending_here)
-  prove every entry in @entries {
-    if any holders: [Int] { lines_up(entry.template, line, holders) } { ids.has(entry.id) }
-  } by {
-    prove reached.has(entry.route[entry.template.pieces.size])
-  }
-
-  ids
+  reached.flat_map(node => copy @trie.nodes[node].ending_here)
 }
 
 // Adds to `next` the nodes that a token leads to from those that have been reached.

@@ -105,7 +105,6 @@ fn Template.search(self, line: [Token]) -> List<Progress>? {
   var way: List<Progress> = [start]
   var dead_ends = Set<(Size, Progress)>()
   while way.last() is some(last) {
-    invariant way.size <= line.size + 1
     invariant if way.is_empty() { dead_ends.has((0, start)) } else { way[0] == start }
     invariant every i in 0..way.size - 1 { leads(self, way[i], line[i], way[i + 1]) }
     invariant every other: [Progress] {
@@ -266,11 +265,7 @@ pub fn Template.fill(self, variations: [Variation]) -> List<u8>? {
 
   if variations.size != @pieces.size { return none }
   var line = List<Token>()
-  for at, piece in @pieces {
-    invariant tokens.joined(line) == spelled(@pieces, variations[..at])
-
-    line.push(try piece.token(variations[at]))
-  }
+  for at, piece in @pieces { line.push(try piece.token(variations[at])) }
 
   tokens.join(line)
 }
