@@ -186,3 +186,69 @@ test "byte-order marks at the start of any lines change nothing but what's rebui
   expect not learned.catalog.contains("\t\u{feff}")
   expect rebuild(learned.catalog, learned.records) == marked
 }
+
+// These files were saved with the first slots of several words. Never update them.
+const wide_log = """
+  search for "red  shoes" in [1]
+  search for "[2] a\\b" in [1, 2]
+  search for  "\{3}" in [ a,b ]
+  search for "sign\tin " in [c]
+  a.INFO \{2} x  b
+
+  """
+
+const wide_catalog = """
+  logtemplates catalog 1
+  1\ta.INFO <text> b
+  2\tsearch for "<text>" in [<list>]
+  end
+
+  """
+
+const wide_records = """
+  logtemplates records 1
+  2\tred\\s\\sshoes\t1
+  2\t\\x5b2]\\sa\\\\b\t1,\\s2
+  2\t[2]\\s\\s\t\\x7b3}\t[7]\\s\ta,b\t[8]\\s
+  2\tsign\\tin\t[4]\\s\tc
+  1\t\\x7b2}\\sx\t\{4}\\s\\s
+  end\tc9cab226b7c600c5
+
+  """
+
+test "saved records with slots of several words rebuild their log, and are written the same way" {
+  expect rebuild(wide_catalog, wide_records) == wide_log.bytes
+  expect learn(wide_log, wide_catalog.bytes).records == wide_records.bytes
+}
+
+// Lines of one message, with awkward text in its quotes and awkward items in its list.
+data Filling { is_ann: Bool, quoted: List<Scrap>, items: List<Scrap>, severity: Severity? }
+
+fn filled_log(fillings: [Filling], quote: Str) -> List<u8> {
+  fillings.flat_map(filling => concat([
+    "a.INFO: user {if filling.is_ann { "ann" } else { "bob" }} asked for {quote}",
+    line_of(filling.quoted).trim_end_chars("\n"),
+    if filling.severity is some(severity) { " {samples.severities[severity]} " } else { "" },
+    "{quote} from [1",
+    filling.items.flat_map(scrap => concat([",", scrap.bytes])),
+    "]\n",
+  ]))
+}
+
+test "logs rebuild and keep their severities apart, whatever is in their stretches" (
+  logs: [List<Filling>; 2],
+  is_json: Bool,
+) {
+  [earlier, later] =
+    logs.map(fillings => filled_log(fillings, if is_json { `\"` } else { "'" })) else return
+  first = learn(earlier, none)
+  second = learn(later, first.catalog)
+  expect rebuild(second.catalog, first.records) == earlier
+  expect rebuild(second.catalog, second.records) == later
+
+  var severity_of = Map<Int, Severity?>()
+  fillings = logs[0] + logs[1]
+  for at, number in numbers_in(first.records) + numbers_in(second.records) {
+    expect severity_of.get_or_insert(number, fillings[at].severity) == fillings[at].severity
+  }
+}
