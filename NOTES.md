@@ -2,7 +2,7 @@
 
 ## Open questions
 - **What if a stretch has four wordings, but its slot would leave too few fixed words?** The lines are divided, as they are for a `<word>` slot, and each part needs four wordings of its own. So `ann said "…"` and `bob said "…"` never get `<word> said "<text>"`, and `ann said "<text>"` takes four wordings from ann.
-- **Should `\"ERROR\"` inside JSON count as a severity?** It doesn't, as before: the closing backslash is part of the word, so `<text>` may hold it, as `<word>` does. Likewise `\"failed\"` has no outcome, and `\"\"` isn't empty.
+- **Is `\"ERROR\"` inside JSON a severity?** The closing backslash is part of the last word, so strictly it isn't, and `<word>` still holds it. To be safe, a `<text>` that a quote closes judges each word without the backslashes at its end, so it holds neither that nor `\"failed\"`. It does hold the lone backslash of `\"\"`.
 
 ## Rules that must always hold
 1. I get my log back byte for byte from the catalog and the records, whatever its spacing, line endings, byte-order marks or encoding, and whatever its slots hold.

@@ -30,7 +30,7 @@ pub fn Stretch.before(self, next: [u8]) -> WideSlot {
 pub fn WideSlot.may_hold(self, token: Token) -> Bool {
   if token.text is [mark] and @closer == mark { return false }
   match @stretch {
-    :text => not tokens.is_severity(token.text)
+    :text => not tokens.is_severity(token.text) and not tokens.is_severity(@unescaped(token))
     :list => is_comma(token) or (is_word(token) and Kinds.accepting(token.text).has(:word))
   }
 }
@@ -39,21 +39,26 @@ pub fn WideSlot.may_hold(self, token: Token) -> Bool {
 pub fn WideSlot.after(self, held: Held, token: Token) -> Held? {
   if not @may_hold(token) { return none }
   match @stretch {
-    :text => text_after(held, token)
+    :text => @text_after(held, token)
     :list => list_after(held, is_comma(token))
   }
 }
 
-fn text_after(held: Held, token: Token) -> Held {
+fn WideSlot.text_after(self, held: Held, token: Token) -> Held {
   if not is_word(token) {
     return if held == :nothing { :only_marks } else { held }
   }
 
-  if held is :nothing | :only_marks and kinds.is_status(token.text) {
+  if held is :nothing | :only_marks and kinds.is_status(@unescaped(token)) {
     :lone_outcome
   } else {
     :enough
   }
+}
+
+// Inside JSON, the backslash of the closing quote ends the last word, and mustn't disguise it.
+fn WideSlot.unescaped(self, token: Token) -> [u8] {
+  if @closer is some('"' | '\'') { token.text.trim_end_chars("\\") } else { token.text }
 }
 
 table list_after(held: Held, is_comma: Bool) -> Held? {
@@ -74,7 +79,8 @@ pub fn find(line: [Token]) -> List<Span> {
       continue
     }
 
-    if span.stretch.could_hold(line[span.start..span.end]) { spans.push(span) }
+    slot = span.stretch.before(line[span.end].text)
+    if slot.could_hold(line[span.start..span.end]) { spans.push(span) }
     at = span.end + 1
   }
 
@@ -118,10 +124,9 @@ fn is_plain_word(token: Token) -> Bool {
     and not tokens.is_severity(token.text)
 }
 
-fn Stretch.could_hold(self, inside: [Token]) -> Bool {
-  slot = WideSlot { stretch: self, closer: none }
+fn WideSlot.could_hold(self, inside: [Token]) -> Bool {
   var held = Held.nothing
-  for token in inside { held = slot.after(held, token) else return false }
+  for token in inside { held = @after(held, token) else return false }
   held.can_end
 }
 

@@ -56,6 +56,14 @@ test "what no slot could hold isn't a stretch, and nor is what's within such quo
   expect marked(line) == line
 }
 
+test "inside JSON, the closing backslash disguises no severity and no lone outcome" {
+  catalog = catalog_of([`for \\"<text>"`])
+  line = `for \"` + each("ERROR", "disk ERROR", "failed") + `\"`
+  expect marked(line) == line
+  expect catalog.best(tokens.split(line)) is none
+  expect catalog.best(tokens.split(`for \"sign in\"`)) == 1
+}
+
 // A plain statement of what slots hold. It asks the program nothing about these words.
 table Item | text: Str | is_word: Bool | is_plain: Bool {
   name     | "ann"     | true          | true
