@@ -35,11 +35,11 @@ gone 2: <month>  <int> <time> cache warmed in <quantity>
 A catalog or record file that `learn` creates has mode 600, so no other user can read it, whatever the log's mode and also when the log is standard input. A file that already exists keeps its permissions, so a catalog that you've shared by `chmod` stays shared. Files that an earlier version left readable stay so until you `chmod` them.
 
 ## Templates
-A line is split into words and punctuation. It fits a template if each of those matches, whatever the spacing. A slot holds one word, so a message with free text gets a template for each length. Grouping is a heuristic, which NOTES.md describes.
+A line is split into words and punctuation. It fits a template if each of those matches, whatever the spacing. A slot holds one word, except for `<text>` and `<list>`, which the next section describes. Grouping is a heuristic, which NOTES.md describes.
 
 Byte-order marks (the bytes EF BB BF) that begin a line are no part of its message. The line is grouped, matched and reported as if they weren't there, and `rebuild` gives them back. Anywhere else, even after a space, one is a word or part of a word.
 
-The types of slot are `int`, `number`, `quantity` (12ms), `hex`, `uuid`, `ip`, `date`, `time`, `timestamp`, `month`, `weekday`, `url`, `path`, `email`, `value` (any of those, or another word with a digit) and `word`.
+The types of slot are `int`, `number`, `quantity` (12ms), `hex`, `uuid`, `ip`, `date`, `time`, `timestamp`, `month`, `weekday`, `url`, `path`, `email`, `value` (any of those, or another word with a digit), `word`, `text` and `list`.
 
 The severities are TRACE, DEBUG, INFO, NOTICE, WARN, WARNING, ERR, ERROR, CRIT, CRITICAL, ALERT, FATAL, PANIC and SEVERE, in capitals. One is a word of its own, which no slot holds, when it:
 - stands alone, or next to a colour code. A colour code (the escape byte, `[`, any digits and semicolons, `m`) is one mark, wherever it stands.
@@ -48,27 +48,63 @@ The severities are TRACE, DEBUG, INFO, NOTICE, WARN, WARNING, ERR, ERROR, CRIT, 
 
 The joining character is a mark, and the rest of the word can still vary, as in `INFO:web:<ip>`. **Other spellings, such as `daemon.err`, `E0106` or `app:ERROR:db`, may still fall in a slot,** and then an error can share a template with a healthy line. So may a severity that directly follows a byte-order mark later in a line.
 
-You can add a template by hand, with the next number. Don't change or remove one, since records depend on it. Its slots have to match the line's words: `10.0.0.1:80` is one word, which fits `<ip>` and not `<ip>:<int>`. Your editor may trim the ends of the catalog's lines, or save it with CRLF. Both files escape with `\\`, `\t`, `\r`, `\n`, `\s` (a space), `\<` and `\xHH`. In a record, a field such as `[3]\s\s` gives the spacing after the third word or mark, where that isn't the template's. The field for the spacing before the first one also holds the line's leading byte-order marks. Earlier versions didn't split off joined severities or colour codes. In a template that they could have saved, `[3]` still counts as they did, and `{3}` counts as above.
+You can add a template by hand, with the next number. Don't change or remove one, since records depend on it. Its slots have to match the line's words: `10.0.0.1:80` is one word, which fits `<ip>` and not `<ip>:<int>`. Your editor may trim the ends of the catalog's lines, or save it with CRLF. Both files escape with `\\`, `\t`, `\r`, `\n`, `\s` (a space), `\<` and `\xHH`. In a record, a field such as `[3]\s\s` gives the spacing after the third word, mark or slot, where that isn't the template's. The field for the spacing before the first one also holds the line's leading byte-order marks. Earlier versions didn't split off joined severities or colour codes. In a template that they would have split otherwise, `[3]` still counts as they did, and `{3}` counts as above.
 
-The log is held in memory. A million typical lines (66 MB) take about 6 seconds and 250 MB. Joined severities can double the time. A log in which no two lines are alike takes 60 to 300 times its size in memory, the more the shorter its words are.
+The log is held in memory. A million typical lines (66 MB) take about 7 seconds and 250 MB. Joined severities can double the time. If half the lines have quoted text that no other has, the first `learn` takes about 11 seconds and 800 MB. A log in which no two lines are alike takes 60 to 300 times its size in memory, the more the shorter its words are.
 
 Two unusual kinds of log take much longer. One has very wide lines that each stand out in another column: 1,200 lines of 1,200 words take about 70 seconds. The other has thousands of templates that begin alike but for which slots are `<word>`, and many lines that fit all those beginnings: 8,000 of each take about 30 seconds.
 
+## Free text and lists
+- `<text>` holds one or more words and marks, but never a severity. It may hold an outcome, as in `sign in`, but not as its only word. If `"`, `'`, `)`, `]` or `}` comes right after it in the template, it never holds that mark.
+- `<list>` holds one or more words that `<word>` accepts, with a comma between each two.
+
+What they hold isn't fixed text, so a narrower template still wins its lines. If a line fits in several ways, each slot from the left takes as little as it can. In a record, the value is one field with its inner spacing, and a `[` or `{` that begins it is escaped.
+
+Only two kinds of stretch are ever learned as such slots, and only if the slot could hold them:
+- Quoted text, from a `"` or `'` to the next of the same, becomes `<text>`. The opening quote has to follow spacing, and before that a word that has a letter and is neither data nor a severity, as in `search for "red shoes"`. A backslash may come right before it, as inside JSON, and the closing one is then part of the text.
+- What's between `[` and `]`, or `(` and `)`, becomes `<list>`.
+
+That takes four different wordings, in lines that are otherwise alike enough to share a template. Saved templates count, and one that has the slot already is enough. Spacing makes no new wording, and neither does other data, so `[1, 2]` and `[3,4]` are one. Lines that slots of one word already give one template keep those slots. The template needs at least as many fixed words as `<word>`, `<text>` and `<list>` slots.
+
+**A message that's wholly in quotes after a plain word can fall in a slot.** After four wordings, `worker said "disk full"` and `worker said "backup has failed"` both get `worker said "<text>"`, and no such message is reported as new again, unless it has a severity or is just an outcome.
+
+Nothing else is guessed. A name or a reason without quotes gets a template for each length, and `"msg":"…"` and `msg="…"` never become one slot, since they often hold the message itself. If you know better, add a template by hand, with the next number and a tab. Either slot can stand wherever `<word>` could.
+
+```console
+$ cat > shop.catalog <<END
+logtemplates catalog 1
+1	Order <int> placed by <text>
+2	payment <hex> failed: <text>
+3	event=review msg="<text>"
+end
+END
+$ cat > shop.log <<END
+Order 8 placed by Jo "JJ" O'Brien
+payment 0x1f failed: the card has expired
+event=review msg="Runs small, but warm."
+END
+$ logtemplates compare shop.log --catalog shop.catalog
+3 lines. Templates: 0 new, 3 seen again, 0 gone.
+```
+
+Fitting such a template takes time in proportion to its length times the line's, at worst. Ten such slots against 2,000 words take about 0.01 seconds. With a thousand other slots among them, it can be 2 seconds.
+
 ## What's proved and what's tested
 Proved, for every run that finishes:
-- Splitting a line loses no byte, and any template that fits a line gives it back exactly from its values and spacing.
+- Splitting a line loses no byte, and any template that fits a line gives it back exactly from its values and spacing, whatever its slots hold.
+- In a line that a template fits, `<text>` and `<list>` never hold a severity that's a word of its own, or the quote or bracket that comes right after them in the template. The search for how a line fits never misses a way that its rules allow. The rest of what those slots may hold is only tested, and so is that each takes as little as it can, and a fit by the earlier versions' way of splitting.
 - Lines are split as they were when your files were saved. The code agrees with a frozen statement of each of the rules, in src/former_rules.stet and src/current_rules.stet. Reading a saved template by the right rules is only tested.
 - Each line gets, of all the catalog's templates that fit it, the one with the most fixed text, and then the lowest number. What fits, which includes the words that each type of slot accepts, is only tested. So is writing that template's number in the line's record.
 - Putting byte-order marks before any of a log's lines changes neither the report nor the catalog. That the records then have the same template numbers is only tested, and so is a last line that has nothing but byte-order marks.
 - The catalog that `learn` produces has every template of the old one, with the same words, slots and spacing, and under the same number.
 - The templates picked as new are exactly those of the lines that no saved template fits. The ones picked as gone are exactly the saved ones that no line got. From the same log and catalog, `compare` makes the report that `learn` does. Wording and printing it are only tested.
-- No word is left with a severity before `:` or `/` at its start, or after `.` at its end, unless that ends a path or a URL. Lines that fit one template word for word have the same severities in the same places. That a severity between spaces, marks or colour codes becomes a word of its own is only tested. So is the case of a template that fits a line only as earlier versions split it.
+- No word is left with a severity before `:` or `/` at its start, or after `.` at its end, unless that ends a path or a URL. Lines that fit one template have the same severities at the same places of it. That a severity between spaces, marks or colour codes becomes a word of its own is only tested. So is the case of a template that fits a line only as earlier versions split it.
 - Nothing is saved until `--records` has been checked against the log and the standard streams. Records are only saved after the catalog has been. If their file exists by then, it's checked before it's replaced. What those checks refuse is only tested, and so is a file that appears during the save. `compare` and `rebuild` write no file.
 
 Checked on every run: that every line has a template. Before anything is saved, the catalog is read back and the whole log is rebuilt from the records. `rebuild` prints nothing unless its result has the original's checksum.
 
 Only tested:
-- How lines are grouped and slots are typed, against a plain statement of the rules in NOTES.md.
+- How lines are grouped, slots are typed and a stretch becomes `<text>` or `<list>`, against a plain statement of the rules in NOTES.md.
 - That files from earlier versions and from this one still rebuild, and that their templates keep their lines. src/saved/ has a set of each.
 - That a catalog means the same after an editor has trimmed its lines.
 - That new files are private, even while they're being saved, and that others keep their permissions.
