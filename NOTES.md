@@ -1,20 +1,21 @@
 # Notes
 
 ## Open questions
-- **What if a stretch has four wordings, but its slot would leave too few fixed words?** The lines are divided, as they are for a `<word>` slot, and each part needs four wordings of its own. So `ann said "…"` and `bob said "…"` never get `<word> said "<text>"`, and `ann said "<text>"` takes four wordings from ann.
-- **Is `\"ERROR\"` inside JSON a severity?** The closing backslash is part of the last word, so strictly it isn't, and `<word>` still holds it. To be safe, a `<text>` that a quote closes judges each word without the backslashes at its end, so it holds neither that nor `\"failed\"`. It does hold the lone backslash of `\"\"`.
+- **Should `forget` take a template's text out of the catalog?** It doesn't, since old records need it (rule 2). The line stays, with `forgotten ` before its number, so forgetting shortens the reports and not the catalog.
 
 ## Rules that must always hold
 1. I get my log back byte for byte from the catalog and the records, whatever its spacing, line endings, byte-order marks or encoding, and whatever its slots hold.
-2. A saved template keeps its number and its text, so my old records still rebuild byte for byte with a later catalog or a later version of the program.
-3. Of all the templates that fit a line, whichever slots they have, the one with the most fixed text wins. A tie goes to the lower number.
-4. A message that the catalog doesn't fit is reported as new, and every template in the catalog that no line of this log got is reported as gone. Nothing else is.
+2. A saved template keeps its number and its text, even once it's forgotten, so my old records still rebuild byte for byte with a later catalog or a later version of the program.
+3. Of all the templates that fit a line and aren't forgotten, whichever slots they have, the one with the most fixed text wins. A tie goes to the lower number.
+4. A message that the catalog doesn't fit is reported as new, and every template in the catalog that no line of this log got is reported as gone. Nothing else is. Forgotten templates count for neither.
 5. If the records are damaged, or the catalog is the wrong one, I get an error and not a wrong log.
 6. A crash, a mistyped file name or a second run at the same time never costs me my log or my catalog.
 7. Lines that differ in a severity never share a template, if it's written in one of the ways that README.md lists. The one exception is a slot that holds a piece of a colour code, which doesn't tell that from what only resembles one. So an older `INFO \x1b[<int>;mERROR` gets both `1;mERROR`, where ERROR is a severity, and `-1;mERROR`, where it's part of a word. Both lines say ERROR.
 8. A line gets the same template with byte-order marks at its start as without them.
 9. No other user can read a file that `learn` creates, even while it's being saved.
 10. A slot of several words (`<text>` or `<list>`) never holds a severity, or runs past the quote or bracket that closes it.
+11. A forgotten template never gets a line of a later log, and is never reported as gone.
+12. `forget` forgets all the templates that I name or none of them, and never any other.
 
 ## Other rules
 - Fixed text is counted in characters, with punctuation and without spacing. In a word that isn't UTF-8, each byte is a character.
@@ -25,6 +26,7 @@
 - A slot gets the narrowest type that accepts all its values.
 - No slot of one word holds a mark, or a whole word for a severity or an outcome, such as `ERROR`, `failed` or `out` (src/kinds.stet lists them). Inside a longer word, as in `daemon.err` or `job-failed`, one may still fall in a slot.
 - `<text>` holds one or more words and marks, but no severity, and no outcome as its only word. Here a word such as `error`, which isn't in capitals, is an outcome. If `"`, `'`, `)`, `]` or `}` comes next in the template, with or without spacing, it never holds that mark.
+- A `<text>` that a quote closes judges each word without the backslashes at its end. So inside JSON it holds neither `\"ERROR\"` nor `\"failed\"`, though `<word>` holds both. It does hold the lone backslash of `\"\"`.
 - `<list>` holds one or more words that `<word>` accepts, with a comma between each two.
 - What `<text>` and `<list>` hold isn't fixed text. If a line fits in several ways, each slot from the left takes as little as it can.
 - Ten such slots against a line of 2,000 words take under a second, fit or not.
@@ -42,10 +44,14 @@
 - Among lines that would share a template if their stretches were the same, a stretch becomes a slot once it has four wordings, unless slots of one word already give them all one template. Spacing makes no new wording, and neither does one word of data in place of another.
 - A saved template counts as one of those wordings, in place of the lines that it fits. One that already has the slot there counts as four.
 - `<text>` and `<list>` count as `<word>` slots in the rule on how many fixed words a template keeps.
+- If a stretch has four wordings, but its slot would leave too few fixed words, the lines are divided, and each part needs four wordings of its own. So `ann said "…"` and `bob said "…"` never get `<word> said "<text>"`, and `ann said "<text>"` takes four wordings from ann.
+- A forgotten template is no evidence of what varies, and doesn't count as a wording. Its number is never given out again, though its text may be learned again under a new one.
 - A template is only added if it wins a line that no saved one fits. New ones are numbered in the order of their groups' first lines.
-- `learn` starts a catalog if the file is missing, and `compare` refuses. Both refuse an empty file, which may be a damaged catalog.
-- `learn` writes a template that was added by hand with its own escapes, such as `\t` for a tab. It means the same.
-- A catalog line that has the right number and nothing else is the blank line's template, and `learn` writes its tab back. A wrong number is refused, and so is any text after the number with no tab between, even a space.
+- `learn` starts a catalog if the file is missing, and `compare` and `forget` refuse. All three refuse an empty file, which may be a damaged catalog.
+- `learn` and `forget` write a template that was added by hand with their own escapes, such as `\t` for a tab. It means the same.
+- A catalog line that has the right number and nothing else is the blank line's template, and `learn` and `forget` write its tab back. A wrong number is refused, and so is any text after the number with no tab between, even a space.
 - `--records` replaces an earlier record file or an empty file without asking. It never replaces the log or any other file.
 - The records may go to a pipe of their own, as with `>(gzip > r.gz)`. The file or pipe that is standard input or output is refused before anything is saved.
 - If the records can't be saved, the catalog has still grown and the report is printed. If the report can't be printed, both files are still saved.
+- `forget` names every number that it refuses, each on a line of its own. A damaged catalog is reported in place of those.
+- If the `forgot` lines can't be printed, the templates are still forgotten. As with `learn`, the exit code is then 2, or 0 if their reader only left early.
