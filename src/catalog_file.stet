@@ -6,6 +6,7 @@ import ./templates { Template }
 
 const header = "logtemplates catalog 1"
 const footer = "end"
+const forgotten_mark = "forgotten "  // This comes before a template's number.
 
 pub fn write(templates: [Template]) -> List<u8> {
   // This holds because it's checked below.
@@ -13,6 +14,7 @@ pub fn write(templates: [Template]) -> List<u8> {
 
   var file = concat([header, "\n"])
   for at, template in templates {
+    if template.is_forgotten { file.extend(forgotten_mark) }
     file.extend("{at + 1}\t")
     file.append(notation.write(template))
     file.push('\n')
@@ -39,14 +41,17 @@ pub fn read(file: [u8]) -> List<Template> {
   for number in 1..lines.size - 1 {
     line_number = number + 1
     (label, text) = lines[number].cut('\t')
-    if label != "{number}".bytes {
+    is_forgotten = label == "{forgotten_mark}{number}".bytes
+    if not is_forgotten and label != "{number}".bytes {
       fail Damage { line_number, problem: "expected the number {number} and a tab" }
     }
 
     // A number alone is a blank line's template, whose tab an editor has trimmed.
-    templates.push(notation.read(text else "".bytes) catch mistake {
+    template = notation.read(text else "".bytes) catch mistake {
       fail Damage { line_number, problem: mistake.message }
-    })
+    }
+
+    templates.push(Template { ..template, is_forgotten })
   }
 
   templates

@@ -36,3 +36,18 @@ test "whatever can be read can be saved again" (scraps: List<Scrap>) {
   templates = read(concat([header, "\n1\t", line_of(scraps), footer])) catch _ { return }
   expect read(write(templates)) == templates
 }
+
+const with_forgotten =
+  "logtemplates catalog 1\nforgotten 1\ta <int>\nforgotten 2\t\n3\tforgotten 3\nend\n"
+
+test "a forgotten template keeps its line, even a blank one that an editor has trimmed" {
+  templates =
+    read(with_forgotten.replace("2\t", each("2\t", "2")).replace("\n", each("\n", "\r\n")))
+  expect templates.map(template => template.is_forgotten) == [true, true, false]
+  expect write(templates) == with_forgotten.bytes
+}
+
+test "a forgotten template's line can be damaged like any other" {
+  line = each("forgotten 2\ta", "forgotten\ta", "forgotten1\ta", "forgot 1\ta", "forgotten 1\t<a>")
+  expect read("{header}\n{line}\n{footer}\n") fails Damage { line_number: 2, .. }
+}

@@ -26,10 +26,16 @@ pub spec fn extends(later: [Template], earlier: [Template]) -> Bool {
   earlier.size <= later.size and every at in 0..earlier.size { later[at] == earlier[at] }
 }
 
+// One of the templates has this number, and isn't forgotten.
+pub spec fn is_remembered(number: Int, templates: [Template]) -> Bool {
+  1 <= number <= templates.size and not templates[number - 1].is_forgotten
+}
+
 // A template that was saved under the former rules keeps its lines, if it spells out their
-// severity.
+// severity. A forgotten one fits no line.
 pub spec fn fits(template: Template, line: [Token]) -> Bool {
   opaque
+  if template.is_forgotten { return false }
   former = notation.former_reading(template) else template
   (template.fits(line) returns _ and template.fits(line))
     or (former.fits_by_former_rules(line) returns _ and former.fits_by_former_rules(line))
@@ -96,6 +102,7 @@ pub fn Catalog.fits(self, number: Int, line: [Token]) -> Bool {
   require @has(number)
   claim result == fits(@templates[number - 1], line)
 
+  if @template(number).is_forgotten { return false }
   @template(number).fits(line) or @former_reading(number).fits_by_former_rules(line)
 }
 

@@ -80,16 +80,16 @@ fn survey(take saved: Catalog, lines: [[u8]]) -> Survey {
     }
   }
 
-  // The templates that are gone are the saved ones that no line got, and no others.
+  // The templates that are gone are the saved ones that no line got, unless they're forgotten.
   claim every number: Size {
     result.changes.gone.has(number)
-      == (1 <= number <= old saved.templates.size and not result.numbers.has(number))
+      == (catalogs.is_remembered(number, old saved.templates) and not result.numbers.has(number))
   }
 
   saved_count = saved.templates.size
   var catalog = saved
   numbers = learning.learn(edit catalog, lines)
-  changes = Changes.of(saved_count, numbers)
+  changes = Changes.of(catalog.templates[..saved_count], numbers)
   Survey { catalog, numbers, changes }
 }
 

@@ -1,4 +1,4 @@
-import ./samples { Format, Scrap, Severity, line_of, log_of }
+import ./samples { Chatter, Format, Scrap, Severity, chatter_log, line_of, log_of }
 
 // The program saved these files before it split off severities and colour codes. Never update them.
 const old_log = """
@@ -251,4 +251,98 @@ test "logs rebuild and keep their severities apart, whatever is in their stretch
   for at, number in numbers_in(first.records) + numbers_in(second.records) {
     expect severity_of.get_or_insert(number, fillings[at].severity) == fillings[at].severity
   }
+}
+
+fn catalog_with(rows: [Str]) -> Text { "logtemplates catalog 1\n{rows.join("\n")}\nend\n" }
+
+test "a forgotten template's line goes to the best of the others, or else is new" {
+  saved = catalog_with([
+    "forgotten 1\tuser ann left",
+    "2\t<word> <word> left",
+    "3\tuser <word> left",
+    "forgotten 4\tnever again",
+    "forgotten 5\tbackup started",
+  ])
+  expect compare("user ann left\nbackup started\n", saved).utf8_lossy() == """
+    new 6 (1 line): backup started
+        line 2: backup started
+    gone 2: <word> <word> left
+    2 lines. Templates: 1 new, 1 seen again, 1 gone.
+
+    """
+}
+
+test "a forgotten template is no evidence of what varies, and no wording" {
+  (rows, line) = each(
+    (["forgotten 1\tuser ann left", "2\ta", "3\tb"], "user bob left"),
+    (["forgotten 1\thi ann", "2\thi cy", "3\thi di"], "hi bob"),
+    (["forgotten 1\tasked for 'a b'", "2\tasked for 'c'", "3\tasked for 'd'"], "asked for 'e f g'"),
+    (["forgotten 1\tasked for '<text>'", "2\ta", "3\tb"], "asked for 'e f g'"),
+  )
+  expect compare(line, catalog_with(rows)).starts_with("new 4 (1 line): {line}\n")
+}
+
+// Marks the templates that are picked, as a user could by hand.
+fn with_forgotten(saved: [u8], is_picked: fn(Int) -> Bool) -> List<u8> {
+  saved.lines().flat_map(row => {
+    is_marked = row.cut('\t').0.parse_digits(10) is some(number) and is_picked(number)
+    concat([if is_marked { "forgotten " } else { "" }, row, "\n"])
+  })
+}
+
+fn is_picked(picks: u16, number: Int) -> Bool { ((picks >> (number % 16)) & 1) == 1 }
+
+// But for the numbers, a log is learned as if the forgotten templates had never been saved.
+fn expect_as_if_removed(log: [u8], saved: [u8], picks: u16) {
+  marked = with_forgotten(saved, number => is_picked(picks, number))
+  templates = catalog_file.read(saved)
+  var kept = List<Int>()
+  for number in 1..=templates.size {
+    if not is_picked(picks, number) { kept.push(number) }
+  }
+
+  learned = learn(log, marked)
+  expected = learn(log, catalog_file.write(kept.map(number => copy templates[number - 1])))
+  added = copy catalog_file.read(expected.catalog)[kept.size..]
+  for at in 0..added.size { kept.push(templates.size + at + 1) }
+
+  expect catalog_file.read(learned.catalog) == catalog_file.read(marked) + added
+  expect numbers_in(learned.records) == numbers_in(expected.records).map(at => kept[at - 1])
+  renumbered = expected.report.utf8_lossy().lines().map(row => {
+    [verb, label, ..] = row.split_in(ascii_set(" :")).list() else panic("a row has words")
+    if verb is not "new" | "gone" { return copy row }
+    number = label.to_int() else panic("a number comes next")
+    "{verb} {kept[number - 1]}{row.trim_prefix("{verb} {number}")}"
+  })
+
+  expect learned.report.utf8_lossy() == renumbered.join("\n") + "\n"
+}
+
+test "forgotten templates might as well not be there, for lines that many templates compete for" (
+  logs: [Chatter; 2],
+  picks: u16,
+) {
+  saved = learn(chatter_log(logs[0]), none).catalog
+  expect_as_if_removed(chatter_log(logs[1] + logs[0]), saved, picks)
+}
+
+test "forgotten templates might as well not be there, for lines with stretches" (
+  logs: [List<Filling>; 2],
+  picks: u16,
+) {
+  saved = learn(filled_log(logs[0], "'"), none).catalog
+  expect_as_if_removed(filled_log(logs[1] + logs[0].first_items(2), "'"), saved, picks)
+}
+
+test "forgotten templates of either rules get no lines, but still rebuild their records" (
+  picks: u16,
+  is_former: Bool,
+) {
+  catalog = if is_former { former_catalog } else { current_catalog }
+  record_file = if is_former { former_records } else { current_records }
+  expect_as_if_removed(saved_log, catalog, picks)
+
+  marked = with_forgotten(catalog, number => is_picked(picks, number))
+  expect rebuild(marked, record_file) == saved_log
+  expect rebuild(learn(saved_log, marked).catalog, record_file) == saved_log
 }

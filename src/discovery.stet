@@ -28,6 +28,7 @@ const min_wordings_for_half_slots = 4
 
 // Returns templates, in order of first appearance, so that each line fits at least one. The saved
 // templates count as evidence of what varies: after "user ann left", bob's line gets a slot.
+// Forgotten ones don't count.
 pub fn propose(lines: [[u8]], saved: [Template]) -> List<Template> {
   var seen = Wordings { plain: Map(), with_stretches: Map() }
   for at, line in lines {
@@ -37,6 +38,7 @@ pub fn propose(lines: [[u8]], saved: [Template]) -> List<Template> {
   }
 
   for template in saved {
+    if template.is_forgotten { continue }
     cells = template.pieces.map(piece => cell_for_part(piece.part))
     words = template.pieces.map(piece => sample_token(piece))
     seen.add(Shape { cells, first_line: none }, stretches.find(words))

@@ -43,7 +43,7 @@ pub fn former_reading(template: Template) -> Template? {
   words = template.pieces.map(piece => Token { gap: piece.gap, text: sample_text(piece.part) })
   if not tokens.may_split_otherwise(words) { return none }
   former = read_by(write(template), :former) catch _ { return none }
-  if former == template { none } else { former }
+  if former.pieces == template.pieces { none } else { former }
 }
 
 // Puts a word in place of each slot, and splits the result just as a log's line would be.

@@ -1,7 +1,8 @@
 // Says which kinds of message are new, and which have disappeared.
-import ./catalogs { Catalog }
+import ./catalogs { Catalog, is_remembered }
 import ./escapes
 import ./notation
+import ./templates { Template }
 
 // What a log showed of the templates, by their numbers.
 pub data Changes { new: Map<Size, Sightings>, gone: List<Int>, seen_again: Int }
@@ -9,24 +10,25 @@ pub data Changes { new: Map<Size, Sightings>, gone: List<Int>, seen_again: Int }
 // `first` is the position of a template's first line.
 pub data Sightings { first: Size, count: Size = 0 }
 
-// The catalog had `saved_count` templates before this log. `numbers` has each line's template.
-pub fn Changes.of(saved_count: Size, numbers: [Size]) -> Changes {
+// The catalog had the `saved` templates before this log. `numbers` has each line's template.
+pub fn Changes.of(saved: [Template], numbers: [Size]) -> Changes {
   // A template is new exactly if it wasn't saved before, and a line got it.
   claim every number: Size {
-    result.new.has(number) == (number > saved_count and numbers.has(number))
+    result.new.has(number) == (number > saved.size and numbers.has(number))
   }
 
   claim every number, sightings in result.new {
     numbers.find(number) == sightings.first and numbers.count_of(number) == sightings.count
   }
 
-  // A template is gone exactly if it was saved before, and no line got it.
+  // A template is gone exactly if it was saved before, isn't forgotten, and no line got it.
   claim every number: Size {
-    result.gone.has(number) == (1 <= number <= saved_count and not numbers.has(number))
+    result.gone.has(number) == (is_remembered(number, saved) and not numbers.has(number))
   }
 
-  gone = gone_numbers(saved_count, numbers)
-  Changes { new: new_sightings(saved_count, numbers), gone, seen_again: saved_count - gone.size }
+  gone = gone_numbers(saved, numbers)
+  seen_again = saved.count(template => not template.is_forgotten) - gone.size
+  Changes { new: new_sightings(saved.size, numbers), gone, seen_again }
 }
 
 pub fn write(changes: Changes, catalog: Catalog, lines: [[u8]]) -> List<u8> {
@@ -71,11 +73,11 @@ fn new_sightings(saved_count: Size, numbers: [Size]) -> Map<Size, Sightings> {
   new
 }
 
-fn gone_numbers(saved_count: Size, numbers: [Size]) -> List<Int> {
+fn gone_numbers(saved: [Template], numbers: [Size]) -> List<Int> {
   seen = Set.of(numbers)
   var gone = List<Int>()
-  for number in 1..saved_count + 1 {
-    if not seen.has(number) { gone.push(number) }
+  for number in 1..saved.size + 1 {
+    if not seen.has(number) and not saved[number - 1].is_forgotten { gone.push(number) }
   }
 
   gone

@@ -11,7 +11,8 @@ pub type Part = fixed(List<u8>) | joining_slash | slot(Kind) | stretch(Stretch)
 pub data Piece { gap: List<u8>, part: Part }
 
 // Like a line's last token, the last piece has no text, and holds the line ending.
-pub data Template { pieces: List<Piece> }
+// A catalog only keeps a forgotten template so that old records still rebuild.
+pub data Template { pieces: List<Piece>, is_forgotten: Bool = false }
 
 // What a line has at one piece that the template doesn't tell: unusual spacing, or a slot's value.
 pub data Variation { gap: [u8]? = none, value: List<u8>? = none }
