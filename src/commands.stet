@@ -5,6 +5,7 @@ import ./damage { Damage }
 import ./learning
 import ./records
 import ./report { Changes }
+import ./templates { Template }
 import ./tokens
 
 pub type Damaged = catalog(Damage) | records(Damage)
@@ -98,6 +99,41 @@ pub fn rebuild(saved: [u8], record_file: [u8]) -> List<u8> {
   records.rebuild(catalog, record_file) catch damage { fail Damaged.records(damage) }
 }
 
-fn read_catalog(file: [u8]) -> Catalog {
-  Catalog.of(catalog_file.read(file) catch damage { fail Damaged.catalog(damage) })
+pub data Forgotten { catalog: List<u8>, report: List<u8> }
+
+// What `forget` refuses. A word is kept as it was typed, since it may be too large for an Int.
+pub type BadNumber = unknown(Text) | already_forgotten(Int)
+pub data CannotForget { bad_numbers: List<BadNumber> }
+
+pub fn forget(words: [Text], saved: [u8]) -> Forgotten {
+  var templates = read_templates(saved)
+  numbers = numbers_to_forget(words, templates)
+  for number in numbers { templates[number - 1].is_forgotten = true }
+
+  Forgotten {
+    catalog: catalog_file.write(templates),
+    report: report.write_forgotten(numbers, templates),
+  }
+}
+
+// Returns each number once, lowest first.
+fn numbers_to_forget(words: [Text], templates: [Template]) -> List<Int> {
+  var numbers = Set<Int>(), bad_numbers = Set<BadNumber>()
+  for word in words {
+    if word.to_int() is some(number) and 1 <= number <= templates.size {
+      if templates[number - 1].is_forgotten { bad_numbers.add(:already_forgotten(number)) }
+      numbers.add(number)
+    } else {
+      bad_numbers.add(:unknown(word))
+    }
+  }
+
+  if not bad_numbers.is_empty() { fail CannotForget { bad_numbers: bad_numbers.keys() } }
+  numbers.keys().sorted()
+}
+
+fn read_catalog(file: [u8]) -> Catalog { Catalog.of(read_templates(file)) }
+
+fn read_templates(file: [u8]) -> List<Template> {
+  catalog_file.read(file) catch damage { fail Damaged.catalog(damage) }
 }

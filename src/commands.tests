@@ -346,3 +346,21 @@ test "forgotten templates of either rules get no lines, but still rebuild their 
   expect rebuild(marked, record_file) == saved_log
   expect rebuild(learn(saved_log, marked).catalog, record_file) == saved_log
 }
+
+test "forget prints templates as the gone lines have them, and marks just those" (
+  lines: List<List<Scrap>>,
+  picks: u16,
+) {
+  saved = learn(log_of(lines), former_catalog).catalog
+  var words = List<Text>(), expected = ""
+  for at, row in compare("", saved).utf8_lossy().lines() {
+    if is_picked(picks, at + 1) and row.strip_prefix("gone ") is some(rest) {
+      words.insert(0, "{at + 1}")
+      expected.add("forgot {rest}\n")
+    }
+  }
+
+  forgotten = forget(words + words.first_items(2).map(word => "0{word}"), saved)
+  expect forgotten.report.utf8_lossy() == expected
+  expect forgotten.catalog == with_forgotten(saved, number => is_picked(picks, number))
+}

@@ -2,7 +2,7 @@
 import cli
 import io
 import system
-import ./commands { Damaged }
+import ./commands { CannotForget, Damaged }
 import ./records
 
 // Finds the fixed sentences behind a log's lines.
@@ -10,6 +10,9 @@ type Command =
   | learn(log: cli.FileOrDash, Files)      // save the catalog and records, and report what changed
   | compare(log: cli.FileOrDash, Against)  // report what's new and gone, and save nothing
   | rebuild(Files)                         // print the log that the records were made from
+  | forget(number: Numbers, Against)       // stop using and reporting these templates
+
+type Numbers = List<Text> where it.size > 0
 
 data Against {
   catalog: cli.File,  // the templates of earlier logs
@@ -124,11 +127,23 @@ fn rebuild(catalog_path: Path, records_path: Path) {
   io.with_stdout(print => print(log))
 }
 
+fn forget(numbers: [Text], catalog_path: Path) {
+  var report = List<u8>()
+  io.update(catalog_path, saved => {
+    forgotten = commands.forget(numbers, saved else fail io.error(catalog_path, :missing))
+    report = forgotten.report
+    forgotten.catalog
+  })
+
+  io.write_stdout(report) catch io.Error { reason: :closed, .. } {}
+}
+
 fn run(command: Command) {
   match command {
     :learn(log, files) => learn(log.path(), files.catalog.path(), files.records.path())
     :compare(log, against) => compare(log.path(), against.catalog.path())
     :rebuild(files) => rebuild(files.catalog.path(), files.records.path())
+    :forget(numbers, against) => forget(numbers, against.catalog.path())
   }
 }
 
@@ -141,6 +156,17 @@ fn describe(damaged: Damaged) -> Text {
   "line {damage.line_number} of the {file}: {damage.problem}"
 }
 
+fn explain(refused: CannotForget) -> u8 {
+  for bad_number in refused.bad_numbers {
+    io.print_error(match bad_number {
+      :unknown(word) => "logtemplates: the catalog has no template {word}"
+      :already_forgotten(number) => "logtemplates: template {number} is already forgotten"
+    })
+  }
+
+  2
+}
+
 fn main() -> u8 {
   // The saved files give away their log. One that already exists still keeps its permissions.
   system.private_file_modes()
@@ -149,6 +175,7 @@ fn main() -> u8 {
   run(command) catch failure {
     return match failure {
       Damaged(damaged) => io.report(1, "logtemplates: {system.unquoted_line(describe(damaged))}")
+      CannotForget(refused) => explain(refused)
       Refusal(refusal) => io.report(2, "logtemplates: {refusal.message}")
       io.Error(e) => io.report(2, "logtemplates: {e}")
     }

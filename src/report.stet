@@ -44,14 +44,20 @@ pub fn write(changes: Changes, catalog: Catalog, lines: [[u8]]) -> List<u8> {
   }
 
   for number in gone {
-    out.extend("gone {number}: ")
-    out.append(notation.write(catalog.template(number)))
-    out.push('\n')
+    out.append(template_line("gone", number, catalog.template(number)))
   }
 
   out.extend("{lines.size.with_noun("line", "lines")}. ")
   out.extend("Templates: {new.size} new, {seen_again} seen again, {gone.size} gone.\n")
   out
+}
+
+pub fn write_forgotten(numbers: [Int], templates: [Template]) -> List<u8> {
+  numbers.flat_map(number => template_line("forgot", number, templates[number - 1]))
+}
+
+fn template_line(label: Str, number: Int, template: Template) -> List<u8> {
+  concat(["{label} {number}: ", notation.write(template), "\n"])
 }
 
 fn new_sightings(saved_count: Size, numbers: [Size]) -> Map<Size, Sightings> {
