@@ -1,6 +1,6 @@
 // What each command makes of the files that it's given. Nothing here reads or writes one.
 import ./catalog_file
-import ./catalogs { Catalog }
+import ./catalogs { Catalog, is_remembered }
 import ./damage { Damage }
 import ./learning
 import ./records
@@ -14,7 +14,7 @@ pub data Learned { catalog: List<u8>, records: List<u8>, report: List<u8> }
 
 // `saved` is the catalog's file, or none if there isn't one yet.
 pub fn learn(log: [u8], saved: [u8]?) -> Learned {
-  // The new file has every template of the old one, under the same number.
+  // The new file has every template of the old one, under the same number, and forgotten if it was.
   claim if succeeds and saved is some(file) {
     catalogs.extends(catalog_file.read(result.catalog), catalog_file.read(file))
   }
@@ -84,7 +84,16 @@ fn survey(take saved: Catalog, lines: [[u8]]) -> Survey {
   // The templates that are gone are the saved ones that no line got, unless they're forgotten.
   claim every number: Size {
     result.changes.gone.has(number)
-      == (catalogs.is_remembered(number, old saved.templates) and not result.numbers.has(number))
+      == (is_remembered(number, old saved.templates) and not result.numbers.has(number))
+  }
+
+  // A forgotten template gets no line, and is neither gone nor new.
+  claim every at, template in old saved.templates {
+    if template.is_forgotten {
+      not result.numbers.has(at + 1)
+        and not result.changes.gone.has(at + 1)
+        and not result.changes.new.has(at + 1)
+    }
   }
 
   saved_count = saved.templates.size
@@ -106,9 +115,31 @@ pub type BadNumber = unknown(Text) | already_forgotten(Int)
 pub data CannotForget { bad_numbers: List<BadNumber> }
 
 pub fn forget(words: [Text], saved: [u8]) -> Forgotten {
+  // Every template keeps its number and its text. Those that are named are forgotten, and no other
+  // changes.
+  claim if succeeds {
+    spec before = catalog_file.read(saved)
+    spec after = catalog_file.read(result.catalog)
+    after.size == before.size and every at, template in before {
+      after[at].pieces == template.pieces
+        and after[at].is_forgotten == (template.is_forgotten or is_named(at + 1, words))
+    }
+  }
+
+  // It takes just the numbers of templates that aren't forgotten yet.
+  claim if catalog_file.read(saved) returns templates { succeeds == can_forget(words, templates) }
+
   var templates = read_templates(saved)
   numbers = numbers_to_forget(words, templates)
-  for number in numbers { templates[number - 1].is_forgotten = true }
+  spec before = templates
+  for done, number in numbers {
+    invariant templates.size == before.size and every at, template in before {
+      templates[at].pieces == template.pieces
+        and templates[at].is_forgotten == (template.is_forgotten or numbers[..done].has(at + 1))
+    }
+
+    templates[number - 1].is_forgotten = true
+  }
 
   Forgotten {
     catalog: catalog_file.write(templates),
@@ -118,8 +149,17 @@ pub fn forget(words: [Text], saved: [u8]) -> Forgotten {
 
 // Returns each number once, lowest first.
 fn numbers_to_forget(words: [Text], templates: [Template]) -> List<Int> {
+  claim succeeds == can_forget(words, templates)
+  claim if succeeds {
+    every number: Int { result.has(number) == is_named(number, words) }
+  }
+
   var numbers = Set<Int>(), bad_numbers = Set<BadNumber>()
-  for word in words {
+  for done, word in words {
+    invariant if bad_numbers.is_empty() {
+      every each: Int { numbers.has(each) == is_named(each, words[..done]) }
+    }
+
     if word.to_int() is some(number) and 1 <= number <= templates.size {
       if templates[number - 1].is_forgotten { bad_numbers.add(:already_forgotten(number)) }
       numbers.add(number)
@@ -130,6 +170,16 @@ fn numbers_to_forget(words: [Text], templates: [Template]) -> List<Int> {
 
   if not bad_numbers.is_empty() { fail CannotForget { bad_numbers: bad_numbers.keys() } }
   numbers.keys().sorted()
+}
+
+spec fn is_named(number: Int, words: [Text]) -> Bool {
+  any word in words { word.to_int() == number }
+}
+
+spec fn can_forget(words: [Text], templates: [Template]) -> Bool {
+  every word in words {
+    word.to_int() is some(number) and is_remembered(number, templates)
+  }
 }
 
 fn read_catalog(file: [u8]) -> Catalog { Catalog.of(read_templates(file)) }

@@ -128,6 +128,11 @@ fn rebuild(catalog_path: Path, records_path: Path) {
 }
 
 fn forget(numbers: [Text], catalog_path: Path) {
+  // One save has all the templates, and nothing is printed until it has succeeded.
+  claim io.update.calls.size <= 1
+  claim before io.write_stdout(_) { io.update(catalog_path) returned _ }
+  claim never uses files except [io.update]
+
   var report = List<u8>()
   io.update(catalog_path, saved => {
     forgotten = commands.forget(numbers, saved else fail io.error(catalog_path, :missing))
