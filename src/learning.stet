@@ -79,6 +79,8 @@ fn add_templates(edit catalog: Catalog, unknown_lines: [[u8]]) {
   for at, template in proposals.templates {
     // `kept` has the positions of the proposals that have been added.
     invariant adds_in_order(catalog.templates, saved, proposals.templates, kept)
+
+    // Each of those wins one of the unknown lines.
     invariant every each in kept {
       each < at and wins_some(each + 1, proposals.templates, unknown_lines)
     }
