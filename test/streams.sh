@@ -3,13 +3,20 @@
 # A run either saves records that rebuild the log, or is refused before it saves or prints anything.
 set -eu
 
+# Reads a pipe into `out`, which was opened before the run, once the run has ended. A plain
+# `cat > out` would race with `--records out`, and no program can tell which file a pipe ends in.
+drain() {
+  cat > piped
+  cat piped >&3
+}
+
 # This runs in a folder of its own. `$2` is a shell command in which `learn` takes the log's name.
 try() {
   records=$1
   learn() { "$PROGRAM" learn "$1" --catalog catalog --records "$records" || echo "$?" > code; }
   cp ../original log
   ln -s log link
-  eval "$2" 2> errors
+  eval "$2" 2> errors 3> out
 
   cmp log ../original || return
   if [ -e code ]; then
@@ -26,7 +33,7 @@ failures=0
 for text in 'took 5ms\n' '' 'logtemplates records 1\n'; do
   printf "$text" > original
   for input in 'learn log' 'learn - < log' 'learn - <> log' 'learn /dev/stdin < log' 'cat log | learn -'; do
-    for output in '> out' '>> out' '| cat > out'; do
+    for output in '> out' '>> out' '| drain'; do
       for records in other log link out /dev/stdin /dev/stdout /dev/fd/1; do
         # No program can tell which file a pipe was filled from.
         case "$input, $records" in cat*', log' | cat*', link') continue ;; esac
