@@ -49,3 +49,10 @@ chmod 644 catalog
 "$PROGRAM" learn log --catalog catalog --records later.records > /dev/null
 expect_mode 600 later.records
 expect_mode 644 catalog
+
+# The catalog keeps its permissions when a template is forgotten.
+"$PROGRAM" forget 1 --catalog catalog > /dev/null
+expect_mode 644 catalog
+chmod 600 catalog
+"$PROGRAM" forget 2 --catalog catalog > /dev/null
+expect_mode 600 catalog
