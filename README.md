@@ -30,7 +30,7 @@ gone 2: <month>  <int> <time> cache warmed in <quantity>
 2 lines. Templates: 1 new, 1 seen again, 1 gone.
 ```
 
-`compare` saves nothing. `learn` prints the same report, adds the new templates to the catalog and saves the records. A log named `-` is standard input. The exit code is 0 whether or not anything changed, 1 for a damaged or mismatched catalog or record file, and 2 for a wrong command line or a file that can't be read or saved. If their reader leaves early, as `| head` does, `compare` and `rebuild` end with 141.
+`compare` saves nothing. `learn` prints the same report, adds the new templates to the catalog and saves the records. A log named `-` is standard input. The exit code is 0 whether or not anything changed, 1 for a damaged or mismatched catalog or record file, and 2 for a wrong command line, a number that `forget` refuses or a file that can't be read or saved. If their reader leaves early, as `| head` does, `compare` and `rebuild` end with 141.
 
 A catalog or record file that `learn` creates has mode 600, so no other user can read it, whatever the log's mode and also when the log is standard input. A file that already exists keeps its permissions, so a catalog that you've shared by `chmod` stays shared. Files that an earlier version left readable stay so until you `chmod` them.
 
@@ -48,7 +48,7 @@ The severities are TRACE, DEBUG, INFO, NOTICE, WARN, WARNING, ERR, ERROR, CRIT, 
 
 The joining character is a mark, and the rest of the word can still vary, as in `INFO:web:<ip>`. **Other spellings, such as `daemon.err`, `E0106` or `app:ERROR:db`, may still fall in a slot,** and then an error can share a template with a healthy line. So may a severity that directly follows a byte-order mark later in a line.
 
-You can add a template by hand, with the next number. Don't change or remove one, since records depend on it. Its slots have to match the line's words: `10.0.0.1:80` is one word, which fits `<ip>` and not `<ip>:<int>`. Your editor may trim the ends of the catalog's lines, or save it with CRLF. Both files escape with `\\`, `\t`, `\r`, `\n`, `\s` (a space), `\<` and `\xHH`. In a record, a field such as `[3]\s\s` gives the spacing after the third word, mark or slot, where that isn't the template's. The field for the spacing before the first one also holds the line's leading byte-order marks. Earlier versions didn't split off joined severities or colour codes. In a template that they would have split otherwise, `[3]` still counts as they did, and `{3}` counts as above.
+You can add a template by hand, with the next number. Don't change or remove one, since records depend on it. Use `forget` to be rid of one. Its slots have to match the line's words: `10.0.0.1:80` is one word, which fits `<ip>` and not `<ip>:<int>`. Your editor may trim the ends of the catalog's lines, or save it with CRLF. Both files escape with `\\`, `\t`, `\r`, `\n`, `\s` (a space), `\<` and `\xHH`. In a record, a field such as `[3]\s\s` gives the spacing after the third word, mark or slot, where that isn't the template's. The field for the spacing before the first one also holds the line's leading byte-order marks. Earlier versions didn't split off joined severities or colour codes. In a template that they would have split otherwise, `[3]` still counts as they did, and `{3}` counts as above.
 
 The log is held in memory. A million typical lines (66 MB) take about 7 seconds and 250 MB. Joined severities can double the time. If half the lines have quoted text that no other has, the first `learn` takes about 11 seconds and 800 MB. A log in which no two lines are alike takes 60 to 300 times its size in memory, the more the shorter its words are.
 
@@ -89,23 +89,46 @@ $ logtemplates compare shop.log --catalog shop.catalog
 
 Fitting such a template takes time in proportion to its length times the line's, at worst. Ten such slots against 2,000 words take about 0.01 seconds. With a thousand other slots among them, it can be 2 seconds.
 
+## Forgetting templates
+`forget NUMBER... --catalog FILE` stops templates from being used. From then on they get no lines, aren't reported or counted, and are no evidence of what varies. A line that one would have won goes to the best of the others, or else is reported as new, under the next number.
+
+To forget every template that a report calls gone, as in the first example:
+
+```console
+$ logtemplates compare later.log --catalog app.catalog > report
+$ logtemplates forget $(sed -n 's/^gone \([0-9]*\):.*/\1/p' report) --catalog app.catalog
+forgot 2: <month>  <int> <time> cache warmed in <quantity>
+$ cat app.catalog
+logtemplates catalog 1
+1	<month>  <int> <time> sshd[<int>]: user <word> logged in from <ip>
+forgotten 2	<month>  <int> <time> cache warmed in <quantity>
+end
+```
+
+Read the report first, since a message that's only rare is gone from most logs too. If any number isn't a template's, or is already forgotten, `forget` names it, changes nothing and exits with 2. It also exits with 2 if it's given no number, as here when nothing is gone.
+
+A forgotten template keeps its line in the catalog, so that old records still rebuild. Don't remove that line, and count it when you add a template by hand: the next number here is 3. Earlier versions refuse a catalog that has such a line.
+
 ## What's proved and what's tested
 Proved, for every run that finishes:
 - Splitting a line loses no byte, and any template that fits a line gives it back exactly from its values and spacing, whatever its slots hold.
 - In a line that a template fits, `<text>` and `<list>` never hold a severity that's a word of its own, or the quote or bracket that comes right after them in the template. The search for how a line fits never misses a way that its rules allow. The rest of what those slots may hold is only tested, and so is that each takes as little as it can, and a fit by the earlier versions' way of splitting.
 - Lines are split as they were when your files were saved. The code agrees with a frozen statement of each of the rules, in src/former_rules.stet and src/current_rules.stet. Reading a saved template by the right rules is only tested.
-- Each line gets, of all the catalog's templates that fit it, the one with the most fixed text, and then the lowest number. What fits, which includes the words that each type of slot accepts, is only tested. So is writing that template's number in the line's record.
+- Each line gets, of all the catalog's templates that fit it and aren't forgotten, the one with the most fixed text, and then the lowest number. What fits, which includes the words that each type of slot accepts, is only tested. So is writing that template's number in the line's record.
 - Putting byte-order marks before any of a log's lines changes neither the report nor the catalog. That the records then have the same template numbers is only tested, and so is a last line that has nothing but byte-order marks.
-- The catalog that `learn` produces has every template of the old one, with the same words, slots and spacing, and under the same number.
-- The templates picked as new are exactly those of the lines that no saved template fits. The ones picked as gone are exactly the saved ones that no line got. From the same log and catalog, `compare` makes the report that `learn` does. Wording and printing it are only tested.
+- The catalog that `learn` produces has every template of the old one, with the same words, slots and spacing, and under the same number. One that was forgotten still is, and no other of them.
+- A forgotten template gets no line, and is never picked as gone or as new.
+- Given a catalog that isn't damaged, `forget` goes ahead exactly if every number is that of a template that isn't forgotten yet. The catalog that it produces has the same templates under the same numbers, and the only change is that the named ones are forgotten. It saves at most once, writes no other file, and prints no `forgot` line until the save has succeeded. That this catalog is what it saves is only tested, and so is what it prints.
+- The templates picked as new are exactly those of the lines that no saved template fits. The ones picked as gone are exactly the saved ones that no line got. Both leave out forgotten templates. From the same log and catalog, `compare` makes the report that `learn` does. Wording and printing it are only tested.
 - No word is left with a severity before `:` or `/` at its start, or after `.` at its end, unless that ends a path or a URL. Lines that fit one template have the same severities at the same places of it. That a severity between spaces, marks or colour codes becomes a word of its own is only tested. So is the case of a template that fits a line only as earlier versions split it.
 - Nothing is saved until `--records` has been checked against the log and the standard streams. Records are only saved after the catalog has been. If their file exists by then, it's checked before it's replaced. What those checks refuse is only tested, and so is a file that appears during the save. `compare` and `rebuild` write no file.
 
-Checked on every run: that every line has a template. Before anything is saved, the catalog is read back and the whole log is rebuilt from the records. `rebuild` prints nothing unless its result has the original's checksum.
+Checked on every run: that every line has a template. Before anything is saved, the catalog is read back, and `learn` rebuilds the whole log from the records. `rebuild` prints nothing unless its result has the original's checksum.
 
 Only tested:
 - How lines are grouped, slots are typed and a stretch becomes `<text>` or `<list>`, against a plain statement of the rules in NOTES.md.
 - That files from earlier versions and from this one still rebuild, and that their templates keep their lines. src/saved/ has a set of each.
+- That a forgotten template is no evidence, isn't counted in the report's last line, and still rebuilds its old records.
 - That a catalog means the same after an editor has trimmed its lines.
 - That new files are private, even while they're being saved, and that others keep their permissions.
 - The refusal to overwrite other files, and what happens in a crash or when runs overlap.
