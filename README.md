@@ -111,19 +111,31 @@ A forgotten template keeps its line in the catalog, so that old records still re
 
 ## What's proved and what's tested
 Proved, for every run that finishes:
-- Splitting a line loses no byte, and any template that fits a line gives it back exactly from its values and spacing, whatever its slots hold.
-- In a line that a template fits, `<text>` and `<list>` never hold a severity that's a word of its own, or the quote or bracket that comes right after them in the template. The search for how a line fits never misses a way that its rules allow. The rest of what those slots may hold is only tested, and so is that each takes as little as it can, and a fit by the earlier versions' way of splitting.
-- Lines are split as they were when your files were saved. The code agrees with a frozen statement of each of the rules, in src/former_rules.stet and src/current_rules.stet. Reading a saved template by the right rules is only tested.
-- Each line gets, of all the catalog's templates that fit it and aren't forgotten, the one with the most fixed text, and then the lowest number. What fits, which includes the words that each type of slot accepts, is only tested. So is writing that template's number in the line's record.
-- Putting byte-order marks before any of a log's lines changes neither the report nor the catalog. That the records then have the same template numbers is only tested, and so is a last line that has nothing but byte-order marks.
-- The catalog that `learn` produces has every template of the old one, with the same words, slots and spacing, and under the same number. One that was forgotten still is, and no other of them.
-- A forgotten template gets no line, and is never picked as gone or as new.
-- Given a catalog that isn't damaged, `forget` goes ahead exactly if every number is that of a template that isn't forgotten yet. The catalog that it produces has the same templates under the same numbers, and the only change is that the named ones are forgotten. It saves at most once, writes no other file, and prints no `forgot` line until the save has succeeded. That this catalog is what it saves is only tested, and so is what it prints.
-- The templates picked as new are exactly those of the lines that no saved template fits. The ones picked as gone are exactly the saved ones that no line got. Both leave out forgotten templates. From the same log and catalog, `compare` makes the report that `learn` does. Wording and printing it are only tested.
-- No word is left with a severity before `:` or `/` at its start, or after `.` at its end, unless that ends a path or a URL. Lines that fit one template have the same severities at the same places of it. That a severity between spaces, marks or colour codes becomes a word of its own is only tested. So is the case of a template that fits a line only as earlier versions split it.
-- Nothing is saved until `--records` has been checked against the log and the standard streams. Records are only saved after the catalog has been. If their file exists by then, it's checked before it's replaced. What those checks refuse is only tested, and so is a file that appears during the save. `compare` and `rebuild` write no file.
+- Splitting a line into words loses no byte, and any template that fits a line gives it back exactly from its values and spacing.
+- The rules for splitting haven't changed. The code agrees with a frozen copy of today's rules and of the earlier versions', in src/current_rules.stet and src/former_rules.stet.
+- Each line gets the template with the most fixed text, of those that fit it and aren't forgotten. A tie goes to the lower number.
+- A template is new exactly if it gets a line that no saved one fits. A saved one is gone exactly if no line gets it, unless it's forgotten.
+- A forgotten template gets no line, and is never gone or new.
+- From the same log and catalog, `compare` makes the same report as `learn`.
+- `learn` keeps every saved template's number, words, slots and spacing, and whether it's forgotten.
+- Unless the catalog is damaged, `forget` goes ahead exactly if every number belongs to a template that isn't forgotten yet. It marks those as forgotten, and changes nothing else. It saves at most once, and only then prints its `forgot` lines.
+- Byte-order marks before any of a log's lines change neither the report nor the catalog. A last line of nothing but those marks is only tested.
+- No slot holds a severity that has been split off as a word of its own, and lines that fit one template have the same such severities in the same places.
+- No word is left with a severity at its start before `:` or `/`, or at its end after `.`, unless that ends a path or a URL.
+- `<text>` and `<list>` never hold the quote or bracket that comes right after them in the template. If their rules allow a line to fit, the search finds a way.
+- Nothing is saved until `--records` has been checked against the log and the standard streams. The records are saved after the catalog, and a file that `learn` finds in their place is checked before it's replaced. Finding that file, and what the checks refuse, are only tested.
+- `compare` and `rebuild` write no file, and `forget` writes only the catalog.
 
-Checked on every run: that every line has a template. Before anything is saved, the catalog is read back, and `learn` rebuilds the whole log from the records. `rebuild` prints nothing unless its result has the original's checksum.
+Those proofs have four gaps:
+- **They don't show that an error can never hide in a slot.** That a severity between spaces, marks or colour codes is split off is only tested. One that stays inside a longer word can fall in a slot. That happens today inside JSON, as in `\"disk ERROR.\"`, and beside a terminal code that isn't a colour code, such as the one from `tput sgr0`. REVIEWS.md has both cases.
+- Which lines a template fits is mostly only tested. That includes the words that each type of slot accepts, the rest of what `<text>` and `<list>` may hold, and that each takes as little as it can.
+- If a template fits a line only as earlier versions split it, the rules on severities and closing marks are only tested.
+- The proofs are about what the program works out, and not about reading or writing it. Reading a catalog's templates and which are forgotten, writing each line's number in its record, wording and printing a report, and saving the catalog that was worked out are only tested.
+
+Checked on every run:
+- Every line has a template.
+- Before anything is saved, the new catalog has to read back as the same templates, and `learn` rebuilds the whole log from the records.
+- `rebuild` prints nothing unless its result has the original's checksum.
 
 Only tested:
 - How lines are grouped, slots are typed and a stretch becomes `<text>` or `<list>`, against a plain statement of the rules in NOTES.md.
