@@ -36,7 +36,7 @@ The rules allow each of these, but each could hurt. In the first four, the later
 - **README.md's recipe can forget a template that the log still fits.** With `payment <int> failed: <text>` added by hand, `compare` on `payment 12 failed: card expired` and `payment 1.5 failed: card expired` calls it gone, since an unsaved new template takes both lines. Nothing in the `gone` line tells that from a message that has stopped.
 
 ### Tried, with no bug found
-- About 20,000 drawn runs of `learn`, `compare`, `forget` and `rebuild`, on lines of marks, quotes, colour codes, byte-order marks and bad UTF-8. They began with no catalog, one written by hand, or one from the builds at 5c28e07 and dff0d24. Nothing panicked, every record file still rebuilt, and a log that had been learned had nothing new.
+- About 20,000 drawn sequences of `learn`, `compare`, `forget` and `rebuild`, on lines of marks, quotes, colour codes, byte-order marks and bad UTF-8. They began with no catalog, one written by hand, or one from the builds at 5c28e07 and dff0d24. Nothing panicked, every record file still rebuilt, and a log that had been learned had nothing new.
 - `forget` with odd numbers, on missing catalogs and on another user's. Files cut short at every byte, dangling links, pipes, closed streams, a catalog and its records as a log, and `rebuild` piped into `learn`.
-- 60 runs at once on one catalog, and 150 runs of `forget` killed at random moments. Each forgot both its templates or neither.
-- 21 kinds of large or awkward log, of up to 43 MB. The slowest was README.md's 1,200 lines of 1,200 words, at 34 seconds. 200,000 rows of CSV with scattered nulls took 29 seconds and 3.4 GB, which is within what README.md says.
+- 60 runs at once on one catalog, and 150 runs of `forget` with a kill set for a random moment. Each forgot both its templates or neither.
+- 22 kinds of large or awkward log, of up to 43 MB. The slowest was README.md's 1,200 lines of 1,200 words, at 34 seconds. 200,000 rows of CSV with scattered nulls took 29 seconds and 3.4 GB, which is within what README.md says.
