@@ -1,7 +1,7 @@
 # Notes
 
 ## Open questions
-- **Should `forget` take a template's text out of the catalog?** It doesn't, since old records need it (rule 2). The line stays, with `forgotten ` before its number, so forgetting shortens the reports and not the catalog.
+None.
 
 ## Rules that must always hold
 1. I get my log back byte for byte from the catalog and the records, whatever its spacing, line endings, byte-order marks or encoding, and whatever its slots hold.
