@@ -858,3 +858,70 @@ test "forget and another run act as if one came after the other" with scenarios 
     }
   })
 }
+
+fn file_of(lines: [Str]) -> Text { lines.map(line => "{line}\n").join("") }
+
+fn write_catalog(templates: [Str]) {
+  var catalog = "logtemplates catalog 1\n"
+  for at, template in templates { catalog.add("{at + 1}\t{template}\n") }
+  write_file("catalog", "{catalog}end\n")
+}
+
+fn expect_compared(templates: [Str], log: Str, report: Str) {
+  with_logs(() => {
+    write_catalog(templates)
+    expect run_command(compare_input, input: log) == CommandResult { stdout: report }
+  })
+}
+
+test "a severity or an outcome before a JSON escape is fixed text" with scenarios {
+  log = file_of([
+    `{"log":"backup job started\n"}`,
+    `{"log":"backup job finished\n"}`,
+    `{"log":"backup job failed\n"}`,
+    `{"log":"{\"level\":\"INFO\",\"msg\":\"sync is done\"}\n"}`,
+    `{"log":"{\"level\":\"DEBUG\",\"msg\":\"sync is done\"}\n"}`,
+    `{"log":"{\"level\":\"ERROR\",\"msg\":\"sync is done\"}\n"}`,
+    `{"log":"{\"level\":\"INFO\",\"msg\":\"sync is done\"}\n"}`,
+  ])
+  report = file_of([
+    `new 1 (1 line): {"log":"backup job started\\n"}`,
+    `    line 1: {"log":"backup job started\\n"}`,
+    `new 2 (1 line): {"log":"backup job finished\\n"}`,
+    `    line 2: {"log":"backup job finished\\n"}`,
+    `new 3 (1 line): {"log":"backup job failed\\n"}`,
+    `    line 3: {"log":"backup job failed\\n"}`,
+    `new 4 (2 lines): {"log":"{\\"level\\":\\"INFO\\",\\"msg\\":\\"sync is done\\"}\\n"}`,
+    `    line 4: {"log":"{\\"level\\":\\"INFO\\",\\"msg\\":\\"sync is done\\"}\\n"}`,
+    `new 5 (1 line): {"log":"{\\"level\\":\\"DEBUG\\",\\"msg\\":\\"sync is done\\"}\\n"}`,
+    `    line 5: {"log":"{\\"level\\":\\"DEBUG\\",\\"msg\\":\\"sync is done\\"}\\n"}`,
+    `new 6 (1 line): {"log":"{\\"level\\":\\"ERROR\\",\\"msg\\":\\"sync is done\\"}\\n"}`,
+    `    line 6: {"log":"{\\"level\\":\\"ERROR\\",\\"msg\\":\\"sync is done\\"}\\n"}`,
+    `7 lines. Templates: 6 new, 0 seen again, 0 gone.`,
+  ])
+  expect_first_report(log, report)
+}
+
+test "a saved slot refuses those too, and still takes other words before an escape" with scenarios {
+  templates = [
+    `{"log":"backup job <word>"}`,
+    `{"log":"{\\"level\\":\\"<word>",\\"msg\\":\\"sync is done\\"}\\n"}`,
+  ]
+  log = file_of([
+    `{"log":"backup job queued\n"}`,
+    `{"log":"backup job failed\n"}`,
+    `{"log":"backup job failed.\r\n"}`,
+    `{"log":"{\"level\":\"shop.ERROR\",\"msg\":\"sync is done\"}\n"}`,
+  ])
+  report = file_of([
+    `new 3 (1 line): {"log":"backup job failed\\n"}`,
+    `    line 2: {"log":"backup job failed\\n"}`,
+    `new 4 (1 line): {"log":"backup job failed.\\r\\n"}`,
+    `    line 3: {"log":"backup job failed.\\r\\n"}`,
+    `new 5 (1 line): {"log":"{\\"level\\":\\"shop.ERROR\\",\\"msg\\":\\"sync is done\\"}\\n"}`,
+    `    line 4: {"log":"{\\"level\\":\\"shop.ERROR\\",\\"msg\\":\\"sync is done\\"}\\n"}`,
+    `gone 2: {"log":"{\\"level\\":\\"<word>",\\"msg\\":\\"sync is done\\"}\\n"}`,
+    `4 lines. Templates: 3 new, 1 seen again, 1 gone.`,
+  ])
+  expect_compared(templates, log, report)
+}
