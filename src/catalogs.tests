@@ -1,4 +1,4 @@
-import ./kinds { Kind }
+import ./kinds { Kind, is_status }
 import ./samples { Format, catalog_of }
 import ./templates { Part, Piece }
 import ./tokens { Rules }
@@ -186,4 +186,28 @@ test "ten slots against 2,000 words don't try each way to divide them" {
   catalog = catalog_of(["{"<text> a ".repeat(9)}<text> b"])
   expect catalog.best(tokens.split("{"a ".repeat(2000)}b")) == 1
   expect not catalog.fits(1, tokens.split("{"a ".repeat(2000)}b c"))
+}
+
+fn statuses_in(line: [u8]) -> Int { tokens.split(line).count(token => is_status(token.text)) }
+
+// `plain` says the same as `line`, with nothing stuck to its words. The line's words may all fall
+// in slots, unless that would take a severity or an outcome that's fixed text in the plain one.
+fn expect_slots_to_refuse_as_in(plain: Str, line: Str, slot: Part) {
+  words = tokens.split(line)
+  pieces = words.map(token => {
+    can_vary =
+      tokens.is_word(token.text) and not token.is_joining_slash and not is_status(token.text)
+    Piece { gap: token.gap, part: if can_vary { copy slot } else { Part.fixed_as(token) } }
+  })
+
+  expect (line, Template { pieces }.fits(words)) == (line, statuses_in(line) == statuses_in(plain))
+}
+
+test "a slot refuses a word before JSON escapes just if it would without them" {
+  (ending, plain_ending) =
+    each((`\n`, ""), (`\r\n"`, `"`), (`\t a`, " a"), (`\"`, `"`), (`\n\"`, `"`))
+  slot = each(Part.slot(:word), Part.stretch(:list))
+  for phrase in samples.short_phrases() {
+    expect_slots_to_refuse_as_in(phrase + plain_ending, phrase + ending, slot)
+  }
 }

@@ -128,7 +128,8 @@ test "an old template that spells out every severity and outcome of a line still
   format: Format,
   picks: u16,
 ) {
-  line = format.line(10)
+  // The former rules only apply to a line whose severity the current ones split off.
+  line = Format { ..format, wrapping: none }.line(10)
   saved = old_template(line, picks)
   for word in ["ALERT", "INFO", "WARN", "ERR", "failed"] {
     if saved.find_all_bytes(word).size != line.find_all_bytes(word).size { return }

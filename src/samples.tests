@@ -20,6 +20,8 @@ pub table Scrap   | bytes: [u8] {
   bracket         | "["
   slot            | "<int>"
   backslash       | "\\"
+  json_escape     | `\n`
+  json_quote      | `\"`
   accent          | "é"
   not_utf8        | not_utf8_bytes
   severity        | "INFO"
@@ -67,8 +69,28 @@ pub type Spelling =
   | after_dot(name: List<Scrap>, has_colon: Bool)
   | coloured(code: List<u8>)
 
+pub table Escape  | text: Str {
+  line_feed       | `\n`
+  carriage_return | `\r`
+  tab             | `\t`
+}
+
+// What a log may put at the ends of a word, which is no part of what the word says.
+pub data Wrapping { escapes: List<Escape>, has_escaped_quote: Bool }
+
+fn Wrapping.around(self, word: [u8]) -> List<u8> {
+  escapes = @escapes.map(escape => escape.text).join("")
+  concat([word, escapes, if @has_escaped_quote { `\"` } else { "" }])
+}
+
 // A line with a place for a severity.
-pub data Format { before: List<Scrap>, spelling: Spelling, is_bracketed: Bool, after: List<Scrap> }
+pub data Format {
+  before: List<Scrap>,
+  spelling: Spelling,
+  wrapping: Wrapping?,
+  is_bracketed: Bool,
+  after: List<Scrap>,
+}
 
 pub fn Format.line(self, severity: Severity) -> List<u8> { @text(severities[severity]) + ['\n'] }
 
@@ -87,7 +109,8 @@ pub fn Format.text(self, name: Str) -> List<u8> {
   }
 
   (open, close) = if @is_bracketed { ("[", "]") } else { (" ", " ") }
-  concat([text_of(@before), open, written, close, "the ping came back ", text_of(@after)])
+  wrapped = if @wrapping is some(wrapping) { wrapping.around(written) } else { written }
+  concat([text_of(@before), open, wrapped, close, "the ping came back ", text_of(@after)])
 }
 
 // Every line of four of these, after nothing or a word. Drawn lines seldom have just the right
@@ -100,4 +123,15 @@ pub fn short_lines() -> List<Text> {
   }
 
   lines.map(line => line + "\n")
+}
+
+// Every run of up to four of these.
+pub fn short_phrases() -> List<Text> {
+  scraps = ["", " ", "a", "1", ":", ".", "/", "(", "ERR", "failed"]
+  var phrases: List<Text> = [""]
+  for _ in 0..4 {
+    phrases = phrases.flat_map(phrase => scraps.map(scrap => phrase + scrap))
+  }
+
+  phrases
 }
