@@ -188,7 +188,10 @@ test "ten slots against 2,000 words don't try each way to divide them" {
   expect not catalog.fits(1, tokens.split("{"a ".repeat(2000)}b c"))
 }
 
-fn statuses_in(line: [u8]) -> Int { tokens.split(line).count(token => is_status(token.text)) }
+// The ERR. of ERR.:a is split off with its dot, which makes it fixed text all the same.
+fn statuses_in(line: [u8]) -> Int {
+  tokens.split(line).count(token => is_status(token.text.trim_end_chars(".")))
+}
 
 // `plain` says the same as `line`, with nothing stuck to its words. The line's words may all fall
 // in slots, unless that would take a severity or an outcome that's fixed text in the plain one.
@@ -200,7 +203,8 @@ fn expect_slots_to_refuse_as_in(plain: Str, line: Str, slot: Part) {
     Piece { gap: token.gap, part: if can_vary { copy slot } else { Part.fixed_as(token) } }
   })
 
-  expect (line, Template { pieces }.fits(words)) == (line, statuses_in(line) == statuses_in(plain))
+  fits = Template { pieces }.fits(words)
+  expect "{line}: {fits}" == "{line}: {statuses_in(line) == statuses_in(plain)}"
 }
 
 test "a slot refuses a word before JSON escapes just if it would without them" {

@@ -6,13 +6,15 @@
 // Before that, quoted text and lists may become slots, which outlines.stet decides.
 part outlines
 
+import ./disguises
 import ./kinds { Kinds }
 import ./stretches { Span, Stretch }
 import ./templates { Part, Piece, Template }
 import ./tokens { Token }
 
 // One position in a shape. A slot has the kinds that accept every word that was seen there.
-type Cell = fixed([u8]) | joining_slash | slot(Kinds) | stretch(Stretch)
+// A word that hides a severity or an outcome is fixed text that can never become a slot.
+type Cell = fixed([u8]) | hiding([u8]) | joining_slash | slot(Kinds) | stretch(Stretch)
 
 // What some lines have in common.
 type Shape {
@@ -39,8 +41,9 @@ pub fn propose(lines: [[u8]], saved: [Template]) -> List<Template> {
 
   for template in saved {
     if template.is_forgotten { continue }
-    cells = template.pieces.map(piece => cell_for_part(piece.part))
-    words = template.pieces.map(piece => sample_token(piece))
+    var words = template.pieces.map(piece => sample_token(piece))
+    disguises.mark(edit words)
+    cells = List.filled_by(words.size, at => cell_for_part(template.pieces[at].part, words[at]))
     seen.add(Shape { cells, first_line: none }, stretches.find(words))
   }
 
@@ -181,7 +184,7 @@ fn Shape.is_sentence(self) -> Bool {
 }
 
 fn fixed_words(cells: [Cell]) -> Int {
-  cells.count(cell => cell is :fixed(text) and tokens.is_word(text))
+  cells.count(cell => cell is :fixed(text) | :hiding(text) and tokens.is_word(text))
 }
 
 fn Shape.has_stretch(self) -> Bool { @cells.any(cell => cell is :stretch(_)) }
@@ -217,20 +220,24 @@ fn Shape.template(self, line: [u8]) -> Template {
 // A date or a number is a slot even if it never varies in this log, as it will in the next.
 fn cell_for_token(token: Token) -> Cell {
   if token.is_joining_slash { return :joining_slash }
-  kinds = Kinds.accepting(token.text)
-  if kinds.has(:value) { :slot(kinds) } else { :fixed(token.text) }
+  kinds = Kinds.accepting_token(token)
+  if kinds.has(:value) { :slot(kinds) } else { fixed_cell(token) }
 }
 
-fn cell_for_part(part: Part) -> Cell {
+fn fixed_cell(token: Token) -> Cell {
+  if token.hides is none { :fixed(token.text) } else { :hiding(token.text) }
+}
+
+fn cell_for_part(part: Part, sample: Token) -> Cell {
   match part {
-    :fixed(text) => :fixed(text)
+    :fixed(_) => fixed_cell(sample)
     :joining_slash => :joining_slash
     :slot(kind) => :slot(Kinds.covering(kind))
     :stretch(stretch) => :stretch(stretch)
   }
 }
 
-// A token that the piece could have been made from, for finding a saved template's stretches.
+// A token that the piece could have been made from, for finding stretches and hidden words.
 fn sample_token(piece: Piece) -> Token {
   match piece.part {
     :fixed(text) => Token { gap: piece.gap, text }
@@ -242,7 +249,7 @@ fn sample_token(piece: Piece) -> Token {
 
 fn Cell.part(self) -> Part {
   match self {
-    :fixed(text) => :fixed(text)
+    :fixed(text) | :hiding(text) => :fixed(text)
     :joining_slash => :joining_slash
     :slot(kinds) => :slot(kinds.narrowest() else panic("a family only varies in words"))
     :stretch(stretch) => :stretch(stretch)
@@ -252,7 +259,7 @@ fn Cell.part(self) -> Part {
 fn Cell.kinds(self) -> Kinds {
   match self {
     :fixed(text) => Kinds.accepting(text)
-    :joining_slash | :stretch(_) => Kinds.empty()
+    :hiding(_) | :joining_slash | :stretch(_) => Kinds.empty()
     :slot(kinds) => kinds
   }
 }

@@ -356,3 +356,9 @@ test "a drawn stretch becomes a slot just when the rules say" (
     == if is_slot { [open + slot + close] } else { [] }
   if is_slot and held.size == insides.size { expect written.size == 1 }
 }
+
+test "a saved word that hides an outcome is no evidence that words vary there" {
+  expect found([`the job was queued\n`], saved: [`the job was failed\\n`])
+    == [`the job was queued\\n`]
+  expect found([`the job was queued\n`], saved: [`the job was moved\\n`]) == ["the job was <word>"]
+}

@@ -1,6 +1,6 @@
 // The types of slot, and the words that each one accepts.
 import addr
-import ./tokens
+import ./tokens { Token }
 
 // A slot gets the first of these that accepts all its values, so the narrow ones come first.
 // Catalogs hold these names, so don't rename one.
@@ -25,7 +25,16 @@ pub type Kind =
 // A set of kinds, with one bit for each.
 pub type Kinds { bits: u32 = 0 }
 
-// Returns the kinds of slot that accept a token. No slot accepts a mark or a status word.
+// Returns the kinds of slot that accept a token where it stands in its line.
+pub fn Kinds.accepting_token(token: Token) -> Kinds {
+  if token.is_joining_slash or token.hides is not none {
+    Kinds {}
+  } else {
+    Kinds.accepting(token.text)
+  }
+}
+
+// Returns the kinds of slot that accept a token's text. No slot accepts a mark or a status word.
 pub fn Kinds.accepting(text: [u8]) -> Kinds {
   claim if tokens.is_severity(text) {
     every kind: Kind { not result.has(kind) }
@@ -117,6 +126,8 @@ fn word_set(words: Str) -> Set<List<u8>> { Set.of(words.words().map(word => copy
 pub fn is_status(text: [u8]) -> Bool {
   tokens.is_severity(text) or statuses.has(text.lower_ascii())
 }
+
+pub fn is_or_hides_status(token: Token) -> Bool { token.hides is not none or is_status(token.text) }
 
 fn is_digits(text: [u8]) -> Bool { not text.is_empty() and text.skip(0, digits) == text.size }
 

@@ -31,7 +31,7 @@ pub fn WideSlot.may_hold(self, token: Token) -> Bool {
   if token.text is [mark] and @closer == mark { return false }
   match @stretch {
     :text => not tokens.is_severity(token.text) and not tokens.is_severity(@unescaped(token))
-    :list => is_comma(token) or (is_word(token) and Kinds.accepting(token.text).has(:word))
+    :list => is_comma(token) or Kinds.accepting_token(token).has(:word)
   }
 }
 

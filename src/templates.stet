@@ -33,7 +33,7 @@ pub fn Part.accepts(self, token: Token) -> Bool {
   match self {
     :fixed(text) => not token.is_joining_slash and token.text == text
     :joining_slash => token.is_joining_slash and token.text == "/".bytes
-    :slot(kind) => not token.is_joining_slash and Kinds.accepting(token.text).has(kind)
+    :slot(kind) => Kinds.accepting_token(token).has(kind)
     :stretch(_) => false
   }
 }
@@ -184,7 +184,7 @@ pub fn Template.fits_by_former_rules(self, line: [Token]) -> Bool {
 
   for token in line {
     for holder in holder_of_byte[offset..offset + token.text.size] {
-      if @pieces[holder].part.would_hide(token.text) { return false }
+      if @pieces[holder].part.would_hide(token) { return false }
     }
 
     offset += token.text.size
@@ -194,11 +194,11 @@ pub fn Template.fits_by_former_rules(self, line: [Token]) -> Bool {
 }
 
 // Says whether this part mustn't hold any of a token that the former rules split otherwise.
-fn Part.would_hide(self, text: [u8]) -> Bool {
+fn Part.would_hide(self, token: Token) -> Bool {
   match self {
     :fixed(_) | :joining_slash => false
-    :slot(_) => kinds.is_status(text)
-    :stretch(_) => tokens.is_severity(text) or tokens.is_colour_code(text)
+    :slot(_) => kinds.is_or_hides_status(token)
+    :stretch(_) => tokens.is_severity(token.text) or tokens.is_colour_code(token.text)
   }
 }
 

@@ -1,10 +1,12 @@
 // Splits a line into words and punctuation marks, and keeps the spacing between them.
 import ./current_rules
+import ./disguises { Hidden }
 import ./former_rules
 
 // A word or a mark, and the spacing before it. A line's last token has no text: its gap is the
 // trailing spacing and the line ending. The slash in INFO/web is a mark, though / alone is a path.
-pub data Token { gap: [u8], text: [u8], is_joining_slash: Bool = false }
+// `hides` is set in a word such as failed\n, which says more than its text shows.
+pub data Token { gap: [u8], text: [u8], is_joining_slash: Bool = false, hides: Hidden? = none }
 
 // The former rules knew nothing of severities or colour codes. Saved records count their positions
 // by those rules, so what they do must never change.
@@ -16,7 +18,7 @@ const blanks = ascii_set(" \t\r\n")
 const separators = ascii_set("=,;()[]\{}<>\"'|")
 
 // These are marks only at the end of a word, so that 10:30:00 and 1.5 stay whole.
-const stops = ascii_set(".:!?")
+pub const stops = ascii_set(".:!?")
 
 const word_ends = ascii_set_where(byte => blanks.has(byte) or separators.has(byte))
 const location_ends = ascii_set_where(byte => word_ends.has(byte) and byte != '=')
@@ -112,6 +114,15 @@ pub fn split_whole_line(line: [u8], rules: Rules = :current) -> List<Token> {
 }
 
 pub fn split(line: [u8], rules: Rules = :current) -> List<Token> {
+  claim joined(result) == line
+
+  var tokens = split_unmarked(line, rules)
+  disguises.mark(edit tokens)
+  tokens
+}
+
+// This doesn't say what the words hide, so don't fit a template to its result.
+pub fn split_unmarked(line: [u8], rules: Rules = :current) -> List<Token> {
   // No byte is lost, added or moved.
   claim joined(result) == line
 
