@@ -925,3 +925,41 @@ test "a saved slot refuses those too, and still takes other words before an esca
   ])
   expect_compared(templates, log, report)
 }
+
+test "quoted text inside JSON takes no severity or lone outcome, whatever is around it"
+    with scenarios {
+  templates = [`{"msg":"worker said \\"<text>""}`]
+  log = file_of([
+    `{"msg":"worker said \"disk ERROR.\""}`,
+    `{"msg":"worker said \"PANIC!\""}`,
+    `{"msg":"worker said \"shop.ERROR\""}`,
+    `{"msg":"worker said \"Failed.\""}`,
+    `{"msg":"worker said \"[FAILED]\""}`,
+    `{"msg":"worker said \"(timeout)\""}`,
+    `{"msg":"worker said \"'denied'\""}`,
+    `{"msg":"worker said \"failed \""}`,
+    `{"msg":"worker said \"all good\""}`,
+    `{"msg":"worker said \"sign in\""}`,
+    `{"msg":"worker said \"\""}`,
+  ])
+  report = file_of([
+    `new 2 (1 line): {"msg":"worker said \\"disk ERROR.\\""}`,
+    `    line 1: {"msg":"worker said \\"disk ERROR.\\""}`,
+    `new 3 (1 line): {"msg":"worker said \\"PANIC!\\""}`,
+    `    line 2: {"msg":"worker said \\"PANIC!\\""}`,
+    `new 4 (1 line): {"msg":"worker said \\"shop.ERROR\\""}`,
+    `    line 3: {"msg":"worker said \\"shop.ERROR\\""}`,
+    `new 5 (1 line): {"msg":"worker said \\"Failed.\\""}`,
+    `    line 4: {"msg":"worker said \\"Failed.\\""}`,
+    `new 6 (1 line): {"msg":"worker said \\"[FAILED]\\""}`,
+    `    line 5: {"msg":"worker said \\"[FAILED]\\""}`,
+    `new 7 (1 line): {"msg":"worker said \\"(timeout)\\""}`,
+    `    line 6: {"msg":"worker said \\"(timeout)\\""}`,
+    `new 8 (1 line): {"msg":"worker said \\"'denied'\\""}`,
+    `    line 7: {"msg":"worker said \\"'denied'\\""}`,
+    `new 9 (1 line): {"msg":"worker said \\"failed \\""}`,
+    `    line 8: {"msg":"worker said \\"failed \\""}`,
+    `11 lines. Templates: 8 new, 1 seen again, 0 gone.`,
+  ])
+  expect_compared(templates, log, report)
+}
