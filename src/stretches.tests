@@ -1,4 +1,4 @@
-import ./samples { catalog_of }
+import ./samples { Scrap, catalog_of, line_of }
 
 // Returns the line with a slot in place of each stretch.
 fn marked(line: Str) -> Text {
@@ -62,6 +62,36 @@ test "inside JSON, the closing backslash disguises no severity and no lone outco
   expect marked(line) == line
   expect catalog.best(tokens.split(line)) is none
   expect catalog.best(tokens.split(`for \"sign in\"`)) == 1
+}
+
+test "text holds a phrase that JSON escapes end just if it would without them" {
+  plain = catalog_of([`for "<text>"`, `to <text>`])
+  escaped = catalog_of([`for \\"<text>"`, `for "<text>"`, `to <text>`])
+  (plain_frame, frame) = each(
+    (`for "_"`, `for \"_\"`),
+    (`for "_"`, `for \"_\n\"`),
+    (`for "_"`, `for "_\r\n"`),
+    ("to _", `to _\t`),
+  )
+
+  for phrase in samples.short_phrases() {
+    line = frame.replace("_", phrase)
+
+    // The escapes are something to hold, even where the phrase is nothing.
+    is_held =
+      phrase.is_blank() or plain.best(tokens.split(plain_frame.replace("_", phrase))) is not none
+    expect "{line}: {escaped.best(tokens.split(line)) is not none}" == "{line}: {is_held}"
+  }
+}
+
+test "inside JSON, text refuses whatever it does between plain quotes" (scraps: List<Scrap>) {
+  phrase = line_of(scraps).trim_end_chars("\n")
+  if phrase.trim().is_empty() { return }
+  catalog = catalog_of([`for "<text>"`, `for \\"<text>"`])
+  if catalog.best(tokens.split(concat([`for "`, phrase, `"`]))) is none {
+    inside_json = tokens.split(concat([`for \"`, phrase, `\"`]))
+    expect catalog.best(inside_json) is none
+  }
 }
 
 // A plain statement of what slots hold. It asks the program nothing about these words.
