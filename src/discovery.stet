@@ -225,7 +225,7 @@ fn cell_for_token(token: Token) -> Cell {
 }
 
 fn fixed_cell(token: Token) -> Cell {
-  if token.hides is none { :fixed(token.text) } else { :hiding(token.text) }
+  if token.meaning.has_status { :hiding(token.text) } else { :fixed(token.text) }
 }
 
 fn cell_for_part(part: Part, sample: Token) -> Cell {

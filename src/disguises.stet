@@ -3,28 +3,51 @@
 import ./kinds
 import ./tokens { Token }
 
-// What a word says without its disguise, if a slot would refuse that.
-pub type Hidden = outcome | severity
+// What a token says without its disguise, as far as that matters to a slot.
+pub table Meaning     | has_status: Bool {
+  as_written          | false
+  no_word             | false
+  lone_outcome        | true
+  outcome_among_words | true
+  severity            | true
+}
 
-// Sets `hides` in each of a line's tokens.
+// Sets the meaning of each of a line's tokens.
 pub fn mark(edit line: List<Token>) {
-  for at in 0..line.size {
+  for at in reverse 0..line.size {
     bare = bare_word(line, at) else continue
-    line[at].hides = hidden_in(bare)
+    line[at].meaning = meaning_of(bare)
   }
 }
 
-fn hidden_in(bare: [u8]) -> Hidden? {
-  parts = tokens.split_unmarked(bare)
-  if parts.any(part => tokens.is_severity(part.text)) { return :severity }
-  if parts.any(part => kinds.is_status(part.text)) { :outcome } else { none }
+fn meaning_of(bare: [u8]) -> Meaning {
+  var words = tokens.split_unmarked(bare)
+  words.retain(token => tokens.is_word(token.text))
+  if words.is_empty() { return :no_word }
+  if words.any(word => tokens.is_severity(word.text)) { return :severity }
+  if not words.any(word => kinds.is_status(word.text)) { return :as_written }
+  if words.size == 1 { :lone_outcome } else { :outcome_among_words }
 }
 
-// Returns a token's text without its disguise, or none if it has no disguise.
+// Returns a token's text without its disguise, or none if it has no disguise. The tokens after it
+// have to be marked already.
 fn bare_word(line: [Token], at: Size) -> [u8]? {
   text = line[at].text
   is_quote_escaped = text.ends_with("\\") and is_followed_by(line, at, "\"")
-  if is_quote_escaped or ends_with_escape(text) { without_escapes(text) } else { none }
+  if is_quote_escaped or ends_with_escape(text) or is_false_label(line, at) {
+    without_escapes(text)
+  } else {
+    none
+  }
+}
+
+// In ERROR.:!\n the last token is taken for a value, and so the first keeps its dot, as a label.
+fn is_false_label(line: [Token], at: Size) -> Bool {
+  line[at].text.ends_with(".")
+    and is_followed_by(line, at, ":")
+    and line.get(at + 2) is some(value)
+    and value.gap.is_empty()
+    and value.meaning == :no_word
 }
 
 fn is_followed_by(line: [Token], at: Size, mark: [u8]) -> Bool {

@@ -27,7 +27,7 @@ pub type Kinds { bits: u32 = 0 }
 
 // Returns the kinds of slot that accept a token where it stands in its line.
 pub fn Kinds.accepting_token(token: Token) -> Kinds {
-  if token.is_joining_slash or token.hides is not none {
+  if token.is_joining_slash or token.meaning.has_status {
     Kinds {}
   } else {
     Kinds.accepting(token.text)
@@ -127,7 +127,9 @@ pub fn is_status(text: [u8]) -> Bool {
   tokens.is_severity(text) or statuses.has(text.lower_ascii())
 }
 
-pub fn is_or_hides_status(token: Token) -> Bool { token.hides is not none or is_status(token.text) }
+pub fn is_or_hides_status(token: Token) -> Bool {
+  token.meaning.has_status or is_status(token.text)
+}
 
 fn is_digits(text: [u8]) -> Bool { not text.is_empty() and text.skip(0, digits) == text.size }
 

@@ -30,7 +30,7 @@ pub fn Stretch.before(self, next: [u8]) -> WideSlot {
 pub fn WideSlot.may_hold(self, token: Token) -> Bool {
   if token.text is [mark] and @closer == mark { return false }
   match @stretch {
-    :text => not tokens.is_severity(token.text) and not tokens.is_severity(@unescaped(token))
+    :text => not token.has_severity() and not tokens.is_severity(@unescaped(token))
     :list => is_comma(token) or Kinds.accepting_token(token).has(:word)
   }
 }
@@ -45,18 +45,19 @@ pub fn WideSlot.after(self, held: Held, token: Token) -> Held? {
 }
 
 fn WideSlot.text_after(self, held: Held, token: Token) -> Held {
-  if not is_word(token) {
+  is_outcome = token.meaning == :lone_outcome
+  if token.meaning == :no_word or not (is_word(token) or is_outcome) {
     return if held == :nothing { :only_marks } else { held }
   }
 
-  if held is :nothing | :only_marks and kinds.is_status(@unescaped(token)) {
+  if held is :nothing | :only_marks and (is_outcome or kinds.is_status(@unescaped(token))) {
     :lone_outcome
   } else {
     :enough
   }
 }
 
-// Inside JSON, the backslash of the closing quote ends the last word, and mustn't disguise it.
+// Between quotes, a backslash mustn't disguise a word even where it's no JSON escape, as in \'.
 fn WideSlot.unescaped(self, token: Token) -> [u8] {
   if @closer is some('"' | '\'') { token.text.trim_end_chars("\\") } else { token.text }
 }
@@ -121,7 +122,7 @@ fn is_plain_word(token: Token) -> Bool {
   is_word(token)
     and token.text.utf8_lossy().chars.any(char => unicode.is_letter(char))
     and not Kinds.accepting(token.text).has(:value)
-    and not tokens.is_severity(token.text)
+    and not token.has_severity()
 }
 
 fn WideSlot.could_hold(self, inside: [Token]) -> Bool {

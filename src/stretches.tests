@@ -39,6 +39,7 @@ test "any other quote opens nothing" {
     "Jan ",
     "INFO ",
     "INFO \\",
+    `INFO\t `,
     " \\",
     "\u{1b}[0m ",
   )

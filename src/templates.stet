@@ -198,7 +198,7 @@ fn Part.would_hide(self, token: Token) -> Bool {
   match self {
     :fixed(_) | :joining_slash => false
     :slot(_) => kinds.is_or_hides_status(token)
-    :stretch(_) => tokens.is_severity(token.text) or tokens.is_colour_code(token.text)
+    :stretch(_) => token.has_severity() or tokens.is_colour_code(token.text)
   }
 }
 

@@ -1,12 +1,17 @@
 // Splits a line into words and punctuation marks, and keeps the spacing between them.
 import ./current_rules
-import ./disguises { Hidden }
+import ./disguises { Meaning }
 import ./former_rules
 
 // A word or a mark, and the spacing before it. A line's last token has no text: its gap is the
 // trailing spacing and the line ending. The slash in INFO/web is a mark, though / alone is a path.
-// `hides` is set in a word such as failed\n, which says more than its text shows.
-pub data Token { gap: [u8], text: [u8], is_joining_slash: Bool = false, hides: Hidden? = none }
+// `meaning` tells what a word such as failed\n says, where its text doesn't.
+pub data Token {
+  gap: [u8],
+  text: [u8],
+  is_joining_slash: Bool = false,
+  meaning: Meaning = :as_written,
+}
 
 // The former rules knew nothing of severities or colour codes. Saved records count their positions
 // by those rules, so what they do must never change.
@@ -121,7 +126,7 @@ pub fn split(line: [u8], rules: Rules = :current) -> List<Token> {
   tokens
 }
 
-// This doesn't say what the words hide, so don't fit a template to its result.
+// This sees through no disguise, so don't fit a template to its result.
 pub fn split_unmarked(line: [u8], rules: Rules = :current) -> List<Token> {
   // No byte is lost, added or moved.
   claim joined(result) == line
@@ -210,6 +215,8 @@ pub table is_severity(text: [u8]) -> Bool {
   "CRIT" or "CRITICAL" or "ALERT" or "FATAL" or "PANIC" or "SEVERE" => true
   else => false
 }
+
+pub fn Token.has_severity(self) -> Bool { @meaning == :severity or is_severity(@text) }
 
 // Says whether the line has a colour code or seems to have a joined severity. If not, both rules
 // split it alike.
