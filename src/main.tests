@@ -963,3 +963,49 @@ test "quoted text inside JSON takes no severity or lone outcome, whatever is aro
   ])
   expect_compared(templates, log, report)
 }
+
+test "a severity beside a code from tput or grep is fixed text" with scenarios {
+  log = file_of([
+    "\u{1b}[1mINFO\u{1b}(B\u{1b}[m sync is done",
+    "\u{1b}[1mWARN\u{1b}(B\u{1b}[m sync is done",
+    "\u{1b}[1mERROR\u{1b}(B\u{1b}[m sync is done",
+    "\u{1b}[01;31m\u{1b}[KINFO\u{1b}[m\u{1b}[K sync is done",
+    "\u{1b}[01;31m\u{1b}[KERROR\u{1b}[m\u{1b}[K sync is done",
+  ])
+  report = file_of([
+    `new 1 (1 line): \x1b[1mINFO\x1b(B\x1b[m sync is done`,
+    `    line 1: \x1b[1mINFO\x1b(B\x1b[m sync is done`,
+    `new 2 (1 line): \x1b[1mWARN\x1b(B\x1b[m sync is done`,
+    `    line 2: \x1b[1mWARN\x1b(B\x1b[m sync is done`,
+    `new 3 (1 line): \x1b[1mERROR\x1b(B\x1b[m sync is done`,
+    `    line 3: \x1b[1mERROR\x1b(B\x1b[m sync is done`,
+    `new 4 (1 line): \x1b[01;31m\x1b[KINFO\x1b[m\x1b[K sync is done`,
+    `    line 4: \x1b[01;31m\x1b[KINFO\x1b[m\x1b[K sync is done`,
+    `new 5 (1 line): \x1b[01;31m\x1b[KERROR\x1b[m\x1b[K sync is done`,
+    `    line 5: \x1b[01;31m\x1b[KERROR\x1b[m\x1b[K sync is done`,
+    `5 lines. Templates: 5 new, 0 seen again, 0 gone.`,
+  ])
+  expect_first_report(log, report)
+}
+
+test "a saved slot refuses a severity or an outcome there, and still takes other words"
+    with scenarios {
+  templates = [
+    `\x1b[1m<word>(B\x1b[m sync is done`,
+    `\x1b[01;31m\x1b[<word>\x1b[m\x1b[K sync is done`,
+  ]
+  log = file_of([
+    "\u{1b}[1mmail\u{1b}(B\u{1b}[m sync is done",
+    "\u{1b}[01;31m\u{1b}[Kmail\u{1b}[m\u{1b}[K sync is done",
+    "\u{1b}[1mERROR\u{1b}(B\u{1b}[m sync is done",
+    "\u{1b}[01;31m\u{1b}[Kfailed\u{1b}[m\u{1b}[K sync is done",
+  ])
+  report = file_of([
+    `new 3 (1 line): \x1b[1mERROR\x1b(B\x1b[m sync is done`,
+    `    line 3: \x1b[1mERROR\x1b(B\x1b[m sync is done`,
+    `new 4 (1 line): \x1b[01;31m\x1b[Kfailed\x1b[m\x1b[K sync is done`,
+    `    line 4: \x1b[01;31m\x1b[Kfailed\x1b[m\x1b[K sync is done`,
+    `4 lines. Templates: 2 new, 2 seen again, 0 gone.`,
+  ])
+  expect_compared(templates, log, report)
+}
