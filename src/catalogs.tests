@@ -215,3 +215,25 @@ test "a slot refuses a word before JSON escapes just if it would without them" {
     expect_slots_to_refuse_as_in(phrase + plain_ending, phrase + ending, slot)
   }
 }
+
+test "a slot refuses a word beside a code from tput or grep just if it would beside a colour code" {
+  frame = samples.code_frames[each(0..samples.code_frames.size)]
+  for phrase in samples.short_phrases() {
+    line = frame.replace("_", phrase)
+    expect_slots_to_refuse_as_in(samples.with_colour_codes(line), line, :slot(:word))
+  }
+}
+
+test "a word that only looks like part of such a code fills a slot" {
+  (template, line) = each(
+    ("a <word>", "a Kerr"),
+    ("a (<word>)", "a (Bin)"),
+    ("a [<word>]", "a [KERROR]"),
+    (`\x1b[<word>`, "\u{1b}[BERROR"),
+    (`\x1b[<word>`, "\u{1b}[ KERROR"),
+    (`\x1b[<word>`, "\u{1b} [KERROR"),
+    ("<word>(A", "ERROR\u{1b}(A"),
+    ("<word>(B", "ERROR\u{1b}( B"),
+  )
+  expect catalog_of([template]).best(tokens.split(line)) == 1
+}

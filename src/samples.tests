@@ -30,6 +30,8 @@ pub table Scrap   | bytes: [u8] {
   colour          | "\u{1b}[1;31m"
   colour_reset    | "\u{1b}[m"
   escape          | "\u{1b}["
+  from_tput       | "\u{1b}(B"
+  from_grep       | "\u{1b}[K"
   byte_order_mark | "\u{feff}"
 }
 
@@ -75,12 +77,28 @@ pub table Escape  | text: Str {
   tab             | `\t`
 }
 
+pub table Code | text: Str {
+  from_tput    | "\u{1b}(B"
+  from_grep    | "\u{1b}[K"
+}
+
 // What a log may put at the ends of a word, which is no part of what the word says.
-pub data Wrapping { escapes: List<Escape>, has_escaped_quote: Bool }
+pub data Wrapping {
+  code_before: Code?,
+  escapes: List<Escape>,
+  code_after: Code?,
+  has_escaped_quote: Bool,
+}
 
 fn Wrapping.around(self, word: [u8]) -> List<u8> {
   escapes = @escapes.map(escape => escape.text).join("")
-  concat([word, escapes, if @has_escaped_quote { `\"` } else { "" }])
+  concat([
+    @code_before?.text else "",
+    word,
+    escapes,
+    @code_after?.text else "",
+    if @has_escaped_quote { `\"` } else { "" },
+  ])
 }
 
 // A line with a place for a severity.
@@ -134,4 +152,21 @@ pub fn short_phrases() -> List<Text> {
   }
 
   phrases
+}
+
+// Ways to put terminal codes around a phrase, which takes the place of the _.
+pub const code_frames: List<Text> = [
+  "_\u{1b}(B",
+  "_\u{1b}[K",
+  "\u{1b}(B_",
+  "\u{1b}[K_",
+  "\u{1b}[K\u{1b}[K_\\n\u{1b}(B\u{1b}[m",
+  "\u{1b}[K_\\n",
+]
+
+pub fn with_colour_codes(line: Str) -> Text {
+  line
+    .replace(Code.from_tput.text, "\u{1b}[m")
+    .replace(Code.from_grep.text, "\u{1b}[m")
+    .replace(`\n`, "")
 }

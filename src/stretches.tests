@@ -95,6 +95,16 @@ test "inside JSON, text refuses whatever it does between plain quotes" (scraps: 
   }
 }
 
+test "text holds a phrase beside codes from tput or grep just if it would beside colour codes" {
+  frame = samples.code_frames[each(0..samples.code_frames.size)]
+  catalog = catalog_of([`for "<text>"`])
+  for phrase in samples.short_phrases() {
+    line = "for \"{frame.replace("_", phrase)}\""
+    is_held = catalog.best(tokens.split(samples.with_colour_codes(line))) == 1
+    expect "{line}: {catalog.best(tokens.split(line)) == 1}" == "{line}: {is_held}"
+  }
+}
+
 // A plain statement of what slots hold. It asks the program nothing about these words.
 table Item | text: Str | is_word: Bool | is_plain: Bool {
   name     | "ann"     | true          | true
