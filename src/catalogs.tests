@@ -188,23 +188,29 @@ test "ten slots against 2,000 words don't try each way to divide them" {
   expect not catalog.fits(1, tokens.split("{"a ".repeat(2000)}b c"))
 }
 
-// The ERR. of ERR.:a is split off with its dot, which makes it fixed text all the same.
-fn statuses_in(line: [u8]) -> Int {
-  tokens.split(line).count(token => is_status(token.text.trim_end_chars(".")))
-}
-
-// `plain` says the same as `line`, with nothing stuck to its words. The line's words may all fall
-// in slots, unless that would take a severity or an outcome that's fixed text in the plain one.
-fn expect_slots_to_refuse_as_in(plain: Str, line: Str, slot: Part) {
-  words = tokens.split(line)
-  pieces = words.map(token => {
+// Gives every word of the line a slot, unless it's a bare severity or outcome.
+fn widest_template(line: Str, slot: Part) -> Template {
+  pieces = tokens.split(line).map(token => {
     can_vary =
       tokens.is_word(token.text) and not token.is_joining_slash and not is_status(token.text)
     Piece { gap: token.gap, part: if can_vary { copy slot } else { Part.fixed_as(token) } }
   })
 
-  fits = Template { pieces }.fits(words)
-  expect "{line}: {fits}" == "{line}: {statuses_in(line) == statuses_in(plain)}"
+  Template { pieces }
+}
+
+fn statuses_spelled_out(template: Template) -> Int {
+  written = notation.write(template).utf8_lossy()
+  written.count("ERR") + written.count("failed")
+}
+
+// `plain` says the same as `line`, with nothing stuck to its words. The line's words may all fall
+// in slots, unless that would take a severity or an outcome that's fixed text in the plain one.
+fn expect_slots_to_refuse_as_in(plain: Str, line: Str, slot: Part, may_refuse_more: Bool = false) {
+  template = widest_template(line, slot)
+  hides_none = statuses_spelled_out(template) >= statuses_spelled_out(widest_template(plain, slot))
+  if hides_none and may_refuse_more { return }
+  expect "{line}: {template.fits(tokens.split(line))}" == "{line}: {hides_none}"
 }
 
 test "a slot refuses a word before JSON escapes just if it would without them" {
@@ -220,7 +226,12 @@ test "a slot refuses a word beside a code from tput or grep just if it would bes
   frame = samples.code_frames[each(0..samples.code_frames.size)]
   for phrase in samples.short_phrases() {
     line = frame.replace("_", phrase)
-    expect_slots_to_refuse_as_in(samples.with_colour_codes(line), line, :slot(:word))
+    expect_slots_to_refuse_as_in(
+      samples.with_colour_codes(line),
+      line,
+      :slot(:word),
+      may_refuse_more: samples.may_split_after_code(phrase),
+    )
   }
 }
 

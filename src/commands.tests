@@ -1,4 +1,4 @@
-import ./samples { Chatter, Format, Scrap, Severity, chatter_log, line_of, log_of }
+import ./samples { Chatter, Format, Scrap, Severity, chatter_log, file_of, line_of, log_of }
 
 // The program saved these files before it split off severities and colour codes. Never update them.
 const old_log = """
@@ -363,4 +363,60 @@ test "forget prints templates as the gone lines have them, and marks just those"
   forgotten = forget(words + words.first_items(2).map(word => "0{word}"), saved)
   expect forgotten.report.utf8_lossy() == expected
   expect forgotten.catalog == with_forgotten(saved, number => is_picked(picks, number))
+}
+
+test "old records rebuild, though their slots hold what is now refused" {
+  catalog = file_of([
+    `logtemplates catalog 1`,
+    "1\t\{\"log\":\"backup job <word>\"}",
+    "2\t\{\"log\":\"\{\\\\\"level\\\\\":\\\\\"<word>\",\\\\\"msg\\\\\":\\\\\"sync is done\\\\\"}\\\\n\"}",
+    "3\t\\x1b[1m<word>(B\\x1b[m sync is done",
+    "4\t\\x1b[01;31m\\x1b[<word>\\x1b[m\\x1b[K sync is done",
+    "5\t\{\"msg\":\"worker said \\\\\"<text>\"\"}",
+    "6\t<time> 処理終了\u{3000}\u{3000}",
+    `end`,
+  ])
+  record_file = file_of([
+    `logtemplates records 1`,
+    "1\tstarted\\\\n",
+    "1\tfinished\\\\n",
+    "1\t[7]\\s\\s\t[8]\\s\\s\\s\tfailed\\\\n\t[10]\\s",
+    "2\tINFO\\\\",
+    "2\tERROR\\\\",
+    "3\tINFO\\x1b",
+    "3\tERROR\\x1b\t[6]\\s\\s\\s",
+    "4\tKINFO",
+    "4\tKERROR\t[10]\\t",
+    "5\tall\\sgood\\\\",
+    "5\tcache\\sis\\swarm\\\\",
+    "5\tready\\\\",
+    "5\tqueue\\sdrained\\snow\\\\",
+    "5\tdisk\\sERROR.\\\\",
+    "5\t\\x5bFAILED]\\\\",
+    "6\t10:00:00",
+    "end\t58e9e393412a6a90",
+  ])
+  log = file_of([
+    `{"log":"backup job started\n"}`,
+    `{"log":"backup job finished\n"}`,
+    `{"log":"backup  job   failed\n" }`,
+    `{"log":"{\"level\":\"INFO\",\"msg\":\"sync is done\"}\n"}`,
+    `{"log":"{\"level\":\"ERROR\",\"msg\":\"sync is done\"}\n"}`,
+    "\u{1b}[1mINFO\u{1b}(B\u{1b}[m sync is done",
+    "\u{1b}[1mERROR\u{1b}(B\u{1b}[m sync   is done",
+    "\u{1b}[01;31m\u{1b}[KINFO\u{1b}[m\u{1b}[K sync is done",
+    "\u{1b}[01;31m\u{1b}[KERROR\u{1b}[m\u{1b}[K sync is\tdone",
+    `{"msg":"worker said \"all good\""}`,
+    `{"msg":"worker said \"cache is warm\""}`,
+    `{"msg":"worker said \"ready\""}`,
+    `{"msg":"worker said \"queue drained now\""}`,
+    `{"msg":"worker said \"disk ERROR.\""}`,
+    `{"msg":"worker said \"[FAILED]\""}`,
+    "10:00:00 処理終了\u{3000}\u{3000}",
+  ])
+  expect rebuild(catalog, record_file) == log.bytes
+
+  learned = learn(log, catalog.bytes)
+  expect rebuild(learned.catalog, record_file) == log.bytes
+  expect numbers_in(learned.records).filter(number => number <= 6) == [5, 5, 5, 5, 6]
 }

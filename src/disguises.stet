@@ -1,5 +1,6 @@
-// JSON escapes stick to the word before them, so that failed\n is split as one word. Saved files
-// depend on that, so the word stays whole, and is marked with what it says without them.
+// JSON escapes stick to the word before them, so that failed\n is split as one word. The terminal
+// codes ESC(B and ESC[K are split at their brackets, and their ends stick to the words beside them.
+// Saved files depend on that, so such a word stays whole, and is marked with what it really says.
 import ./kinds
 import ./tokens { Token }
 
@@ -33,12 +34,24 @@ fn meaning_of(bare: [u8]) -> Meaning {
 // have to be marked already.
 fn bare_word(line: [Token], at: Size) -> [u8]? {
   text = line[at].text
+  rest = if at >= 2 and begins_code(line[at - 2..]) { text[1..] } else { text }
+  if begins_code(line[at..]) { return without_escapes(rest[..rest.size - 1]) }
+
   is_quote_escaped = text.ends_with("\\") and is_followed_by(line, at, "\"")
   if is_quote_escaped or ends_with_escape(text) or is_false_label(line, at) {
-    without_escapes(text)
-  } else {
-    none
+    return without_escapes(rest)
   }
+
+  if rest.size < text.size and tokens.is_word(text) { rest } else { none }
+}
+
+// Says whether the first token's last byte begins ESC(B or ESC[K, which ends in the third token.
+fn begins_code(line: [Token]) -> Bool {
+  [first, bracket, third, ..] = line else return false
+  first.text.ends_with("\u{1b}")
+    and bracket.gap.is_empty()
+    and third.gap.is_empty()
+    and (bracket.text, third.text) is (['('], ['B', ..]) | (['['], ['K', ..])
 }
 
 // In ERROR.:!\n the last token is taken for a value, and so the first keeps its dot, as a label.

@@ -6,7 +6,7 @@ import server/scenarios {
   CommandResult, check_all_or_nothing, check_concurrent, main_host, set_disk_fault, read_file,
   read_file_bytes, run_command, start_command, write_file,
 }
-import ./samples { Scrap, line_of, log_of }
+import ./samples { Scrap, file_of, line_of, log_of }
 
 const monday = """
   Jan  4 09:00:01 sshd[311]: user ann logged in from 10.0.0.7
@@ -858,8 +858,6 @@ test "forget and another run act as if one came after the other" with scenarios 
     }
   })
 }
-
-fn file_of(lines: [Str]) -> Text { lines.map(line => "{line}\n").join("") }
 
 fn write_catalog(templates: [Str]) {
   var catalog = "logtemplates catalog 1\n"

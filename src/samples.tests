@@ -41,6 +41,8 @@ fn text_of(scraps: [Scrap]) -> List<u8> { scraps.flat_map(scrap => copy scrap.by
 
 pub fn line_of(scraps: [Scrap]) -> List<u8> { text_of(scraps) + ['\n'] }
 
+pub fn file_of(lines: [Str]) -> Text { lines.map(line => "{line}\n").join("") }
+
 pub fn catalog_of(texts: [Str]) -> Catalog { Catalog.of(texts.map(text => notation.read(text))) }
 
 pub fn log_of(lines: [List<Scrap>]) -> List<u8> { lines.flat_map(line => line_of(line)) }
@@ -164,9 +166,16 @@ pub const code_frames: List<Text> = [
   "\u{1b}[K_\\n",
 ]
 
+// Returns the line with a colour code for each of those, and without its JSON escapes.
 pub fn with_colour_codes(line: Str) -> Text {
-  line
-    .replace(Code.from_tput.text, "\u{1b}[m")
-    .replace(Code.from_grep.text, "\u{1b}[m")
-    .replace(`\n`, "")
+  var plain = line.replace(`\n`, "")
+  for code in Code.all { plain = plain.replace(code.text, "\u{1b}[m") }
+  plain
+}
+
+// A code's last letter makes a name of a number or a path. So B1:ERR and K/a.ERR are split, and a
+// slot may refuse them, though 1:ERR and /a.ERR stay whole.
+pub fn may_split_after_code(phrase: Str) -> Bool {
+  (phrase.starts_with("1") and phrase.has(':'))
+    or ((phrase.starts_with("/") or phrase.starts_with("./")) and phrase.contains(".ERR"))
 }

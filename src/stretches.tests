@@ -101,6 +101,7 @@ test "text holds a phrase beside codes from tput or grep just if it would beside
   for phrase in samples.short_phrases() {
     line = "for \"{frame.replace("_", phrase)}\""
     is_held = catalog.best(tokens.split(samples.with_colour_codes(line))) == 1
+    if is_held and samples.may_split_after_code(phrase) { continue }
     expect "{line}: {catalog.best(tokens.split(line)) == 1}" == "{line}: {is_held}"
   }
 }
