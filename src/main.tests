@@ -1007,3 +1007,16 @@ test "a saved slot refuses a severity or an outcome there, and still takes other
   ])
   expect_compared(templates, log, report)
 }
+
+const utf16_refused = "the log is in UTF-16, so convert it to UTF-8 first"
+
+test "a log that PowerShell saved as UTF-16 is refused" with scenarios {
+  log = concat([
+    [0xff, 0xfe],
+    "10:00:00 ERROR backup failed\r\n".bytes.flat_map(byte => concat([[byte, 0]])),
+  ])
+  with_logs(() => {
+    write_catalog(["<text>"])
+    expect run_command(each(learn_input, compare_input), input: log) == refusal(2, utf16_refused)
+  })
+}
