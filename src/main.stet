@@ -27,6 +27,14 @@ Command is cli.Cli
 Against is cli.Cli { catalog as "--catalog FILE" }
 Files is cli.Cli { catalog as "--catalog FILE", records as "--records FILE" }
 
+// No severity can be seen in UTF-16, so no report is ever made of a log that has its mark.
+claim before commands.learn(log, _) { not has_utf16_mark(log) }
+claim before commands.compare(log, _) { not has_utf16_mark(log) }
+
+spec fn has_utf16_mark(log: [u8]) -> Bool {
+  log.starts_with([0xff, 0xfe]) or log.starts_with([0xfe, 0xff])
+}
+
 // Why the records can't go where --records says.
 table Refusal     | message: LogLine {
   would_overwrite | "--records would overwrite another kind of file"

@@ -1020,3 +1020,32 @@ test "a log that PowerShell saved as UTF-16 is refused" with scenarios {
     expect run_command(each(learn_input, compare_input), input: log) == refusal(2, utf16_refused)
   })
 }
+
+type StartByte = u8 where it >= 0xfd
+type Start = List<StartByte> where it.size <= 3
+
+test "just the logs that begin with a UTF-16 mark are refused, and then no file is touched" (
+  start: Start,
+  rest: List<List<Scrap>>,
+  is_piped: Bool,
+  has_files: Bool,
+) with scenarios {
+  log = concat([start.map(byte => u8(byte)), log_of(rest), [0xff, 0xfe, '\n', 0xfe, 0xff]])
+  is_utf16 = log is [0xff, 0xfe, ..] | [0xfe, 0xff, ..]
+  name = if is_piped { "-" } else { "tuesday" }
+  with_logs(() => {
+    if has_files { succeed(learn_monday) }
+    write_file("tuesday", log)
+    before = saved_modes().keys().map(file => (copy file, read_file(file)))
+    var runs = ["learn {name} --catalog catalog --records monday.rec"].map(run => copy run)
+    if has_files { runs.insert(0, "compare {name} --catalog catalog") }
+    for run in runs {
+      result = run_command(run, input: log)
+      expect if is_utf16 { result == refusal(2, utf16_refused) } else { result.exit_code == 0 }
+    }
+
+    if is_utf16 {
+      expect saved_modes().keys().map(file => (copy file, read_file(file))) == before
+    }
+  })
+}
