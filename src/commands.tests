@@ -420,3 +420,16 @@ test "old records rebuild, though their slots hold what is now refused" {
   expect rebuild(learned.catalog, record_file) == log.bytes
   expect numbers_in(learned.records).filter(number => number <= 6) == [5, 5, 5, 5, 6]
 }
+
+test "records that were saved for a log in UTF-16 still rebuild it" {
+  catalog =
+    catalog_with(["1\t" + `<value> \x00I\x00N\x00F\x00O\x00 \x00o\x00k\x00\r\x00`, "2\t" + `\x00`])
+  record_file = file_of([
+    "logtemplates records 1",
+    "1\t" + `\xff\xfe1\x000\x00:\x000\x000\x00:\x000\x000\x00`,
+    "2\t[1]",
+    "end\t58adf1f2d4a73375",
+  ])
+  log = "10:00:00 INFO ok\r\n".bytes.flat_map(byte => concat([[byte, 0]]))
+  expect rebuild(catalog, record_file) == concat([[0xff, 0xfe], log])
+}

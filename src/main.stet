@@ -35,10 +35,17 @@ spec fn has_utf16_mark(log: [u8]) -> Bool {
   log.starts_with([0xff, 0xfe]) or log.starts_with([0xfe, 0xff])
 }
 
-// Why the records can't go where --records says.
+// Why the log can't be used, or the records can't go where --records says.
 table Refusal     | message: LogLine {
   would_overwrite | "--records would overwrite another kind of file"
   standard_stream | "--records can't be the same as standard input or output"
+  utf16           | "the log is in UTF-16, so convert it to UTF-8 first"
+}
+
+fn read_log(path: Path?) -> List<u8> {
+  log = io.reader_or_stdin(path).read_all()
+  if log is [0xff, 0xfe, ..] | [0xfe, 0xff, ..] { fail Refusal.utf16 }
+  log
 }
 
 fn learn(log_path: Path?, catalog_path: Path, records_path: Path) {
@@ -53,7 +60,7 @@ fn learn(log_path: Path?, catalog_path: Path, records_path: Path) {
 
   check_unshared(records_path, log_path)
   check_replaceable(records_path)
-  log = io.reader_or_stdin(log_path).read_all()
+  log = read_log(log_path)
 
   // Runs take turns here, so that two of them never give out the same number.
   var record_file = List<u8>(), report = List<u8>()
@@ -122,7 +129,7 @@ fn compare(log_path: Path?, catalog_path: Path) {
   claim never uses files except [files.read]
 
   saved = io.read(catalog_path)
-  report = commands.compare(io.reader_or_stdin(log_path).read_all(), saved)
+  report = commands.compare(read_log(log_path), saved)
   io.with_stdout(print => print(report))
 }
 
