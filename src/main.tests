@@ -2,6 +2,7 @@
 import file_details
 import sim
 import tasks
+import unicode
 import server/scenarios {
   CommandResult, check_all_or_nothing, check_concurrent, main_host, set_disk_fault, read_file,
   read_file_bytes, run_command, start_command, write_file,
@@ -1048,4 +1049,24 @@ test "just the logs that begin with a UTF-16 mark are refused, and then no file 
       expect saved_modes().keys().map(file => (copy file, read_file(file))) == before
     }
   })
+}
+
+test "a catalog still works after full-width spaces are trimmed from its lines" with scenarios {
+  log = "10:00:00 処理終了\u{3000}\u{3000}\n"
+  with_logs(() => {
+    expect run_command(learn_input, input: log).exit_code == 0
+    saved = read_file("catalog") else panic("learn saves it")
+    write_file("catalog", file_of(saved.lines().map(line => unicode.trim(line))))
+    expect run_command(rebuild_input) == CommandResult { stdout: log }
+    expect run_command(compare_input, input: log).stdout
+      == "1 line. Templates: 0 new, 1 seen again, 0 gone.\n"
+  })
+}
+
+test "a catalog that was saved with such spaces at its lines' ends means what it did"
+    with scenarios {
+  templates = ["<time> 処理終了\u{3000}\u{3000}", "<time> job is idle\u{a0}"]
+  log = file_of(["11:30:00 処理終了\u{3000}\u{3000}", "11:30:05 job is idle\u{a0}"])
+  report = file_of([`2 lines. Templates: 0 new, 2 seen again, 0 gone.`])
+  expect_compared(templates, log, report)
 }
