@@ -51,3 +51,48 @@ test "a forgotten template's line can be damaged like any other" {
   line = each("forgotten 2\ta", "forgotten\ta", "forgotten1\ta", "forgot 1\ta", "forgotten 1\t<a>")
   expect read("{header}\n{line}\n{footer}\n") fails Damage { line_number: 2, .. }
 }
+
+// All that Unicode calls white space, but for the line feed. This list is kept apart from the
+// library's, which the program uses.
+const white_space = "\t\u{b}\u{c}\r \u{85}\u{a0}\u{1680}\u{2000}\u{2001}\u{2002}\u{2003}\u{2004}"
+  + "\u{2005}\u{2006}\u{2007}\u{2008}\u{2009}\u{200a}\u{2028}\u{2029}\u{202f}\u{205f}\u{3000}"
+
+// Trimming can then take nothing but a blank line's tab, which means the same without it.
+fn expect_nothing_to_trim(file: [u8]) {
+  for line in file.split('\n') {
+    if line.cut('\t').1 == "".bytes { continue }
+    expect not white_space.char_list().any(space => line.ends_with("{space}"))
+  }
+}
+
+fn expect_saved_with_nothing_to_trim(log: [u8]) {
+  learned = commands.learn(log, none).catalog
+  expect_nothing_to_trim(learned)
+  expect_nothing_to_trim(commands.forget(["1"], learned).catalog)
+}
+
+test "no white space ends a saved line, whether it ended the log's or the old catalog's" {
+  start = each("", "a", "a ", "a.", "1 ", `a\\`)
+  for first in white_space.char_list() {
+    for second in white_space.char_list() {
+      text = "{start}{first}{second}"
+      expect_saved_with_nothing_to_trim(text)
+
+      by_hand = "{header}\n1\t{text}\n2\t{text}\n{footer}\n"
+      expect_nothing_to_trim(commands.learn("", by_hand.bytes).catalog)
+      expect_nothing_to_trim(commands.forget(["1"], by_hand).catalog)
+    }
+  }
+}
+
+test "no white space ends a saved line, for any log" (lines: List<(List<Scrap>, List<u8>)>) {
+  spaces = white_space.char_list()
+  var log = concat(["a\n"])
+  for (scraps, picks) in lines {
+    log.extend(line_of(scraps).trim_end_chars("\n"))
+    for pick in picks { log.extend("{spaces[Int(pick) % spaces.size]}") }
+    log.push('\n')
+  }
+
+  expect_saved_with_nothing_to_trim(log)
+}
