@@ -1,4 +1,5 @@
 // Writes any bytes as one line of UTF-8 that's safe to print, and reads them back.
+import unicode
 
 // What a backslash and the character after it stand for. Any other byte is written as \xHH.
 table Escape      | letter: u8 | byte: u8 {
@@ -26,6 +27,13 @@ pub fn add_escaped(edit out: List<u8>, text: [u8], reserved: AsciiSet) {
       at += 1
     }
   }
+}
+
+// Escapes all that Unicode calls white space at the end of some text that `add_escaped` wrote.
+pub fn escape_trailing_space(edit out: List<u8>) {
+  text = out.utf8() else panic("escaped text is UTF-8")
+  size = unicode.split_suffix_where(text, char => char.is_space()).0.size
+  for byte in out.split_off(size) { add_escape(edit out, byte) }
 }
 
 fn add_escape(edit out: List<u8>, byte: u8) {

@@ -30,6 +30,8 @@ pub fn write(template: Template) -> List<u8> {
     }
   }
 
+  // A space that isn't ASCII is part of a word, but an editor might trim that too.
+  escapes.escape_trailing_space(edit out)
   out
 }
 

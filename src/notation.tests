@@ -16,6 +16,11 @@ test "a template is written as it was read" {
   expect write(read(text)) == text.bytes
 }
 
+test "a space that isn't ASCII is only escaped at the end" {
+  expect write(read("a\u{3000}b\u{a0} \u{3000}"))
+    == concat(["a\u{3000}b", `\xc2\xa0\s\xe3\x80\x80`])
+}
+
 test "mistakes are named" {
   expect read(`a \q`) fails :bad_escape
   expect read(`a\nb`) fails :line_feed
