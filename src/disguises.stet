@@ -21,7 +21,13 @@ pub fn mark(edit line: List<Token>) {
   }
 }
 
+const joints = ascii_set(".:/")
+
 fn meaning_of(bare: [u8]) -> Meaning {
+  // JSON inside JSON has many such tokens in each line, and few need to be split again.
+  if bare.is_empty() { return :no_word }
+  if bare.find_in(joints) is none and not kinds.is_status(bare) { return :as_written }
+
   var words = tokens.split_unmarked(bare)
   words.retain(token => tokens.is_word(token.text))
   if words.is_empty() { return :no_word }

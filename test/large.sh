@@ -71,3 +71,17 @@ LC_ALL=C awk 'BEGIN {
   }
 }' > marked
 check marked 1
+
+# 200,000 lines of one message, with two severities that are each disguised in four ways.
+awk 'BEGIN {
+  split("\\\"%s\\\" shop.%s\\r\\n \033[1m%s\033(B\033[m \033[K%s\033[m\033[K", ways, " ")
+  for (i = 0; i < 200000; i++) printf "ping took %dms " ways[i % 4 + 1] "\n", i, (i % 3 ? "INFO" : "ERROR")
+}' > disguised
+check disguised 8
+
+# Each line is one run of 100,000 JSON escapes, terminal codes or full-width spaces.
+LC_ALL=C awk 'BEGIN {
+  split("\\n. .ERR\\n \033[KERR\033(B \343\200\200", links, " ")
+  for (i = 1; i <= 4; i++) { for (j = 0; j < 100000; j++) printf "%s", links[i]; print "" }
+}' | sed '1s/^/failed/; 4s/^/padded /' > runs
+check runs 4
