@@ -29,8 +29,9 @@ pub fn Stretch.before(self, next: [u8]) -> WideSlot {
 // Says whether the token may stand anywhere in this slot.
 pub fn WideSlot.may_hold(self, token: Token) -> Bool {
   if token.text is [mark] and @closer == mark { return false }
+  if token.has_severity() { return false }
   match @stretch {
-    :text => not token.has_severity() and not tokens.is_severity(@unescaped(token))
+    :text => not tokens.is_severity(@unescaped(token))
     :list => is_comma(token) or Kinds.accepting_token(token).has(:word)
   }
 }

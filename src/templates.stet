@@ -320,20 +320,23 @@ pub proof fn fill_undoes_extract(template: Template, line: [u8], rules: Rules) {
   }
 }
 
-// Lines that fit one template word for word have the same severities, in the same places.
+// Lines that fit one template word for word have the same severities, in the same places. That
+// includes the words that are marked as disguising one.
 pub proof fn severities_stay_apart(template: Template, line: [Token], other: [Token]) {
   require template.fits(line), template.fits(other)
 
   claim if not template.has_stretch() {
     line.size == other.size and every at, token in line {
-      if tokens.is_severity(token.text) { other[at].text == token.text }
+      if tokens.is_severity(token.text) or token.meaning == :severity {
+        other[at].text == token.text
+      }
     }
   }
 
   // With slots of several words, a place is a piece of the template.
   claim if template.holders(line) returns holders and template.holders(other) returns others {
     every at, token in line {
-      if tokens.is_severity(token.text) {
+      if tokens.is_severity(token.text) or token.meaning == :severity {
         any there in 0..other.size {
           others[there] == holders[at] and other[there].text == token.text
         }
@@ -365,11 +368,23 @@ pub proof fn wide_slots_stay_in_bounds(template: Template, line: [Token]) {
     every at, holder in holders {
       if template.pieces[holder].part is :stretch(_) {
         not current_rules.is_severity(line[at].text)
+          and line[at].meaning != :severity
           and not (line[at].text is "\"" | "'" | ")" | "]" | "}"
             and holder + 1 < template.pieces.size
             and template.pieces[holder + 1].part is :fixed(next)
             and next == line[at].text)
       }
+    }
+  }
+}
+
+// No slot of one word holds a word that's marked as disguising a severity or an outcome.
+pub proof fn disguised_words_stay_out(template: Template, line: [Token]) {
+  require template.fits(line)
+
+  claim if template.holders(line) returns holders {
+    every at, holder in holders {
+      if template.pieces[holder].part is :slot(_) { line[at].meaning is :as_written | :no_word }
     }
   }
 }

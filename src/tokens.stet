@@ -37,6 +37,11 @@ const colour_parameters = ascii_set("0123456789;")
 
 pub spec fn joined(tokens: [Token]) -> [u8] { tokens.flat_map(token => token.gap + token.text) }
 
+spec fn differ_only_in_meaning(tokens: [Token], others: [Token]) -> Bool {
+  tokens.size == others.size
+    and every at, token in tokens { Token { ..token, meaning: others[at].meaning } == others[at] }
+}
+
 // A severity begins the word before : or /, or ends it after a dot, and it isn't a path or a URL.
 pub spec fn has_joined_severity(word: [u8]) -> Bool {
   starts_with_severity(word)
@@ -120,6 +125,9 @@ pub fn split_whole_line(line: [u8], rules: Rules = :current) -> List<Token> {
 
 pub fn split(line: [u8], rules: Rules = :current) -> List<Token> {
   claim joined(result) == line
+
+  // Seeing through disguises changes nothing else, so the claims below hold of this split too.
+  claim differ_only_in_meaning(result, split_unmarked(line, rules))
 
   var tokens = split_unmarked(line, rules)
   disguises.mark(edit tokens)
