@@ -4,18 +4,19 @@
 None.
 
 ## Rules that must always hold
-1. I get my log back byte for byte from the catalog and the records, whatever its spacing, line endings, byte-order marks or encoding, and whatever its slots hold.
-2. A saved template keeps its number and its text, even once it's forgotten, so my old records still rebuild byte for byte with a later catalog or a later version of the program.
+1. I get my log back byte for byte from the catalog and the records, whatever its spacing, line endings, byte-order marks or encoding, and whatever its slots hold. That covers every log that isn't refused as UTF-16.
+2. A saved template keeps its number and its text, even once it's forgotten, so my old records still rebuild byte for byte with a later catalog or a later version of the program. They do even where a slot holds what it now refuses, or the log is one that's now refused.
 3. Of all the templates that fit a line and aren't forgotten, whichever slots they have, the one with the most fixed text wins. A tie goes to the lower number.
 4. A message that the catalog doesn't fit is reported as new, and every template in the catalog that no line of this log got is reported as gone. Nothing else is. Forgotten templates count for neither.
 5. If the records are damaged, or the catalog is the wrong one, I get an error and not a wrong log.
 6. A crash, a mistyped file name or a second run at the same time never costs me my log or my catalog.
-7. Lines that differ in a severity never share a template, if it's written in one of the ways that README.md lists. The one exception is a slot that holds a piece of a colour code, which doesn't tell that from what only resembles one. So an older `INFO \x1b[<int>;mERROR` gets both `1;mERROR`, where ERROR is a severity, and `-1;mERROR`, where it's part of a word. Both lines say ERROR.
+7. Lines that differ in a severity never share a template, if it's written in one of the ways that README.md lists. The one exception is a template that spells out the severity, but doesn't tell a code or an escape from what only resembles one. So an older `INFO \x1b[<int>;mERROR` gets both `1;mERROR`, where ERROR is a severity, and `-1;mERROR`, where it's part of a word. And `\x1b[KERROR` also gets `\x1b[ KERROR`. Both lines say ERROR.
 8. A line gets the same template with byte-order marks at its start as without them.
 9. No other user can read a file that `learn` creates, even while it's being saved.
 10. A slot of several words (`<text>` or `<list>`) never holds a severity, or runs past the quote or bracket that closes it.
 11. A forgotten template never gets a line of a later log, and is never reported as gone.
 12. `forget` forgets all the templates that I name or none of them, and never any other.
+13. Trimming white space from the line ends of a newly saved catalog never changes its meaning.
 
 ## Other rules
 - Fixed text is counted in characters, with punctuation and without spacing. In a word that isn't UTF-8, each byte is a character.
@@ -26,7 +27,11 @@ None.
 - A slot gets the narrowest type that accepts all its values.
 - No slot of one word holds a mark, or a whole word for a severity or an outcome, such as `ERROR`, `failed` or `out` (src/kinds.stet lists them). Inside a longer word, as in `daemon.err` or `job-failed`, one may still fall in a slot.
 - `<text>` holds one or more words and marks, but no severity, and no outcome as its only word. Here a word such as `error`, which isn't in capitals, is an outcome. If `"`, `'`, `)`, `]` or `}` comes next in the template, with or without spacing, it never holds that mark.
-- A `<text>` that a quote closes judges each word without the backslashes at its end. So inside JSON it holds neither `\"ERROR\"` nor `\"failed\"`, though `<word>` holds both. It does hold the lone backslash of `\"\"`.
+- A `<text>` that a quote closes also refuses a bare severity or a lone outcome before a backslash that's no JSON escape, as in `\'ERROR\'`. `<word>` holds that.
+- An escape that ends a word may have any number of backslashes, as JSON inside JSON does. So `failed\\n` and `ERROR\\\"` stay out of slots too.
+- Escapes alone, and the pieces of `ESC(B` and `ESC[K`, count as marks in `<text>`, so it holds `\"\"` but not `\"failed \"`. `<word>` still holds them.
+- A word whose escapes or codes disguise a severity or an outcome is fixed text as a whole, even if it looks like data. So `INFO:web:10.0.0.1` after `ESC[K` can't vary. If it has a severity, it opens no quoted text.
+- The last letter of `ESC(B` or `ESC[K` is part of the word after it, so `Kmail` is a slot's value. `Kerr` and `Bin` are plain words anywhere else.
 - `<list>` holds one or more words that `<word>` accepts, with a comma between each two.
 - What `<text>` and `<list>` hold isn't fixed text. If a line fits in several ways, each slot from the left takes as little as it can.
 - Ten such slots against a line of 2,000 words take under a second, fit or not.
@@ -49,6 +54,8 @@ None.
 - A template is only added if it wins a line that no saved one fits. New ones are numbered in the order of their groups' first lines.
 - `learn` starts a catalog if the file is missing, and `compare` and `forget` refuse. All three refuse an empty file, which may be a damaged catalog.
 - `learn` and `forget` write a template that was added by hand with their own escapes, such as `\t` for a tab. It means the same.
+- White space that ends a template is escaped in reports as it is in the catalog. Elsewhere in a template, a space such as U+3000 is written as it is.
+- A log in UTF-16 is refused before the catalog's contents are checked.
 - A catalog line that has the right number and nothing else is the blank line's template, and `learn` and `forget` write its tab back. A wrong number is refused, and so is any text after the number with no tab between, even a space.
 - `--records` replaces an earlier record file or an empty file without asking. It never replaces the log or any other file.
 - The records may go to a pipe of their own, as with `>(gzip > r.gz)`. The file or pipe that is standard input or output is refused before anything is saved.
