@@ -1,9 +1,7 @@
 #!/bin/sh
 # Forgets many templates with the built program, $PROGRAM, and in several runs at once.
 set -eu
-
-# This spells a number in letters, so that it doesn't look like data.
-name='function name(n, s) { do { s = s substr("jkqvwxyz", n % 8 + 1, 1); n = int(n / 8) } while (n); return s }'
+. "$(dirname "$0")/helpers.sh"
 
 # Each of 100,000 lines gets a template of its own, and half of them are gone from the next log.
 awk "$name"' BEGIN { for (i = 0; i < 100000; i++) print name(i), name(i), name(i) }' > first
