@@ -1,5 +1,5 @@
 import ./commands
-import ./samples { Scrap, line_of, log_of }
+import ./samples { Scrap, catalog_file_of, line_of, log_of }
 
 const sample = "logtemplates catalog 1\n1\tuser <word> left\n2\t\n3\t  took <int>\\r\nend\n"
 
@@ -78,7 +78,7 @@ test "no white space ends a saved line, whether it ended the log's or the old ca
       text = "{start}{first}{second}"
       expect_saved_with_nothing_to_trim(text)
 
-      by_hand = "{header}\n1\t{text}\n2\t{text}\n{footer}\n"
+      by_hand = catalog_file_of([text, text])
       expect_nothing_to_trim(commands.learn("", by_hand.bytes).catalog)
       expect_nothing_to_trim(commands.forget(["1"], by_hand).catalog)
     }

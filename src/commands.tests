@@ -1,4 +1,6 @@
-import ./samples { Chatter, Format, Scrap, Severity, chatter_log, file_of, line_of, log_of }
+import ./samples {
+  Chatter, Format, Scrap, Severity, catalog_file_of, chatter_log, file_of, line_of, log_of,
+}
 
 // The program saved these files before it split off severities and colour codes. Never update them.
 const old_log = """
@@ -253,16 +255,11 @@ test "logs rebuild and keep their severities apart, whatever is in their stretch
   }
 }
 
-fn catalog_with(rows: [Str]) -> Text { "logtemplates catalog 1\n{rows.join("\n")}\nend\n" }
-
 test "a forgotten template's line goes to the best of the others, or else is new" {
-  saved = catalog_with([
-    "forgotten 1\tuser ann left",
-    "2\t<word> <word> left",
-    "3\tuser <word> left",
-    "forgotten 4\tnever again",
-    "forgotten 5\tbackup started",
-  ])
+  saved = catalog_file_of(
+    ["user ann left", "<word> <word> left", "user <word> left", "never again", "backup started"],
+    forgotten: [1, 4, 5],
+  )
   expect compare("user ann left\nbackup started\n", saved).utf8_lossy() == """
     new 6 (1 line): backup started
         line 2: backup started
@@ -273,13 +270,14 @@ test "a forgotten template's line goes to the best of the others, or else is new
 }
 
 test "a forgotten template is no evidence of what varies, and no wording" {
-  (rows, line) = each(
-    (["forgotten 1\tuser ann left", "2\ta", "3\tb"], "user bob left"),
-    (["forgotten 1\thi ann", "2\thi cy", "3\thi di"], "hi bob"),
-    (["forgotten 1\tasked for 'a b'", "2\tasked for 'c'", "3\tasked for 'd'"], "asked for 'e f g'"),
-    (["forgotten 1\tasked for '<text>'", "2\ta", "3\tb"], "asked for 'e f g'"),
+  (templates, line) = each(
+    (["user ann left", "a", "b"], "user bob left"),
+    (["hi ann", "hi cy", "hi di"], "hi bob"),
+    (["asked for 'a b'", "asked for 'c'", "asked for 'd'"], "asked for 'e f g'"),
+    (["asked for '<text>'", "a", "b"], "asked for 'e f g'"),
   )
-  expect compare(line, catalog_with(rows)).starts_with("new 4 (1 line): {line}\n")
+  saved = catalog_file_of(templates, forgotten: [1])
+  expect compare(line, saved).starts_with("new 4 (1 line): {line}\n")
 }
 
 // Marks the templates that are picked, as a user could by hand.
@@ -422,8 +420,7 @@ test "old records rebuild, though their slots hold what is now refused" {
 }
 
 test "records that were saved for a log in UTF-16 still rebuild it" {
-  catalog =
-    catalog_with(["1\t" + `<value> \x00I\x00N\x00F\x00O\x00 \x00o\x00k\x00\r\x00`, "2\t" + `\x00`])
+  catalog = catalog_file_of([`<value> \x00I\x00N\x00F\x00O\x00 \x00o\x00k\x00\r\x00`, `\x00`])
   record_file = file_of([
     "logtemplates records 1",
     "1\t" + `\xff\xfe1\x000\x00:\x000\x000\x00:\x000\x000\x00`,

@@ -7,7 +7,7 @@ import server/scenarios {
   CommandResult, check_all_or_nothing, check_concurrent, main_host, set_disk_fault, read_file,
   read_file_bytes, run_command, start_command, write_file,
 }
-import ./samples { Scrap, file_of, line_of, log_of }
+import ./samples { Scrap, catalog_file_of, file_of, line_of, log_of }
 
 const monday = """
   Jan  4 09:00:01 sshd[311]: user ann logged in from 10.0.0.7
@@ -23,10 +23,23 @@ const tuesday = """
 
   """
 
+const tuesday_report = """
+  new 3 (2 lines): <month> <int> <time> disk <path> is <quantity> full
+      line 1: Feb 16 11:30:00 disk /var is 97% full
+  gone 2: <month>  <int> <time> cache warmed in <quantity>
+  3 lines. Templates: 1 new, 1 seen again, 1 gone.
+
+  """
+
 const learn_monday = "learn monday --catalog catalog --records monday.rec"
 const learn_tuesday = "learn tuesday --catalog catalog --records tuesday.rec"
 const rebuild_monday = "rebuild --catalog catalog --records monday.rec"
 const rebuild_tuesday = "rebuild --catalog catalog --records tuesday.rec"
+
+// These take their log from standard input.
+const learn_input = "learn - --catalog catalog --records records"
+const compare_input = "compare - --catalog catalog"
+const rebuild_input = "rebuild --catalog catalog --records records"
 
 fn with_logs(scene: fn()) {
   scenarios.run(main, autostart: false, files: [("monday", monday), ("tuesday", tuesday)], scene)
@@ -36,6 +49,32 @@ fn succeed(arguments: Str) { expect run_command(arguments).exit_code == 0 }
 
 fn refusal(exit_code: Int, message: Str) -> CommandResult {
   CommandResult { exit_code, stderr: "logtemplates: {message}\n" }
+}
+
+fn expect_first_report(log: Str, report: Str) {
+  with_logs(() => {
+    expect run_command(learn_input, input: log) == CommandResult { stdout: report }
+  })
+}
+
+fn expect_compared(templates: [Str], log: Str, report: Str) {
+  with_logs(() => {
+    write_file("catalog", catalog_file_of(templates))
+    expect run_command(compare_input, input: log) == CommandResult { stdout: report }
+  })
+}
+
+// Returns the mode of each file in the working folder, hidden or not, that a run has made.
+fn saved_modes() -> Map<Text, Int> {
+  main_host().run_function(() => {
+    var modes = Map<Text, Int>()
+    for name in io.list_names(".") {
+      if name is "monday" | "tuesday" | "data" { continue }  // The machine starts with these.
+      if file_details.metadata("./{name}", follow: false) is some(file) { modes[name] = file.mode }
+    }
+
+    modes
+  })
 }
 
 test "a later log adds to the catalog, and both logs rebuild from it" with scenarios {
@@ -54,14 +93,6 @@ test "a later log adds to the catalog, and both logs rebuild from it" with scena
     expect run_command(rebuild_tuesday) == CommandResult { stdout: tuesday }
   })
 }
-
-const tuesday_report = """
-  new 3 (2 lines): <month> <int> <time> disk <path> is <quantity> full
-      line 1: Feb 16 11:30:00 disk /var is 97% full
-  gone 2: <month>  <int> <time> cache warmed in <quantity>
-  3 lines. Templates: 1 new, 1 seen again, 1 gone.
-
-  """
 
 test "a later log's report says what's new and what's gone" with scenarios {
   with_logs(() => {
@@ -272,8 +303,6 @@ test "a rebuild during a run gives the old log or the new one" with scenarios {
   })
 }
 
-const learn_input = "learn - --catalog catalog --records records"
-
 test "an error is new, though its severity is joined to the logger's name" with scenarios {
   healthy = """
     INFO:api:GET /a returned 200 after 12ms
@@ -299,12 +328,6 @@ test "an error is new, though its severity is joined to the logger's name" with 
 
         """,
     }
-  })
-}
-
-fn expect_first_report(log: Str, report: Str) {
-  with_logs(() => {
-    expect run_command(learn_input, input: log) == CommandResult { stdout: report }
   })
 }
 
@@ -419,9 +442,6 @@ test "files from before severities were split off still work" with scenarios {
   })
 }
 
-const compare_input = "compare - --catalog catalog"
-const rebuild_input = "rebuild --catalog catalog --records records"
-
 test "a byte-order mark makes no false change, and is rebuilt" with scenarios {
   log = """
     \u{feff}[2027-01-06 10:00:00] cache warmed in 120ms\r
@@ -455,7 +475,7 @@ test "a byte-order mark makes no false change, and is rebuilt" with scenarios {
 test "a byte-order mark doesn't hide an error" with scenarios {
   log = "\u{feff}ERROR charge for order 7\nvisa charge for order 8\n"
   with_logs(() => {
-    write_file("catalog", "logtemplates catalog 1\n1\t<word> charge for order <int>\nend\n")
+    write_file("catalog", catalog_file_of(["<word> charge for order <int>"]))
     expect run_command(compare_input, input: log) == CommandResult {
       stdout: """
         new 2 (1 line): ERROR charge for order <int>
@@ -515,7 +535,7 @@ test "a last line of only byte-order marks is a blank line" with scenarios {
 
 test "every command takes a catalog whose blank line has lost its tab" with scenarios {
   log = "user ann left\n\ndisk /var is full\n\u{feff}"
-  catalog = "logtemplates catalog 1\n1\tuser <word> left\n2\t\n3\tdisk <path> is full\nend\n"
+  catalog = catalog_file_of(["user <word> left", "", "disk <path> is full"])
   trimmed = catalog.replace("2\t", "2").replace("\n", each("\n", "\r\n"))
   unchanged = CommandResult { stdout: "4 lines. Templates: 0 new, 3 seen again, 0 gone.\n" }
   with_logs(() => {
@@ -536,19 +556,6 @@ test "a catalog line with a wrong number, or with text and no tab, is refused" w
     write_file("catalog", "logtemplates catalog 1\n1\tuser <word> left\n{line}\nend\n")
     expect run_command(compare_input, input: "user ann left\n")
       == refusal(1, "line 3 of the catalog: expected the number 2 and a tab")
-  })
-}
-
-// Returns the mode of each file in the working folder, hidden or not, that a run has made.
-fn saved_modes() -> Map<Text, Int> {
-  main_host().run_function(() => {
-    var modes = Map<Text, Int>()
-    for name in io.list_names(".") {
-      if name is "monday" | "tuesday" | "data" { continue }  // The machine starts with these.
-      if file_details.metadata("./{name}", follow: false) is some(file) { modes[name] = file.mode }
-    }
-
-    modes
   })
 }
 
@@ -576,17 +583,14 @@ test "no other user can read a file that learn creates, even while it's being sa
 
 test "slots of several words can be added by hand, and the most fixed text still wins"
     with scenarios {
-  catalog = """
-    logtemplates catalog 1
-    1\tpayment <hex> failed: <text>
-    2\tpayment <hex> failed: broken pipe
-    3\tOrder <int> placed by <text>
-    4\tOrder <int> placed by <word>
-    5\tsent to [<list>]
-    6\tsent to [<word>, <word>]
-    end
-
-    """
+  catalog = catalog_file_of([
+    "payment <hex> failed: <text>",
+    "payment <hex> failed: broken pipe",
+    "Order <int> placed by <text>",
+    "Order <int> placed by <word>",
+    "sent to [<list>]",
+    "sent to [<word>, <word>]",
+  ])
   log = """
     payment 0x1f failed: broken pipe
     Order 7 placed by Ann
@@ -612,7 +616,7 @@ test "slots of several words can be added by hand, and the most fixed text still
 test "a long line that almost fits ten slots gets its own template" with scenarios {
   template = "{"<text> a ".repeat(9)}<text> b"
   with_logs(() => {
-    write_file("catalog", "logtemplates catalog 1\n1\t{template}\n2\t<text> b c\nend\n")
+    write_file("catalog", catalog_file_of([template, "<text> b c"]))
     expect run_command(compare_input, input: "{"a ".repeat(2000)}b c\n").stdout
       == "gone 1: {template}\n1 line. Templates: 0 new, 1 seen again, 1 gone.\n"
   })
@@ -694,14 +698,11 @@ test "quoted text inside JSON becomes a slot, but the message doesn't" with scen
 }
 
 test "saved wordings lead to a slot, and still win their own lines" with scenarios {
-  catalog = """
-    logtemplates catalog 1
-    1\tuser ann searched for 'red shoes'
-    2\tuser ann searched for 'big winter coat'
-    3\tuser ann searched for 'bag'
-    end
-
-    """
+  catalog = catalog_file_of([
+    "user ann searched for 'red shoes'",
+    "user ann searched for 'big winter coat'",
+    "user ann searched for 'bag'",
+  ])
   log = "user ann searched for 'red shoes'\nuser bob searched for 'set of six chairs'\n"
   with_logs(() => {
     write_file("catalog", catalog)
@@ -716,17 +717,14 @@ test "saved wordings lead to a slot, and still win their own lines" with scenari
   })
 }
 
-const shop_catalog = """
-  logtemplates catalog 1
-  1\tsearch for "red shoes" done
-  2\tsearch for "<text>" done
-  3\tsearch for "blue bag" done
-  4\tbackup started
-  5\tuser ann left
-  6\tcache warmed in <quantity>
-  end
-
-  """
+const shop_catalog: Text = catalog_file_of([
+  `search for "red shoes" done`,
+  `search for "<text>" done`,
+  `search for "blue bag" done`,
+  "backup started",
+  "user ann left",
+  "cache warmed in <quantity>",
+])
 
 fn forget_numbers(numbers: Str) -> CommandResult {
   run_command("forget {numbers} --catalog catalog")
@@ -857,19 +855,6 @@ test "forget and another run act as if one came after the other" with scenarios 
     } else {
       check_concurrent(other, forget_one)
     }
-  })
-}
-
-fn write_catalog(templates: [Str]) {
-  var catalog = "logtemplates catalog 1\n"
-  for at, template in templates { catalog.add("{at + 1}\t{template}\n") }
-  write_file("catalog", "{catalog}end\n")
-}
-
-fn expect_compared(templates: [Str], log: Str, report: Str) {
-  with_logs(() => {
-    write_catalog(templates)
-    expect run_command(compare_input, input: log) == CommandResult { stdout: report }
   })
 }
 
@@ -1017,7 +1002,7 @@ test "a log that PowerShell saved as UTF-16 is refused" with scenarios {
     "10:00:00 ERROR backup failed\r\n".bytes.flat_map(byte => concat([[byte, 0]])),
   ])
   with_logs(() => {
-    write_catalog(["<text>"])
+    write_file("catalog", catalog_file_of(["<text>"]))
     expect run_command(each(learn_input, compare_input), input: log) == refusal(2, utf16_refused)
   })
 }

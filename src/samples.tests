@@ -43,6 +43,17 @@ pub fn line_of(scraps: [Scrap]) -> List<u8> { text_of(scraps) + ['\n'] }
 
 pub fn file_of(lines: [Str]) -> Text { lines.map(line => "{line}\n").join("") }
 
+// Returns a catalog's file. It's written out here, so that a slip in the program's format shows.
+pub fn catalog_file_of(templates: [Str], forgotten: [Int] = []) -> Text {
+  var file = "logtemplates catalog 1\n"
+  for at, template in templates {
+    if forgotten.has(at + 1) { file.add("forgotten ") }
+    file.add("{at + 1}\t{template}\n")
+  }
+
+  file + "end\n"
+}
+
 pub fn catalog_of(texts: [Str]) -> Catalog { Catalog.of(texts.map(text => notation.read(text))) }
 
 pub fn log_of(lines: [List<Scrap>]) -> List<u8> { lines.flat_map(line => line_of(line)) }
@@ -133,27 +144,25 @@ pub fn Format.text(self, name: Str) -> List<u8> {
   concat([text_of(@before), open, wrapped, close, "the ping came back ", text_of(@after)])
 }
 
-// Every line of four of these, after nothing or a word. Drawn lines seldom have just the right
-// four.
-pub fn short_lines() -> List<Text> {
-  scraps = ["", " ", "a", "1", ":", ".", "/", "=", "ERR", "\u{1b}[1m"]
-  var lines: List<Text> = ["", "a "]
+// Returns every run of up to four scraps. Drawn lines seldom have just the right four.
+fn short_runs(scraps: [Str]) -> List<Text> {
+  var runs: List<Text> = [""]
   for _ in 0..4 {
-    lines = lines.flat_map(line => scraps.map(scrap => line + scrap))
+    runs = runs.flat_map(run => [copy run] + scraps.map(scrap => run + scrap))
   }
 
-  lines.map(line => line + "\n")
+  runs
 }
 
-// Every run of up to four of these.
-pub fn short_phrases() -> List<Text> {
-  scraps = ["", " ", "a", "1", ":", ".", "/", "(", "ERR", "failed"]
-  var phrases: List<Text> = [""]
-  for _ in 0..4 {
-    phrases = phrases.flat_map(phrase => scraps.map(scrap => phrase + scrap))
-  }
+// These try how a line is split, at its start and after a word.
+pub fn short_lines() -> List<Text> {
+  runs = short_runs([" ", "a", "1", ":", ".", "/", "=", "ERR", "\u{1b}[1m"])
+  ["", "a "].flat_map(start => runs.map(run => "{start}{run}\n"))
+}
 
-  phrases
+// These try what a slot refuses.
+pub fn short_phrases() -> List<Text> {
+  short_runs([" ", "a", "1", ":", ".", "/", "(", "ERR", "failed"])
 }
 
 // Ways to put terminal codes around a phrase, which takes the place of the _.
