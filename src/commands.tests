@@ -1,116 +1,8 @@
 import ./samples {
   Chatter, Format, Scrap, Severity, catalog_file_of, chatter_log, file_of, line_of, log_of,
+  numbers_in,
 }
-
-// The program saved these files before it split off severities and colour codes. Never update them.
-const old_log = """
-  INFO:api:queue holds  5 jobs
-  INFO:api:queue holds 6\tjobs \r
-  ERROR:/users?id=5 gave up
-  ERROR:/users?id=6  gave up
-  \u{1b}[m/a=5 b
-  \u{1b}[m/a=6  b
-  \u{1b}[32m INFO\u{1b}[0m ping 3ms
-  \u{1b}[32m INFO\u{1b}[0m  ping 4ms
-  shop.WARN:... slow
-  shop.WARN :...  slow
-  [INFO/main] up
-  [INFO/main]  up
-  """
-
-const old_catalog = """
-  logtemplates catalog 1
-  1\tINFO:api:queue holds  <int> jobs
-  2\tERROR:/users?id=<int> gave up
-  3\t\\x1b[m/a=<int> b
-  4\t\\x1b[<quantity> INFO\\x1b[<quantity> ping <quantity>
-  5\tshop.WARN:... slow
-  6\t[INFO/main] up
-  end
-
-  """
-
-const old_records = """
-  logtemplates records 1
-  1\t5
-  1\t[2]\\s\t6\t[3]\\t\t[4]\\s\\r\\n
-  2\t5
-  2\t6\t[3]\\s\\s
-  3\t5
-  3\t6\t[5]\\s\\s
-  4\t32m\t0m\t3ms
-  4\t32m\t0m\t[6]\\s\\s\t4ms
-  5
-  5\t[1]\\s\t[2]\\s\\s
-  6
-  6\t[3]\\s\\s\t[4]
-  end\tca6059c04cbfb28e
-
-  """
-
-test "an old template that spells out its severity still gets its lines" {
-  expect compare(old_log, old_catalog).utf8_lossy() == """
-    new 7 (2 lines): \\x1b[m<path> b
-        line 5: \\x1b[m/a=5 b
-    gone 3: \\x1b[m/a=<int> b
-    12 lines. Templates: 1 new, 5 seen again, 1 gone.
-
-    """
-}
-
-test "old records rebuild their log, however the catalog has grown" (lines: List<List<Scrap>>) {
-  expect rebuild(old_catalog, old_records) == old_log.bytes
-
-  later = log_of(lines) + old_log.bytes
-  learned = learn(later, old_catalog.bytes)
-  expect learned.catalog.starts_with(old_catalog.trim_suffix("end\n"))
-  expect rebuild(learned.catalog, old_records) == old_log.bytes
-  expect rebuild(learned.catalog, learned.records) == later
-}
-
-// One log with every mark, type of slot and way to write a severity, and the files that were saved
-// for it under each of the rules. Each message comes twice, the second time with other spacing, so
-// that the records count its pieces. Users have files like these, so never update them.
-const saved_log: [u8] = embed "saved/log"
-const former_catalog: [u8] = embed "saved/former.catalog"
-const former_records: [u8] = embed "saved/former.records"
-const current_catalog: [u8] = embed "saved/current.catalog"
-const current_records: [u8] = embed "saved/current.records"
-
-test "files that were saved under either rules rebuild their log, however the catalog has grown" (
-  lines: List<List<Scrap>>,
-  is_former: Bool,
-) {
-  catalog = if is_former { former_catalog } else { current_catalog }
-  record_file = if is_former { former_records } else { current_records }
-  grown = learn(log_of(lines), catalog).catalog
-  expect grown.starts_with(catalog[..catalog.size - "end\n".size])
-  expect rebuild(catalog, record_file) == saved_log
-  expect rebuild(grown, record_file) == saved_log
-}
-
-test "a catalog of the current rules gives its log the same records again" {
-  learned = learn(saved_log, current_catalog)
-  expect learned.catalog == current_catalog
-  expect learned.records.utf8_lossy() == current_records.utf8_lossy()
-}
-
-fn numbers_in(record_file: [u8]) -> List<Int> {
-  record_file.lines().filter_map(record => record.cut('\t').0.parse_digits(10))
-}
-
-test "a catalog of the former rules keeps its lines, but for those whose severity it hid" {
-  hiding = [15, 17, 18, 19, 25, 27]
-  before = numbers_in(former_records)
-  learned = learn(saved_log, former_catalog)
-  after = numbers_in(learned.records)
-  expect before.size == 59 and after.size == 59
-  for at, number in before {
-    expect if hiding.has(number) { after[at] > 29 } else { after[at] == number }
-  }
-
-  expect rebuild(learned.catalog, learned.records) == saved_log
-}
+import ./saved_files { Saved, current, former }
 
 // Works out the report from the files that were saved. It leaves out the example lines' text.
 fn plain_report(saved: [u8], learned: Learned) -> List<Text> {
@@ -140,7 +32,7 @@ test "the report prints each template that was added, and each that the records 
   repeated: u8,
   is_former: Bool,
 ) {
-  saved = learn(log_of(earlier), if is_former { former_catalog } else { none }).catalog
+  saved = learn(log_of(earlier), if is_former { former.catalog } else { none }).catalog
   log = log_of(later + earlier.first_items(Int(repeated)) + later.first_items(1))
   learned = learn(log, saved)
   printed = learned.report.utf8_lossy().lines().map(row => {
@@ -167,7 +59,7 @@ test "byte-order marks at the start of any lines change nothing but what's rebui
   is_former: Bool,
   has_last_line_feed: Bool,
 ) {
-  saved = learn(log_of(earlier), if is_former { former_catalog } else { none }).catalog
+  saved = learn(log_of(earlier), if is_former { former.catalog } else { none }).catalog
   var log = List<u8>(), marked = List<u8>()
   for (count, drawn) in lines {
     log.append(drawn.line())
@@ -187,40 +79,6 @@ test "byte-order marks at the start of any lines change nothing but what's rebui
   expect numbers_in(learned.records) == numbers_in(expected.records)
   expect not learned.catalog.contains("\t\u{feff}")
   expect rebuild(learned.catalog, learned.records) == marked
-}
-
-// These files were saved with the first slots of several words. Never update them.
-const wide_log = """
-  search for "red  shoes" in [1]
-  search for "[2] a\\b" in [1, 2]
-  search for  "\{3}" in [ a,b ]
-  search for "sign\tin " in [c]
-  a.INFO \{2} x  b
-
-  """
-
-const wide_catalog = """
-  logtemplates catalog 1
-  1\ta.INFO <text> b
-  2\tsearch for "<text>" in [<list>]
-  end
-
-  """
-
-const wide_records = """
-  logtemplates records 1
-  2\tred\\s\\sshoes\t1
-  2\t\\x5b2]\\sa\\\\b\t1,\\s2
-  2\t[2]\\s\\s\t\\x7b3}\t[7]\\s\ta,b\t[8]\\s
-  2\tsign\\tin\t[4]\\s\tc
-  1\t\\x7b2}\\sx\t\{4}\\s\\s
-  end\tc9cab226b7c600c5
-
-  """
-
-test "saved records with slots of several words rebuild their log, and are written the same way" {
-  expect rebuild(wide_catalog, wide_records) == wide_log.bytes
-  expect learn(wide_log, wide_catalog.bytes).records == wide_records.bytes
 }
 
 // Lines of one message, with awkward text in its quotes and awkward items in its list.
@@ -336,20 +194,19 @@ test "forgotten templates of either rules get no lines, but still rebuild their 
   picks: u16,
   is_former: Bool,
 ) {
-  catalog = if is_former { former_catalog } else { current_catalog }
-  record_file = if is_former { former_records } else { current_records }
-  expect_as_if_removed(saved_log, catalog, picks)
+  Saved { log, catalog, records: record_file } = if is_former { former } else { current }
+  expect_as_if_removed(log, catalog, picks)
 
   marked = with_forgotten(catalog, number => is_picked(picks, number))
-  expect rebuild(marked, record_file) == saved_log
-  expect rebuild(learn(saved_log, marked).catalog, record_file) == saved_log
+  expect rebuild(marked, record_file) == log
+  expect rebuild(learn(log, marked).catalog, record_file) == log
 }
 
 test "forget prints templates as the gone lines have them, and marks just those" (
   lines: List<List<Scrap>>,
   picks: u16,
 ) {
-  saved = learn(log_of(lines), former_catalog).catalog
+  saved = learn(log_of(lines), former.catalog).catalog
   var words = List<Text>(), expected = ""
   for at, row in compare("", saved).utf8_lossy().lines() {
     if is_picked(picks, at + 1) and row.strip_prefix("gone ") is some(rest) {
@@ -361,72 +218,4 @@ test "forget prints templates as the gone lines have them, and marks just those"
   forgotten = forget(words + words.first_items(2).map(word => "0{word}"), saved)
   expect forgotten.report.utf8_lossy() == expected
   expect forgotten.catalog == with_forgotten(saved, number => is_picked(picks, number))
-}
-
-test "old records rebuild, though their slots hold what is now refused" {
-  catalog = file_of([
-    `logtemplates catalog 1`,
-    "1\t\{\"log\":\"backup job <word>\"}",
-    "2\t\{\"log\":\"\{\\\\\"level\\\\\":\\\\\"<word>\",\\\\\"msg\\\\\":\\\\\"sync is done\\\\\"}\\\\n\"}",
-    "3\t\\x1b[1m<word>(B\\x1b[m sync is done",
-    "4\t\\x1b[01;31m\\x1b[<word>\\x1b[m\\x1b[K sync is done",
-    "5\t\{\"msg\":\"worker said \\\\\"<text>\"\"}",
-    "6\t<time> 処理終了\u{3000}\u{3000}",
-    `end`,
-  ])
-  record_file = file_of([
-    `logtemplates records 1`,
-    "1\tstarted\\\\n",
-    "1\tfinished\\\\n",
-    "1\t[7]\\s\\s\t[8]\\s\\s\\s\tfailed\\\\n\t[10]\\s",
-    "2\tINFO\\\\",
-    "2\tERROR\\\\",
-    "3\tINFO\\x1b",
-    "3\tERROR\\x1b\t[6]\\s\\s\\s",
-    "4\tKINFO",
-    "4\tKERROR\t[10]\\t",
-    "5\tall\\sgood\\\\",
-    "5\tcache\\sis\\swarm\\\\",
-    "5\tready\\\\",
-    "5\tqueue\\sdrained\\snow\\\\",
-    "5\tdisk\\sERROR.\\\\",
-    "5\t\\x5bFAILED]\\\\",
-    "6\t10:00:00",
-    "end\t58e9e393412a6a90",
-  ])
-  log = file_of([
-    `{"log":"backup job started\n"}`,
-    `{"log":"backup job finished\n"}`,
-    `{"log":"backup  job   failed\n" }`,
-    `{"log":"{\"level\":\"INFO\",\"msg\":\"sync is done\"}\n"}`,
-    `{"log":"{\"level\":\"ERROR\",\"msg\":\"sync is done\"}\n"}`,
-    "\u{1b}[1mINFO\u{1b}(B\u{1b}[m sync is done",
-    "\u{1b}[1mERROR\u{1b}(B\u{1b}[m sync   is done",
-    "\u{1b}[01;31m\u{1b}[KINFO\u{1b}[m\u{1b}[K sync is done",
-    "\u{1b}[01;31m\u{1b}[KERROR\u{1b}[m\u{1b}[K sync is\tdone",
-    `{"msg":"worker said \"all good\""}`,
-    `{"msg":"worker said \"cache is warm\""}`,
-    `{"msg":"worker said \"ready\""}`,
-    `{"msg":"worker said \"queue drained now\""}`,
-    `{"msg":"worker said \"disk ERROR.\""}`,
-    `{"msg":"worker said \"[FAILED]\""}`,
-    "10:00:00 処理終了\u{3000}\u{3000}",
-  ])
-  expect rebuild(catalog, record_file) == log.bytes
-
-  learned = learn(log, catalog.bytes)
-  expect rebuild(learned.catalog, record_file) == log.bytes
-  expect numbers_in(learned.records).filter(number => number <= 6) == [5, 5, 5, 5, 6]
-}
-
-test "records that were saved for a log in UTF-16 still rebuild it" {
-  catalog = catalog_file_of([`<value> \x00I\x00N\x00F\x00O\x00 \x00o\x00k\x00\r\x00`, `\x00`])
-  record_file = file_of([
-    "logtemplates records 1",
-    "1\t" + `\xff\xfe1\x000\x00:\x000\x000\x00:\x000\x000\x00`,
-    "2\t[1]",
-    "end\t58adf1f2d4a73375",
-  ])
-  log = "10:00:00 INFO ok\r\n".bytes.flat_map(byte => concat([[byte, 0]]))
-  expect rebuild(catalog, record_file) == concat([[0xff, 0xfe], log])
 }

@@ -37,11 +37,11 @@ const rebuild_monday = "rebuild --catalog catalog --records monday.rec"
 const rebuild_tuesday = "rebuild --catalog catalog --records tuesday.rec"
 
 // These take their log from standard input.
-const learn_input = "learn - --catalog catalog --records records"
+pub const learn_input = "learn - --catalog catalog --records records"
 const compare_input = "compare - --catalog catalog"
-const rebuild_input = "rebuild --catalog catalog --records records"
+pub const rebuild_input = "rebuild --catalog catalog --records records"
 
-fn with_logs(scene: fn()) {
+pub fn with_logs(scene: fn()) {
   scenarios.run(main, autostart: false, files: [("monday", monday), ("tuesday", tuesday)], scene)
 }
 
@@ -388,60 +388,6 @@ test "a path stays whole, and what's joined to a severity can still vary" with s
     """)
 }
 
-test "files from before severities were split off still work" with scenarios {
-  log = """
-    INFO:api:queue holds 5 jobs
-    INFO:api:queue holds  12 jobs\r
-    \u{1b}[31mERROR\u{1b}[0m ping took 900ms
-    shop.INFO: charge for order 7
-    """
-  later = """
-    INFO:api:queue holds  7 jobs
-    \u{1b}[31mERROR\u{1b}[0m ping took 800ms
-    shop.INFO: charge for order 9
-    """
-  rebuild_old = "rebuild --catalog catalog --records old.rec"
-  with_logs(() => {
-    write_file(
-      "catalog",
-      """
-        logtemplates catalog 1
-        1\tINFO:api:queue holds <int> jobs
-        2\t\\x1b[<value>[<quantity> ping took <quantity>
-        3\tshop.INFO: charge for order <int>
-        end
-
-        """,
-    )
-    write_file(
-      "old.rec",
-      """
-        logtemplates records 1
-        1\t5
-        1\t[2]\\s\\s\t12\t[4]\\r\\n
-        2\t31mERROR\\x1b\t0m\t900ms
-        3\t7\t[6]
-        end\t3d143c6891c78e79
-
-        """,
-    )
-    expect run_command(rebuild_old) == CommandResult { stdout: log }
-    expect run_command(learn_input, input: later) == CommandResult {
-      stdout: """
-        new 4 (1 line): \\x1b[31mERROR\\x1b[0m ping took <quantity>
-            line 2: \\x1b[31mERROR\\x1b[0m ping took 800ms
-        gone 2: \\x1b[<value>[<quantity> ping took <quantity>
-        3 lines. Templates: 1 new, 2 seen again, 1 gone.
-
-        """,
-    }
-
-    expect run_command(rebuild_old) == CommandResult { stdout: log }
-    expect run_command("rebuild --catalog catalog --records records")
-      == CommandResult { stdout: later }
-  })
-}
-
 test "a byte-order mark makes no false change, and is rebuilt" with scenarios {
   log = """
     \u{feff}[2027-01-06 10:00:00] cache warmed in 120ms\r
@@ -481,41 +427,6 @@ test "a byte-order mark doesn't hide an error" with scenarios {
         new 2 (1 line): ERROR charge for order <int>
             line 1: ERROR charge for order 7
         2 lines. Templates: 1 new, 1 seen again, 0 gone.
-
-        """,
-    }
-  })
-}
-
-test "a saved template with a leading byte-order mark is gone, but still rebuilds" with scenarios {
-  catalog = """
-    logtemplates catalog 1
-    1\t\u{feff}INFO charge for order <int>
-    2\tINFO charge for order <int>
-    3\t<value> export done
-    end
-
-    """
-  old_records = "logtemplates records 1\n1\t7\n2\t8\n3\t\u{feff}2027-01-06\nend\t87e1035c66a95f0f\n"
-  later = "\u{feff}INFO charge for order 9\n\u{feff}2027-01-07 export done\n"
-  with_logs(() => {
-    write_file("catalog", catalog)
-    write_file("old.rec", old_records)
-    expect run_command(learn_input, input: later) == CommandResult {
-      stdout: """
-        gone 1: \u{feff}INFO charge for order <int>
-        2 lines. Templates: 0 new, 2 seen again, 1 gone.
-
-        """,
-    }
-
-    expect read_file("catalog") == catalog
-    expect run_command(rebuild_input) == CommandResult { stdout: later }
-    expect run_command("rebuild --catalog catalog --records old.rec") == CommandResult {
-      stdout: """
-        \u{feff}INFO charge for order 7
-        INFO charge for order 8
-        \u{feff}2027-01-06 export done
 
         """,
     }

@@ -188,3 +188,8 @@ pub fn may_split_after_code(phrase: Str) -> Bool {
   (phrase.starts_with("1") and phrase.has(':'))
     or ((phrase.starts_with("/") or phrase.starts_with("./")) and phrase.contains(".ERR"))
 }
+
+// Returns the template's number from each record.
+pub fn numbers_in(record_file: [u8]) -> List<Int> {
+  record_file.lines().filter_map(record => record.cut('\t').0.parse_digits(10))
+}
