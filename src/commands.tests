@@ -1,6 +1,5 @@
 import ./samples {
-  Chatter, Format, Scrap, Severity, catalog_file_of, chatter_log, file_of, line_of, log_of,
-  numbers_in,
+  Chatter, Format, Scrap, Severity, catalog_file_of, chatter_log, line_of, log_of, numbers_in,
 }
 import ./saved_files { Saved, current, former }
 

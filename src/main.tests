@@ -1,29 +1,28 @@
-// These tests run the real main on a simulated machine.
+// These tests run the real main on a simulated machine. Other test files do too, by the helpers
+// that are `pub` here.
 import file_details
-import sim
-import tasks
 import unicode
 import server/scenarios {
-  CommandResult, check_all_or_nothing, check_concurrent, main_host, set_disk_fault, read_file,
-  read_file_bytes, run_command, start_command, write_file,
+  CommandResult, check_all_or_nothing, check_concurrent, main_host, read_file, run_command,
+  start_command, write_file,
 }
-import ./samples { Scrap, catalog_file_of, file_of, line_of, log_of }
+import ./samples { Scrap, catalog_file_of, file_of, log_of }
 
-const monday = """
+pub const monday = """
   Jan  4 09:00:01 sshd[311]: user ann logged in from 10.0.0.7
   Jan  4 09:00:05 cache warmed in 120ms
   Jan  4 09:02:44 sshd[340]: user bob logged in from 10.0.0.9
 
   """
 
-const tuesday = """
+pub const tuesday = """
   Feb 16 11:30:00 disk /var is 97% full
   Feb 16 11:30:09 sshd[77]: user cy logged in from fe80::1
   Feb 16 11:31:00 disk /tmp is 99% full
 
   """
 
-const tuesday_report = """
+pub const tuesday_report = """
   new 3 (2 lines): <month> <int> <time> disk <path> is <quantity> full
       line 1: Feb 16 11:30:00 disk /var is 97% full
   gone 2: <month>  <int> <time> cache warmed in <quantity>
@@ -31,33 +30,33 @@ const tuesday_report = """
 
   """
 
-const learn_monday = "learn monday --catalog catalog --records monday.rec"
-const learn_tuesday = "learn tuesday --catalog catalog --records tuesday.rec"
-const rebuild_monday = "rebuild --catalog catalog --records monday.rec"
-const rebuild_tuesday = "rebuild --catalog catalog --records tuesday.rec"
+pub const learn_monday = "learn monday --catalog catalog --records monday.rec"
+pub const learn_tuesday = "learn tuesday --catalog catalog --records tuesday.rec"
+pub const rebuild_monday = "rebuild --catalog catalog --records monday.rec"
+pub const rebuild_tuesday = "rebuild --catalog catalog --records tuesday.rec"
 
 // These take their log from standard input.
 pub const learn_input = "learn - --catalog catalog --records records"
-const compare_input = "compare - --catalog catalog"
+pub const compare_input = "compare - --catalog catalog"
 pub const rebuild_input = "rebuild --catalog catalog --records records"
 
 pub fn with_logs(scene: fn()) {
   scenarios.run(main, autostart: false, files: [("monday", monday), ("tuesday", tuesday)], scene)
 }
 
-fn succeed(arguments: Str) { expect run_command(arguments).exit_code == 0 }
+pub fn succeed(arguments: Str) { expect run_command(arguments).exit_code == 0 }
 
-fn refusal(exit_code: Int, message: Str) -> CommandResult {
+pub fn refusal(exit_code: Int, message: Str) -> CommandResult {
   CommandResult { exit_code, stderr: "logtemplates: {message}\n" }
 }
 
-fn expect_first_report(log: Str, report: Str) {
+pub fn expect_first_report(log: Str, report: Str) {
   with_logs(() => {
     expect run_command(learn_input, input: log) == CommandResult { stdout: report }
   })
 }
 
-fn expect_compared(templates: [Str], log: Str, report: Str) {
+pub fn expect_compared(templates: [Str], log: Str, report: Str) {
   with_logs(() => {
     write_file("catalog", catalog_file_of(templates))
     expect run_command(compare_input, input: log) == CommandResult { stdout: report }
@@ -65,7 +64,7 @@ fn expect_compared(templates: [Str], log: Str, report: Str) {
 }
 
 // Returns the mode of each file in the working folder, hidden or not, that a run has made.
-fn saved_modes() -> Map<Text, Int> {
+pub fn saved_modes() -> Map<Text, Int> {
   main_host().run_function(() => {
     var modes = Map<Text, Int>()
     for name in io.list_names(".") {
@@ -124,115 +123,11 @@ test "compare prints what learn then does, for any logs" (logs: [List<List<Scrap
   })
 }
 
-test "the files are saved even if nobody reads the report" with scenarios {
-  with_logs(() => {
-    process = start_command(learn_monday)
-    process.close_output()
-    expect process.wait_for_exit(1m) == 0
-    expect run_command(rebuild_monday) == CommandResult { stdout: monday }
-  })
-}
-
-test "the report is printed even if the records can't be saved" with scenarios {
-  with_logs(() => {
-    succeed(learn_monday)
-    result = run_command("learn tuesday --catalog catalog --records nowhere/r")
-    expect result.exit_code == 2 and result.stdout == tuesday_report
-  })
-}
-
 test "a log can come from standard input" with scenarios {
   log = each("", "\n", " a\t1 \r\nno line feed")
   with_logs(() => {
     expect run_command("learn - --catalog c --records r", input: log).exit_code == 0
     expect run_command("rebuild --catalog c --records r") == CommandResult { stdout: log }
-  })
-}
-
-test "a damaged catalog is left as it is" with scenarios {
-  with_logs(() => {
-    write_file("catalog", "my notes\n")
-    expect run_command(learn_monday) == refusal(1, "line 1 of the catalog: this isn't a catalog")
-    expect read_file("catalog") == "my notes\n" and read_file("monday.rec") is none
-  })
-}
-
-const would_overwrite = "--records would overwrite another kind of file"
-
-test "records never replace a log or a catalog" with scenarios {
-  target = each("tuesday", "./monday", "catalog")
-  with_logs(() => {
-    succeed(learn_monday)
-    catalog = read_file("catalog")
-    expect run_command("learn tuesday --catalog catalog --records {target}")
-      == refusal(2, would_overwrite)
-    expect read_file("catalog") == catalog
-    expect read_file("monday") == monday and read_file("tuesday") == tuesday
-  })
-}
-
-test "records replace an empty file, unless it's the log" with scenarios {
-  with_logs(() => {
-    write_file("empty", "")
-    expect run_command("learn empty --catalog c --records empty") == refusal(2, would_overwrite)
-    succeed("learn monday --catalog c --records empty")
-  })
-}
-
-test "records don't replace a file that only begins with their header's words" with scenarios {
-  notes = "logtemplates records 150,000 lines a second\n"
-  with_logs(() => {
-    write_file("notes", notes)
-    expect run_command("learn monday --catalog c --records notes") == refusal(2, would_overwrite)
-    expect read_file("notes") == notes
-  })
-}
-
-test "records replace just the files that rebuild takes for records" (
-  has_version: Bool,
-  rest: List<Scrap>,
-  has_line_feed: Bool,
-) with scenarios {
-  var file = concat(["logtemplates records ", if has_version { "1" } else { "" }, line_of(rest)])
-  if not has_line_feed { _ = file.pop() }
-  with_logs(() => {
-    succeed(learn_monday)
-    write_file("monday.rec", file)
-    if run_command(rebuild_monday).stderr.contains("this isn't a record file") {
-      expect run_command(learn_monday) == refusal(2, would_overwrite)
-      expect read_file_bytes("monday.rec") == file
-    } else {
-      succeed(learn_monday)
-    }
-  })
-}
-
-test "records don't replace the catalog that the same run creates" with scenarios {
-  with_logs(() => {
-    expect run_command("learn monday --catalog c --records ./c").exit_code == 2
-    expect read_file("c") is some(file) and file.starts_with("logtemplates catalog")
-  })
-}
-
-test "a slip on the command line changes no file" with scenarios {
-  (arguments, exit_code) = each(
-    ("learn tuesday --catalog tuesday --records r", 1),
-    ("learn tuesday --catalog monday.rec --records r", 1),
-    ("learn tuesday --catalog monday.rec --records catalog", 2),
-    ("learn tuesday --catalog catalog --records .", 2),
-    ("learn tuesday --catalog catalog", 2),
-    ("compare tuesday --catalog empty", 1),
-    ("learn tuesday --catalog empty --records r", 1),
-  )
-
-  names = ["monday", "tuesday", "catalog", "monday.rec", "empty", "r"]
-  with_logs(() => {
-    succeed(learn_monday)
-    write_file("empty", "")
-    before = names.map(name => read_file(name))
-    result = run_command(arguments)
-    expect result.exit_code == exit_code and result.stdout == ""
-    expect names.map(name => read_file(name)) == before
   })
 }
 
@@ -251,55 +146,6 @@ test "a missing file is named" with scenarios {
       == refusal(2, "\"x\": no such file or folder")
     expect run_command(rebuild_monday) == refusal(2, "\"monday.rec\": no such file or folder")
     expect read_file("c") is none
-  })
-}
-
-test "whatever fails, the records rebuild the old log or the new one" with scenarios {
-  with_logs(() => {
-    succeed(learn_monday)
-    check_all_or_nothing("learn tuesday --catalog catalog --records monday.rec", reads: [
-      rebuild_monday,
-    ])
-  })
-}
-
-test "two runs that share a catalog act as if one came after the other" with scenarios {
-  with_logs(() => check_concurrent(learn_monday, learn_tuesday))
-}
-
-test "records don't replace the catalog that another run creates" with scenarios {
-  with_logs(
-    () => check_concurrent(
-      "learn monday --catalog other --records catalog",
-      learn_tuesday,
-      reads: [rebuild_tuesday],
-      busy: [would_overwrite],
-    )
-  )
-}
-
-test "a catalog that a run has saved is kept, whichever files another is given" with scenarios {
-  (catalog, target) = (each("a", "b", "c"), each("a", "b", "c"))
-  runs = [("monday --catalog a", "b"), ("tuesday --catalog {catalog}", target)]
-  with_logs(() => {
-    sim.set_max_delay(4s)
-    results = simulate(only: [], () => {
-      tasks.map(runs, ((inputs, output)) => run_command("learn {inputs} --records {output}"))
-    })
-
-    // A run prints its report once its catalog is saved, even if its records are then refused.
-    expect results.any(result => result.stdout != "")
-    for at, (inputs, _) in runs {
-      has_catalog = run_command("compare {inputs}").stdout.contains("0 new, 2 seen again")
-      expect has_catalog == (results[at].stdout != "")
-    }
-  })
-}
-
-test "a rebuild during a run gives the old log or the new one" with scenarios {
-  with_logs(() => {
-    succeed(learn_monday)
-    check_concurrent(rebuild_monday, "learn tuesday --catalog catalog --records monday.rec")
   })
 }
 
@@ -467,28 +313,6 @@ test "a catalog line with a wrong number, or with text and no tab, is refused" w
     write_file("catalog", "logtemplates catalog 1\n1\tuser <word> left\n{line}\nend\n")
     expect run_command(compare_input, input: "user ann left\n")
       == refusal(1, "line 3 of the catalog: expected the number 2 and a tab")
-  })
-}
-
-test "no other user can read a file that learn creates, even while it's being saved"
-    with scenarios {
-  with_logs(() => {
-    set_disk_fault(:slow(1s))
-
-    // The first run creates both files, and the second replaces them.
-    for log in ["monday", "tuesday"] {
-      process = start_command("learn {log} --catalog catalog --records records")
-      var drafts = Set<Text>()
-      while process.wait_for_exit(100ms) is none {
-        for name, mode in saved_modes() {
-          expect mode == 0o600
-          if name is not "catalog" | "records" { drafts.add(name) }
-        }
-      }
-
-      expect process.exit_code() == 0 and drafts.size >= 2
-      expect saved_modes() == Map.of_pairs([("catalog", 0o600), ("records", 0o600)])
-    }
   })
 }
 
