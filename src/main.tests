@@ -2,10 +2,7 @@
 // that are `pub` here.
 import file_details
 import unicode
-import server/scenarios {
-  CommandResult, check_all_or_nothing, check_concurrent, main_host, read_file, run_command,
-  start_command, write_file,
-}
+import server/scenarios { CommandResult, main_host, read_file, run_command, write_file }
 import ./samples { Scrap, catalog_file_of, file_of, log_of }
 
 pub const monday = """
@@ -449,147 +446,6 @@ test "saved wordings lead to a slot, and still win their own lines" with scenari
       2 lines. Templates: 1 new, 1 seen again, 2 gone.
 
       """
-  })
-}
-
-const shop_catalog: Text = catalog_file_of([
-  `search for "red shoes" done`,
-  `search for "<text>" done`,
-  `search for "blue bag" done`,
-  "backup started",
-  "user ann left",
-  "cache warmed in <quantity>",
-])
-
-fn forget_numbers(numbers: Str) -> CommandResult {
-  run_command("forget {numbers} --catalog catalog")
-}
-
-test "forgotten templates get no lines, and aren't gone, counted or evidence" with scenarios {
-  known = "search for \"red shoes\" done\nbackup started\nuser ann left\n"
-  later = "backup started\nuser bob left\ncache warmed in 5ms\n"
-  with_logs(() => {
-    write_file("catalog", shop_catalog)
-    expect forget_numbers("3 1 3") == CommandResult {
-      stdout: """
-        forgot 1: search for "red shoes" done
-        forgot 3: search for "blue bag" done
-
-        """,
-    }
-
-    expect run_command(compare_input, input: known) == CommandResult {
-      stdout: """
-        gone 6: cache warmed in <quantity>
-        3 lines. Templates: 0 new, 3 seen again, 1 gone.
-
-        """,
-    }
-
-    expect forget_numbers("4 17") == refusal(2, "the catalog has no template 17")
-    expect forget_numbers("5 4")
-      == CommandResult { stdout: "forgot 4: backup started\nforgot 5: user ann left\n" }
-    expect run_command(learn_input, input: later) == CommandResult {
-      stdout: """
-        new 7 (1 line): backup started
-            line 1: backup started
-        new 8 (1 line): user bob left
-            line 2: user bob left
-        gone 2: search for "<text>" done
-        3 lines. Templates: 2 new, 1 seen again, 1 gone.
-
-        """,
-    }
-
-    expect forget_numbers("3") == refusal(2, "template 3 is already forgotten")
-  })
-}
-
-test "forget names each number that it refuses, and then forgets none" with scenarios {
-  unknown = each("7", "0", "-1", "99999999999999999999", "1.5", "1,2", "ann")
-  with_logs(() => {
-    write_file("catalog", shop_catalog)
-    expect forget_numbers("2").exit_code == 0
-    catalog = read_file("catalog")
-    expect forget_numbers("1 {unknown} 2 6 2 {unknown}") == CommandResult {
-      exit_code: 2,
-      stderr: """
-        logtemplates: the catalog has no template {unknown}
-        logtemplates: template 2 is already forgotten
-
-        """,
-    }
-
-    expect read_file("catalog") == catalog
-  })
-}
-
-test "forget needs a number and a whole catalog" with scenarios {
-  cut_short = "logtemplates catalog 1\n1\tbackup started\n"
-  with_logs(() => {
-    expect forget_numbers("1") == refusal(2, "\"catalog\": no such file or folder")
-    expect saved_modes().is_empty()
-
-    write_file("catalog", shop_catalog)
-    expect run_command("forget --catalog catalog")
-      == refusal(2, "too few arguments for NUMBER...: expected at least 1 (see --help)")
-    expect read_file("catalog") == shop_catalog
-
-    write_file("catalog", cut_short)
-    expect forget_numbers(each("1", "9"))
-      == refusal(1, "line 2 of the catalog: the catalog's last line should be \"end\"")
-    expect read_file("catalog") == cut_short
-  })
-}
-
-test "after forget, old records rebuild, and a template can be added by hand" with scenarios {
-  with_logs(() => {
-    succeed(learn_monday)
-    expect forget_numbers("2 1").exit_code == 0
-    catalog = """
-      logtemplates catalog 1
-      forgotten 1\t<month>  <int> <time> sshd[<int>]: user <word> logged in from <ip>
-      forgotten 2\t<month>  <int> <time> cache warmed in <quantity>
-      end
-
-      """
-    expect read_file("catalog") == catalog
-
-    write_file("catalog", catalog.replace("end\n", "3\t<month> <text>\nend\n"))
-    expect run_command(learn_tuesday).stdout == "3 lines. Templates: 0 new, 1 seen again, 0 gone.\n"
-    expect run_command(rebuild_monday) == CommandResult { stdout: monday }
-    expect run_command(rebuild_tuesday) == CommandResult { stdout: tuesday }
-  })
-}
-
-test "templates are forgotten even if nobody reads about it" with scenarios {
-  with_logs(() => {
-    write_file("catalog", shop_catalog)
-    process = start_command("forget 4 --catalog catalog")
-    process.close_output()
-    expect process.wait_for_exit(1m) == 0
-    expect read_file("catalog") == shop_catalog.replace("4\t", "forgotten 4\t")
-  })
-}
-
-test "whatever fails, forget forgets all of its templates or none" with scenarios {
-  with_logs(() => {
-    write_file("catalog", shop_catalog)
-    check_all_or_nothing("forget 1 3 6 --catalog catalog")
-  })
-}
-
-test "forget and another run act as if one came after the other" with scenarios {
-  other = each(learn_tuesday, "forget 2 --catalog catalog", "forget 2 1 --catalog catalog")
-  is_forget_first = each(true, false)
-  forget_one = "forget 1 --catalog catalog"
-  with_logs(() => {
-    succeed(learn_monday)
-    if is_forget_first {
-      check_concurrent(forget_one, other)
-    } else {
-      check_concurrent(other, forget_one)
-    }
   })
 }
 

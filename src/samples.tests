@@ -144,6 +144,20 @@ pub fn Format.text(self, name: Str) -> List<u8> {
   concat([text_of(@before), open, wrapped, close, "the ping came back ", text_of(@after)])
 }
 
+// Lines of one message, with awkward text in its quotes and awkward items in its list.
+pub data Filling { is_ann: Bool, quoted: List<Scrap>, items: List<Scrap>, severity: Severity? }
+
+pub fn filled_log(fillings: [Filling], quote: Str) -> List<u8> {
+  fillings.flat_map(filling => concat([
+    "a.INFO: user {if filling.is_ann { "ann" } else { "bob" }} asked for {quote}",
+    line_of(filling.quoted).trim_end_chars("\n"),
+    if filling.severity is some(severity) { " {severities[severity]} " } else { "" },
+    "{quote} from [1",
+    filling.items.flat_map(scrap => concat([",", scrap.bytes])),
+    "]\n",
+  ]))
+}
+
 // Returns every run of up to four scraps. Drawn lines seldom have just the right four.
 fn short_runs(scraps: [Str]) -> List<Text> {
   var runs: List<Text> = [""]
