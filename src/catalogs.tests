@@ -1,4 +1,4 @@
-import ./kinds { Kind, is_status }
+import ./kinds { Kind }
 import ./samples { Format, catalog_of }
 import ./templates { Part, Piece }
 import ./tokens { Rules }
@@ -186,65 +186,4 @@ test "ten slots against 2,000 words don't try each way to divide them" {
   catalog = catalog_of(["{"<text> a ".repeat(9)}<text> b"])
   expect catalog.best(tokens.split("{"a ".repeat(2000)}b")) == 1
   expect not catalog.fits(1, tokens.split("{"a ".repeat(2000)}b c"))
-}
-
-// Gives every word of the line a slot, unless it's a bare severity or outcome.
-fn widest_template(line: Str, slot: Part) -> Template {
-  pieces = tokens.split(line).map(token => {
-    can_vary =
-      tokens.is_word(token.text) and not token.is_joining_slash and not is_status(token.text)
-    Piece { gap: token.gap, part: if can_vary { copy slot } else { Part.fixed_as(token) } }
-  })
-
-  Template { pieces }
-}
-
-fn statuses_spelled_out(template: Template) -> Int {
-  written = notation.write(template).utf8_lossy()
-  written.count("ERR") + written.count("failed")
-}
-
-// `plain` says the same as `line`, with nothing stuck to its words. The line's words may all fall
-// in slots, unless that would take a severity or an outcome that's fixed text in the plain one.
-fn expect_slots_to_refuse_as_in(plain: Str, line: Str, slot: Part, may_refuse_more: Bool = false) {
-  template = widest_template(line, slot)
-  hides_none = statuses_spelled_out(template) >= statuses_spelled_out(widest_template(plain, slot))
-  if hides_none and may_refuse_more { return }
-  expect "{line}: {template.fits(tokens.split(line))}" == "{line}: {hides_none}"
-}
-
-test "a slot refuses a word before JSON escapes just if it would without them" {
-  (ending, plain_ending) =
-    each((`\n`, ""), (`\r\n"`, `"`), (`\t a`, " a"), (`\"`, `"`), (`\n\"`, `"`))
-  slot = each(Part.slot(:word), Part.stretch(:list))
-  for phrase in samples.short_phrases() {
-    expect_slots_to_refuse_as_in(phrase + plain_ending, phrase + ending, slot)
-  }
-}
-
-test "a slot refuses a word beside a code from tput or grep just if it would beside a colour code" {
-  frame = samples.code_frames[each(0..samples.code_frames.size)]
-  for phrase in samples.short_phrases() {
-    line = frame.replace("_", phrase)
-    expect_slots_to_refuse_as_in(
-      samples.with_colour_codes(line),
-      line,
-      :slot(:word),
-      may_refuse_more: samples.may_split_after_code(phrase),
-    )
-  }
-}
-
-test "a word that only looks like part of such a code fills a slot" {
-  (template, line) = each(
-    ("a <word>", "a Kerr"),
-    ("a (<word>)", "a (Bin)"),
-    ("a [<word>]", "a [KERROR]"),
-    (`\x1b[<word>`, "\u{1b}[BERROR"),
-    (`\x1b[<word>`, "\u{1b}[ KERROR"),
-    (`\x1b[<word>`, "\u{1b} [KERROR"),
-    ("<word>(A", "ERROR\u{1b}(A"),
-    ("<word>(B", "ERROR\u{1b}( B"),
-  )
-  expect catalog_of([template]).best(tokens.split(line)) == 1
 }

@@ -70,6 +70,12 @@ test "saved templates show what varies, and aren't proposed again" {
   expect found(["took 1.5"], saved: ["took <int>"]) == ["took <number>"]
 }
 
+test "a saved word that disguises an outcome is no evidence that words vary there" {
+  expect found([`the job was queued\n`], saved: [`the job was failed\\n`])
+    == [`the job was queued\\n`]
+  expect found([`the job was queued\n`], saved: [`the job was moved\\n`]) == ["the job was <word>"]
+}
+
 // Returns a line for each wording, which takes the place of the _.
 fn with_each(frame: Str, wordings: [Str]) -> List<Text> {
   wordings.map(wording => frame.replace("_", wording))
@@ -355,10 +361,4 @@ test "a drawn stretch becomes a slot just when the rules say" (
   expect written.filter(text => text.contains(slot))
     == if is_slot { [open + slot + close] } else { [] }
   if is_slot and held.size == insides.size { expect written.size == 1 }
-}
-
-test "a saved word that hides an outcome is no evidence that words vary there" {
-  expect found([`the job was queued\n`], saved: [`the job was failed\\n`])
-    == [`the job was queued\\n`]
-  expect found([`the job was queued\n`], saved: [`the job was moved\\n`]) == ["the job was <word>"]
 }

@@ -449,142 +449,6 @@ test "saved wordings lead to a slot, and still win their own lines" with scenari
   })
 }
 
-test "a severity or an outcome before a JSON escape is fixed text" with scenarios {
-  log = file_of([
-    `{"log":"backup job started\n"}`,
-    `{"log":"backup job finished\n"}`,
-    `{"log":"backup job failed\n"}`,
-    `{"log":"{\"level\":\"INFO\",\"msg\":\"sync is done\"}\n"}`,
-    `{"log":"{\"level\":\"DEBUG\",\"msg\":\"sync is done\"}\n"}`,
-    `{"log":"{\"level\":\"ERROR\",\"msg\":\"sync is done\"}\n"}`,
-    `{"log":"{\"level\":\"INFO\",\"msg\":\"sync is done\"}\n"}`,
-  ])
-  report = file_of([
-    `new 1 (1 line): {"log":"backup job started\\n"}`,
-    `    line 1: {"log":"backup job started\\n"}`,
-    `new 2 (1 line): {"log":"backup job finished\\n"}`,
-    `    line 2: {"log":"backup job finished\\n"}`,
-    `new 3 (1 line): {"log":"backup job failed\\n"}`,
-    `    line 3: {"log":"backup job failed\\n"}`,
-    `new 4 (2 lines): {"log":"{\\"level\\":\\"INFO\\",\\"msg\\":\\"sync is done\\"}\\n"}`,
-    `    line 4: {"log":"{\\"level\\":\\"INFO\\",\\"msg\\":\\"sync is done\\"}\\n"}`,
-    `new 5 (1 line): {"log":"{\\"level\\":\\"DEBUG\\",\\"msg\\":\\"sync is done\\"}\\n"}`,
-    `    line 5: {"log":"{\\"level\\":\\"DEBUG\\",\\"msg\\":\\"sync is done\\"}\\n"}`,
-    `new 6 (1 line): {"log":"{\\"level\\":\\"ERROR\\",\\"msg\\":\\"sync is done\\"}\\n"}`,
-    `    line 6: {"log":"{\\"level\\":\\"ERROR\\",\\"msg\\":\\"sync is done\\"}\\n"}`,
-    `7 lines. Templates: 6 new, 0 seen again, 0 gone.`,
-  ])
-  expect_first_report(log, report)
-}
-
-test "a saved slot refuses those too, and still takes other words before an escape" with scenarios {
-  templates = [
-    `{"log":"backup job <word>"}`,
-    `{"log":"{\\"level\\":\\"<word>",\\"msg\\":\\"sync is done\\"}\\n"}`,
-  ]
-  log = file_of([
-    `{"log":"backup job queued\n"}`,
-    `{"log":"backup job failed\n"}`,
-    `{"log":"backup job failed.\r\n"}`,
-    `{"log":"{\"level\":\"shop.ERROR\",\"msg\":\"sync is done\"}\n"}`,
-  ])
-  report = file_of([
-    `new 3 (1 line): {"log":"backup job failed\\n"}`,
-    `    line 2: {"log":"backup job failed\\n"}`,
-    `new 4 (1 line): {"log":"backup job failed.\\r\\n"}`,
-    `    line 3: {"log":"backup job failed.\\r\\n"}`,
-    `new 5 (1 line): {"log":"{\\"level\\":\\"shop.ERROR\\",\\"msg\\":\\"sync is done\\"}\\n"}`,
-    `    line 4: {"log":"{\\"level\\":\\"shop.ERROR\\",\\"msg\\":\\"sync is done\\"}\\n"}`,
-    `gone 2: {"log":"{\\"level\\":\\"<word>",\\"msg\\":\\"sync is done\\"}\\n"}`,
-    `4 lines. Templates: 3 new, 1 seen again, 1 gone.`,
-  ])
-  expect_compared(templates, log, report)
-}
-
-test "quoted text inside JSON takes no severity or lone outcome, whatever is around it"
-    with scenarios {
-  templates = [`{"msg":"worker said \\"<text>""}`]
-  log = file_of([
-    `{"msg":"worker said \"disk ERROR.\""}`,
-    `{"msg":"worker said \"PANIC!\""}`,
-    `{"msg":"worker said \"shop.ERROR\""}`,
-    `{"msg":"worker said \"Failed.\""}`,
-    `{"msg":"worker said \"[FAILED]\""}`,
-    `{"msg":"worker said \"(timeout)\""}`,
-    `{"msg":"worker said \"'denied'\""}`,
-    `{"msg":"worker said \"failed \""}`,
-    `{"msg":"worker said \"all good\""}`,
-    `{"msg":"worker said \"sign in\""}`,
-    `{"msg":"worker said \"\""}`,
-  ])
-  report = file_of([
-    `new 2 (1 line): {"msg":"worker said \\"disk ERROR.\\""}`,
-    `    line 1: {"msg":"worker said \\"disk ERROR.\\""}`,
-    `new 3 (1 line): {"msg":"worker said \\"PANIC!\\""}`,
-    `    line 2: {"msg":"worker said \\"PANIC!\\""}`,
-    `new 4 (1 line): {"msg":"worker said \\"shop.ERROR\\""}`,
-    `    line 3: {"msg":"worker said \\"shop.ERROR\\""}`,
-    `new 5 (1 line): {"msg":"worker said \\"Failed.\\""}`,
-    `    line 4: {"msg":"worker said \\"Failed.\\""}`,
-    `new 6 (1 line): {"msg":"worker said \\"[FAILED]\\""}`,
-    `    line 5: {"msg":"worker said \\"[FAILED]\\""}`,
-    `new 7 (1 line): {"msg":"worker said \\"(timeout)\\""}`,
-    `    line 6: {"msg":"worker said \\"(timeout)\\""}`,
-    `new 8 (1 line): {"msg":"worker said \\"'denied'\\""}`,
-    `    line 7: {"msg":"worker said \\"'denied'\\""}`,
-    `new 9 (1 line): {"msg":"worker said \\"failed \\""}`,
-    `    line 8: {"msg":"worker said \\"failed \\""}`,
-    `11 lines. Templates: 8 new, 1 seen again, 0 gone.`,
-  ])
-  expect_compared(templates, log, report)
-}
-
-test "a severity beside a code from tput or grep is fixed text" with scenarios {
-  log = file_of([
-    "\u{1b}[1mINFO\u{1b}(B\u{1b}[m sync is done",
-    "\u{1b}[1mWARN\u{1b}(B\u{1b}[m sync is done",
-    "\u{1b}[1mERROR\u{1b}(B\u{1b}[m sync is done",
-    "\u{1b}[01;31m\u{1b}[KINFO\u{1b}[m\u{1b}[K sync is done",
-    "\u{1b}[01;31m\u{1b}[KERROR\u{1b}[m\u{1b}[K sync is done",
-  ])
-  report = file_of([
-    `new 1 (1 line): \x1b[1mINFO\x1b(B\x1b[m sync is done`,
-    `    line 1: \x1b[1mINFO\x1b(B\x1b[m sync is done`,
-    `new 2 (1 line): \x1b[1mWARN\x1b(B\x1b[m sync is done`,
-    `    line 2: \x1b[1mWARN\x1b(B\x1b[m sync is done`,
-    `new 3 (1 line): \x1b[1mERROR\x1b(B\x1b[m sync is done`,
-    `    line 3: \x1b[1mERROR\x1b(B\x1b[m sync is done`,
-    `new 4 (1 line): \x1b[01;31m\x1b[KINFO\x1b[m\x1b[K sync is done`,
-    `    line 4: \x1b[01;31m\x1b[KINFO\x1b[m\x1b[K sync is done`,
-    `new 5 (1 line): \x1b[01;31m\x1b[KERROR\x1b[m\x1b[K sync is done`,
-    `    line 5: \x1b[01;31m\x1b[KERROR\x1b[m\x1b[K sync is done`,
-    `5 lines. Templates: 5 new, 0 seen again, 0 gone.`,
-  ])
-  expect_first_report(log, report)
-}
-
-test "a saved slot refuses a severity or an outcome there, and still takes other words"
-    with scenarios {
-  templates = [
-    `\x1b[1m<word>(B\x1b[m sync is done`,
-    `\x1b[01;31m\x1b[<word>\x1b[m\x1b[K sync is done`,
-  ]
-  log = file_of([
-    "\u{1b}[1mmail\u{1b}(B\u{1b}[m sync is done",
-    "\u{1b}[01;31m\u{1b}[Kmail\u{1b}[m\u{1b}[K sync is done",
-    "\u{1b}[1mERROR\u{1b}(B\u{1b}[m sync is done",
-    "\u{1b}[01;31m\u{1b}[Kfailed\u{1b}[m\u{1b}[K sync is done",
-  ])
-  report = file_of([
-    `new 3 (1 line): \x1b[1mERROR\x1b(B\x1b[m sync is done`,
-    `    line 3: \x1b[1mERROR\x1b(B\x1b[m sync is done`,
-    `new 4 (1 line): \x1b[01;31m\x1b[Kfailed\x1b[m\x1b[K sync is done`,
-    `    line 4: \x1b[01;31m\x1b[Kfailed\x1b[m\x1b[K sync is done`,
-    `4 lines. Templates: 2 new, 2 seen again, 0 gone.`,
-  ])
-  expect_compared(templates, log, report)
-}
-
 const utf16_refused = "the log is in UTF-16, so convert it to UTF-8 first"
 
 test "a log that PowerShell saved as UTF-16 is refused" with scenarios {

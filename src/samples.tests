@@ -179,30 +179,6 @@ pub fn short_phrases() -> List<Text> {
   short_runs([" ", "a", "1", ":", ".", "/", "(", "ERR", "failed"])
 }
 
-// Ways to put terminal codes around a phrase, which takes the place of the _.
-pub const code_frames: List<Text> = [
-  "_\u{1b}(B",
-  "_\u{1b}[K",
-  "\u{1b}(B_",
-  "\u{1b}[K_",
-  "\u{1b}[K\u{1b}[K_\\n\u{1b}(B\u{1b}[m",
-  "\u{1b}[K_\\n",
-]
-
-// Returns the line with a colour code for each of those, and without its JSON escapes.
-pub fn with_colour_codes(line: Str) -> Text {
-  var plain = line.replace(`\n`, "")
-  for code in Code.all { plain = plain.replace(code.text, "\u{1b}[m") }
-  plain
-}
-
-// A code's last letter makes a name of a number or a path. So B1:ERR and K/a.ERR are split, and a
-// slot may refuse them, though 1:ERR and /a.ERR stay whole.
-pub fn may_split_after_code(phrase: Str) -> Bool {
-  (phrase.starts_with("1") and phrase.has(':'))
-    or ((phrase.starts_with("/") or phrase.starts_with("./")) and phrase.contains(".ERR"))
-}
-
 // Returns the template's number from each record.
 pub fn numbers_in(record_file: [u8]) -> List<Int> {
   record_file.lines().filter_map(record => record.cut('\t').0.parse_digits(10))

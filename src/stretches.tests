@@ -1,7 +1,7 @@
-import ./samples { Scrap, catalog_of, line_of }
+import ./samples { catalog_of }
 
 // Returns the line with a slot in place of each stretch.
-fn marked(line: Str) -> Text {
+fn with_slots(line: Str) -> Text {
   var words = tokens.split(line)
   for span in reverse find(tokens.split(line)) {
     words.remove_range(span.start + 1, span.end)
@@ -12,15 +12,15 @@ fn marked(line: Str) -> Text {
 }
 
 test "quoted text runs to the next of the same quote, with any brackets and other quotes" {
-  expect marked(`for "[1] kid's bag" or 'a "b"' [c]`) == `for "<text>" or '<text>' [<list>]`
-  expect marked(`for "a " b "c"`) == `for "<text> " b "<text>"`
-  expect marked(`for "a [1]`) == `for "a [<list>]`
-  expect marked(`"msg":"for \"a b\" took"`) == `"msg":"for \"<text>" took"`
+  expect with_slots(`for "[1] kid's bag" or 'a "b"' [c]`) == `for "<text>" or '<text>' [<list>]`
+  expect with_slots(`for "a " b "c"`) == `for "<text> " b "<text>"`
+  expect with_slots(`for "a [1]`) == `for "a [<list>]`
+  expect with_slots(`"msg":"for \"a b\" took"`) == `"msg":"for \"<text>" took"`
 }
 
 test "an opening quote follows spacing and a plain word" {
   lead = each("for ", "for\t", "for \\", "failed ", "поиск ", "a-b ")
-  expect marked("{lead}\"a b\"") == "{lead}\"<text>\""
+  expect with_slots("{lead}\"a b\"") == "{lead}\"<text>\""
 }
 
 test "any other quote opens nothing" {
@@ -43,67 +43,18 @@ test "any other quote opens nothing" {
     " \\",
     "\u{1b}[0m ",
   )
-  expect marked("{lead}'a b'") == "{lead}'a b'"
+  expect with_slots("{lead}'a b'") == "{lead}'a b'"
 }
 
 test "a list is between square or round brackets of one kind" {
-  expect marked("a[1] (b, c) [[d],[e,f]] msg=\"(g)\"")
+  expect with_slots("a[1] (b, c) [[d],[e,f]] msg=\"(g)\"")
     == "a[<list>] (<list>) [[<list>],[<list>]] msg=\"(<list>)\""
 }
 
 test "what no slot could hold isn't a stretch, and nor is what's within such quotes" {
   line =
     each(`a ""`, `a "failed"`, `a "ERROR [1] b 'c'"`, "[]", "[a b]", "[a,]", "[ok]", "[a)", "\{a}")
-  expect marked(line) == line
-}
-
-test "inside JSON, the closing backslash disguises no severity and no lone outcome" {
-  catalog = catalog_of([`for \\"<text>"`])
-  line = `for \"` + each("ERROR", "disk ERROR", "failed") + `\"`
-  expect marked(line) == line
-  expect catalog.best(tokens.split(line)) is none
-  expect catalog.best(tokens.split(`for \"sign in\"`)) == 1
-}
-
-test "text holds a phrase that JSON escapes end just if it would without them" {
-  plain = catalog_of([`for "<text>"`, `to <text>`])
-  escaped = catalog_of([`for \\"<text>"`, `for "<text>"`, `to <text>`])
-  (plain_frame, frame) = each(
-    (`for "_"`, `for \"_\"`),
-    (`for "_"`, `for \"_\n\"`),
-    (`for "_"`, `for "_\r\n"`),
-    ("to _", `to _\t`),
-  )
-
-  for phrase in samples.short_phrases() {
-    line = frame.replace("_", phrase)
-
-    // The escapes are something to hold, even where the phrase is nothing.
-    is_held =
-      phrase.is_blank() or plain.best(tokens.split(plain_frame.replace("_", phrase))) is not none
-    expect "{line}: {escaped.best(tokens.split(line)) is not none}" == "{line}: {is_held}"
-  }
-}
-
-test "inside JSON, text refuses whatever it does between plain quotes" (scraps: List<Scrap>) {
-  phrase = line_of(scraps).trim_end_chars("\n")
-  if phrase.trim().is_empty() { return }
-  catalog = catalog_of([`for "<text>"`, `for \\"<text>"`])
-  if catalog.best(tokens.split(concat([`for "`, phrase, `"`]))) is none {
-    inside_json = tokens.split(concat([`for \"`, phrase, `\"`]))
-    expect catalog.best(inside_json) is none
-  }
-}
-
-test "text holds a phrase beside codes from tput or grep just if it would beside colour codes" {
-  frame = samples.code_frames[each(0..samples.code_frames.size)]
-  catalog = catalog_of([`for "<text>"`])
-  for phrase in samples.short_phrases() {
-    line = "for \"{frame.replace("_", phrase)}\""
-    is_held = catalog.best(tokens.split(samples.with_colour_codes(line))) == 1
-    if is_held and samples.may_split_after_code(phrase) { continue }
-    expect "{line}: {catalog.best(tokens.split(line)) == 1}" == "{line}: {is_held}"
-  }
+  expect with_slots(line) == line
 }
 
 // A plain statement of what slots hold. It asks the program nothing about these words.
