@@ -1,5 +1,8 @@
+import unicode
+import server/scenarios { CommandResult, read_file, run_command, write_file }
 import ./commands
-import ./samples { Scrap, catalog_file_of, line_of, log_of }
+import ./main { compare_input, expect_compared, learn_input, rebuild_input, refusal, with_logs }
+import ./samples { Scrap, catalog_file_of, file_of, line_of, log_of }
 
 const sample = "logtemplates catalog 1\n1\tuser <word> left\n2\t\n3\t  took <int>\\r\nend\n"
 
@@ -95,4 +98,49 @@ test "no white space ends a saved line, for any log" (lines: List<(List<Scrap>, 
   }
 
   expect_saved_with_nothing_to_trim(log)
+}
+
+test "every command takes a catalog whose blank line has lost its tab" with scenarios {
+  log = "user ann left\n\ndisk /var is full\n\u{feff}"
+  catalog = catalog_file_of(["user <word> left", "", "disk <path> is full"])
+  trimmed = catalog.replace("2\t", "2").replace("\n", each("\n", "\r\n"))
+  unchanged = CommandResult { stdout: "4 lines. Templates: 0 new, 3 seen again, 0 gone.\n" }
+  with_logs(() => {
+    write_file("catalog", catalog)
+    expect run_command(learn_input, input: log) == unchanged
+
+    write_file("catalog", trimmed)
+    expect run_command(compare_input, input: log) == unchanged
+    expect run_command(rebuild_input) == CommandResult { stdout: log }
+    expect run_command(learn_input, input: log) == unchanged
+    expect read_file("catalog") == catalog
+  })
+}
+
+test "a catalog line with a wrong number, or with text and no tab, is refused" with scenarios {
+  line = each("23", "3", "02", "", "2 ", " 2", "2 a", "2a", "23\t")
+  with_logs(() => {
+    write_file("catalog", "logtemplates catalog 1\n1\tuser <word> left\n{line}\nend\n")
+    expect run_command(compare_input, input: "user ann left\n")
+      == refusal(1, "line 3 of the catalog: expected the number 2 and a tab")
+  })
+}
+
+test "a catalog still works after full-width spaces are trimmed from its lines" with scenarios {
+  log = "10:00:00 処理終了\u{3000}\u{3000}\n"
+  with_logs(() => {
+    expect run_command(learn_input, input: log).exit_code == 0
+    saved = read_file("catalog") else panic("learn saves it")
+    write_file("catalog", file_of(saved.lines().map(line => unicode.trim(line))))
+    expect run_command(rebuild_input) == CommandResult { stdout: log }
+    expect run_command(compare_input, input: log).stdout
+      == "1 line. Templates: 0 new, 1 seen again, 0 gone.\n"
+  })
+}
+
+test "a catalog whose lines end in unescaped Unicode spaces means what it did" with scenarios {
+  templates = ["<time> 処理終了\u{3000}\u{3000}", "<time> job is idle\u{a0}"]
+  log = file_of(["11:30:00 処理終了\u{3000}\u{3000}", "11:30:05 job is idle\u{a0}"])
+  report = file_of([`2 lines. Templates: 0 new, 2 seen again, 0 gone.`])
+  expect_compared(templates, log, report)
 }

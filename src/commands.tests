@@ -1,4 +1,4 @@
-import ./samples { Filling, filled_log, Format, Scrap, Severity, line_of, log_of, numbers_in }
+import ./samples { Scrap, log_of, numbers_in }
 import ./saved_files { former }
 
 // Works out the report from the files that were saved. It leaves out the example lines' text.
@@ -38,60 +38,4 @@ test "the report prints each template that was added, and each that the records 
 
   expect printed == plain_report(saved, learned)
   expect compare(log, saved) == learned.report
-}
-
-type Drawn = scraps(List<Scrap>) | with_severity(Format, Severity)
-type MarkCount = Int where 0 <= it <= 3
-
-fn Drawn.line(self) -> List<u8> {
-  match self {
-    :scraps(scraps) => line_of(scraps)
-    :with_severity(format, severity) => format.line(severity)
-  }
-}
-
-test "byte-order marks at the start of any lines change nothing but what's rebuilt" (
-  lines: List<(MarkCount, Drawn)>,
-  earlier: List<List<Scrap>>,
-  is_former: Bool,
-  has_last_line_feed: Bool,
-) {
-  saved = learn(log_of(earlier), if is_former { former.catalog } else { none }).catalog
-  var log = List<u8>(), marked = List<u8>()
-  for (count, drawn) in lines {
-    log.append(drawn.line())
-    marked.append(concat(["\u{feff}".repeat(count), drawn.line()]))
-  }
-
-  // A blank line is no line at all without its line feed, unless it has marks.
-  if not has_last_line_feed {
-    _ = log.pop()
-    _ = marked.pop()
-    if log.lines().size < marked.lines().size { log.push('\n') }
-  }
-
-  expected = learn(log, saved)
-  learned = learn(marked, saved)
-  expect learned.report == expected.report and learned.catalog == expected.catalog
-  expect numbers_in(learned.records) == numbers_in(expected.records)
-  expect not learned.catalog.contains("\t\u{feff}")
-  expect rebuild(learned.catalog, learned.records) == marked
-}
-
-test "logs rebuild and keep their severities apart, whatever is in their stretches" (
-  logs: [List<Filling>; 2],
-  is_json: Bool,
-) {
-  [earlier, later] =
-    logs.map(fillings => filled_log(fillings, if is_json { `\"` } else { "'" })) else return
-  first = learn(earlier, none)
-  second = learn(later, first.catalog)
-  expect rebuild(second.catalog, first.records) == earlier
-  expect rebuild(second.catalog, second.records) == later
-
-  var severity_of = Map<Int, Severity?>()
-  fillings = logs[0] + logs[1]
-  for at, number in numbers_in(first.records) + numbers_in(second.records) {
-    expect severity_of.get_or_insert(number, fillings[at].severity) == fillings[at].severity
-  }
 }

@@ -23,7 +23,7 @@ test "an opening quote follows spacing and a plain word" {
   expect with_slots("{lead}\"a b\"") == "{lead}\"<text>\""
 }
 
-test "any other quote opens nothing" {
+test "a quote opens nothing unless it follows spacing and a plain word" {
   lead = each(
     "",
     " ",
@@ -51,7 +51,7 @@ test "a list is between square or round brackets of one kind" {
     == "a[<list>] (<list>) [[<list>],[<list>]] msg=\"(<list>)\""
 }
 
-test "what no slot could hold isn't a stretch, and nor is what's within such quotes" {
+test "what no slot could hold isn't a stretch, and nor is what's within its quotes" {
   line =
     each(`a ""`, `a "failed"`, `a "ERROR [1] b 'c'"`, "[]", "[a b]", "[a,]", "[ok]", "[a)", "\{a}")
   expect with_slots(line) == line
