@@ -14,7 +14,7 @@ test "one long word outweighs two short ones, and spacing weighs nothing" {
   expect catalog.best(tokens.split("a b lengthy\n")) == 2
 }
 
-test "a pound sign in Latin-1 is fixed text too" {
+test "a pound sign in Latin-1 counts as fixed text" {
   line = concat(["paid 5 ", [0xa3]])
   expect catalog_of(["paid <int> <word>", `paid <int> \xa3`]).best(tokens.split(line)) == 2
 }
@@ -133,6 +133,12 @@ test "an old template's slots may hold colour codes, but no severity or outcome"
   hidden = each("ERROR", "error", "failed", "a.WARN", "WARN/a")
   expect catalog.best(tokens.split("INFO job \u{1b}[1m{hidden}\u{1b}[0m")) is none
   expect catalog.best(tokens.split("job \u{1b}[1mnightly\u{1b}[0m")) is none
+}
+
+test "an old template doesn't get a line whose only severity is disguised" {
+  catalog = catalog_of([`\x1b[<quantity> ERROR\\n`, `\x1b[<quantity> ERROR`])
+  expect catalog.best(tokens.split("\u{1b}[31m ERROR\\n")) is none
+  expect catalog.best(tokens.split("\u{1b}[31m ERROR")) == 2
 }
 
 test "a slot doesn't tell a piece of a colour code from what only resembles one" {

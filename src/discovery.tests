@@ -76,6 +76,10 @@ test "a saved word that disguises an outcome is no evidence that words vary ther
   expect found([`the job was queued\n`], saved: [`the job was moved\\n`]) == ["the job was <word>"]
 }
 
+test "a label that disguises a severity is another message than the same label that doesn't" {
+  expect found([`the job said ERROR.:!\n`, "the job said ERROR.:x"]).size == 2
+}
+
 // Returns a line for each wording, which takes the place of the _.
 fn with_each(frame: Str, wordings: [Str]) -> List<Text> {
   wordings.map(wording => frame.replace("_", wording))

@@ -114,6 +114,39 @@ test "a saved slot refuses a severity or an outcome before a JSON escape, but no
   expect_compared(templates, log, report)
 }
 
+test "slots refuse a severity in escaped single quotes, and an outcome before a doubled escape"
+    with scenarios {
+  log = file_of([
+    `said \'all good\'`,
+    `said \'ERROR\'`,
+    `state is failed\\n`,
+    `state is Kerr`,
+    `state is queued\\n`,
+  ])
+  report = file_of([
+    `new 3 (1 line): said \\'ERROR\\'`,
+    `    line 2: said \\'ERROR\\'`,
+    `new 4 (1 line): state is failed\\\\n`,
+    `    line 3: state is failed\\\\n`,
+    `5 lines. Templates: 2 new, 2 seen again, 0 gone.`,
+  ])
+  expect_compared([`said \\'<text>'`, "state is <word>"], log, report)
+}
+
+test "a saved template whose outcome is disguised isn't widened to a slot" with scenarios {
+  templates = [`the job was failed\\n`, `the task got moved\\n`]
+  report = file_of([
+    `new 3 (1 line): the job was queued\\n`,
+    `    line 1: the job was queued\\n`,
+    `new 4 (1 line): the task got <word>`,
+    `    line 2: the task got queued\\n`,
+    `gone 1: the job was failed\\n`,
+    `gone 2: the task got moved\\n`,
+    `2 lines. Templates: 2 new, 0 seen again, 2 gone.`,
+  ])
+  expect_compared(templates, file_of([`the job was queued\n`, `the task got queued\n`]), report)
+}
+
 test "a slot refuses a word before JSON escapes just if it would without them" {
   (ending, plain_ending) =
     each((`\n`, ""), (`\r\n"`, `"`), (`\t a`, " a"), (`\"`, `"`), (`\n\"`, `"`))
@@ -181,6 +214,16 @@ test "inside JSON, the closing backslash disguises no severity and no lone outco
   expect catalog.best(tokens.split(`for \"sign in\"`)) == 1
 }
 
+test "a backslash that's no JSON escape only disguises a word in text that a quote closes" {
+  catalog = catalog_of(["a '<text>'", "b (<text>)", "c '<word>'"])
+  word = each(`ERROR\`, `ERROR\\`, `failed\`)
+  expect catalog.best(tokens.split("a '{word}'")) is none
+  expect catalog.best(tokens.split("b ({word})")) == 2
+  expect catalog.best(tokens.split("c '{word}'")) == 3
+  expect catalog.best(tokens.split(each(`a 'disk ERROR.\'`, `a 'ERROR.:x'`, `a 'job failed\'`)))
+    == 1
+}
+
 test "text holds a phrase that JSON escapes end just if it would without them" {
   plain = catalog_of([`for "<text>"`, `to <text>`])
   escaped = catalog_of([`for \\"<text>"`, `for "<text>"`, `to <text>`])
@@ -233,6 +276,22 @@ test "a severity beside a code from tput or grep is fixed text" with scenarios {
     `new 5 (1 line): \x1b[01;31m\x1b[KERROR\x1b[m\x1b[K sync is done`,
     `    line 5: \x1b[01;31m\x1b[KERROR\x1b[m\x1b[K sync is done`,
     `5 lines. Templates: 5 new, 0 seen again, 0 gone.`,
+  ])
+  expect_first_report(log, report)
+}
+
+test "a word whose severity is disguised is fixed as a whole, even its data" with scenarios {
+  log = file_of([
+    "\u{1b}[KINFO:web:10.0.0.1 sent 5 bytes",
+    "\u{1b}[KINFO:web:10.0.0.2 sent 6 bytes",
+    "\u{1b}[KINFO:web:10.0.0.1 sent 7 bytes",
+  ])
+  report = file_of([
+    `new 1 (2 lines): \x1b[KINFO:web:10.0.0.1 sent <int> bytes`,
+    `    line 1: \x1b[KINFO:web:10.0.0.1 sent 5 bytes`,
+    `new 2 (1 line): \x1b[KINFO:web:10.0.0.2 sent <int> bytes`,
+    `    line 2: \x1b[KINFO:web:10.0.0.2 sent 6 bytes`,
+    `3 lines. Templates: 2 new, 0 seen again, 0 gone.`,
   ])
   expect_first_report(log, report)
 }

@@ -103,6 +103,14 @@ test "forgotten templates get no lines, and aren't gone, counted or evidence" wi
   })
 }
 
+test "forget prints a template's last spaces as the catalog has them, escaped" with scenarios {
+  with_logs(() => {
+    write_file("catalog", catalog_file_of(["job\u{3000}queue is idle\u{3000}"]))
+    expect forget_numbers("1")
+      == CommandResult { stdout: "forgot 1: job\u{3000}queue is idle\\xe3\\x80\\x80\n" }
+  })
+}
+
 test "forget names each number that it refuses, and then forgets none" with scenarios {
   unknown = each("7", "0", "-1", "99999999999999999999", "1.5", "1,2", "ann")
   with_logs(() => {

@@ -180,7 +180,7 @@ test "any word is typed as it always was" (start: u8, kept: u8, middle: List<u8>
 }
 
 // The model above leaves these to the library, which may change too.
-test "the same addresses are accepted" {
+test "addresses are accepted as they always were" {
   expect kind_for("0.0.0.0 255.255.255.255 10.0.0.1:65535 ::1 1:2:3:4:5:6:7:8 ::ffff:1.2.3.4")
     == :ip
   expect kind_for(each("1.2.3", "1.2.3.256", "1.2.3.4:65536", "1.2.3.4/8", "01.2.3.4", "1::2::3"))

@@ -97,7 +97,7 @@ test "a later log's report says what's new and what's gone" with scenarios {
   })
 }
 
-test "compare gives the same report, and leaves the catalog alone" with scenarios {
+test "compare gives the report that learn would, and leaves the catalog alone" with scenarios {
   compare_tuesday = "compare tuesday --catalog catalog"
   with_logs(() => {
     expect run_command(compare_tuesday) == refusal(2, "\"catalog\": no such file or folder")

@@ -31,7 +31,7 @@ test "awkward lines are rebuilt exactly" (lines: List<List<Scrap>>, has_last_lin
   expect_round_trip(original)
 }
 
-test "another catalog is refused" {
+test "records are refused with the wrong catalog" {
   expect rebuild(catalog_of(["<word> used <int> s", ""]), sample()) fails Damage {
     line_number: 6,
     ..,
@@ -57,6 +57,24 @@ test "curly brackets count the pieces of a template that the former rules split 
   templates = catalog_of(["shop.INFO: paid", "INFO:web:<ip> left"])
   file = write(templates, "shop. INFO:  paid\nINFO:web:10.0.0.1  left\n", [1, 2])
   expect file.utf8_lossy().lines()[1..3] == ["1\t\{2}\\s\t\{4}\\s\\s", "2\t10.0.0.1\t[5]\\s\\s"]
+}
+
+test "one file can count pieces by both rules, and its checksum covers the templates' words" {
+  file = """
+    logtemplates records 1
+    1\t\{5}\\s\\s\t7
+    2\t33m\t[5]\\s\\s\t4ms
+    end\tedca45b6e02910d2
+
+    """
+  ping = `\x1b[<quantity> WARN ping <quantity>`
+  expect rebuild(catalog_of(["shop.INFO: paid <int> today", ping]), file)
+    == "shop.INFO: paid  7 today\n\u{1b}[33m WARN ping  4ms\n".bytes
+
+  expect rebuild(catalog_of(["shop.INFO: owed <int> today", ping]), file) fails Damage {
+    problem: "the checksum differs, so the records are damaged or belong to another catalog",
+    ..,
+  }
 }
 
 test "byte-order marks that begin a line are kept with the spacing before its first word" {

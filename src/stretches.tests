@@ -40,6 +40,7 @@ test "a quote opens nothing unless it follows spacing and a plain word" {
     "INFO ",
     "INFO \\",
     `INFO\t `,
+    `failed:a1:\n `,
     " \\",
     "\u{1b}[0m ",
   )

@@ -12,7 +12,7 @@ test "a line fits whatever its spacing, and comes back with it" {
   expect weight().fill(weight().extract(tokens.split(line))) is some(back) and back == line.bytes
 }
 
-test "another word, type or length doesn't fit" {
+test "a line with another word, type or length doesn't fit" {
   line = each("größe=12 lb\n", "größe=1.5 kg\n", "größe=12 kg net\n", "größe=12\n", "\n")
   expect not weight().fits(tokens.split(line))
 }

@@ -44,7 +44,7 @@ test "a severity is split from the end of a word, and the rest is split as if it
   expect texts("shop.{severity}:paid.") == "shop·.·{severity}·:·paid·.·"
 }
 
-test "a path, a URL and other spellings keep their severity" {
+test "a severity stays inside a path, a URL or a word that doesn't join it by : / or a dot" {
   word = each(
     "/var/log/app.ERROR",
     "./a.INFO",
@@ -76,7 +76,7 @@ test "a colour code is one mark, wherever it stands" {
   expect not is_word(code)
 }
 
-test "other escape sequences are split as any text is" {
+test "an escape sequence that isn't a colour code is split as any text is" {
   expect texts("\u{1b}[2Ka \u{1b}[1;2") == "\u{1b}·[·2Ka·\u{1b}·[·1·;·2·"
 }
 
@@ -85,12 +85,12 @@ test "a line with no severity or colour code is split as it always was" (scraps:
   expect split(line) == split(line, :former)
 }
 
-test "both rules split a line alike, unless it says that they may not" (scraps: List<Scrap>) {
+test "both rules split a line alike, unless `may_split_otherwise` says so" (scraps: List<Scrap>) {
   line = line_of(scraps)
   expect may_split_otherwise(split(line)) or split(line) == split(line, :former)
 }
 
-test "both rules split every short line alike, unless it says that they may not" {
+test "both rules split every short line alike, unless `may_split_otherwise` says so" {
   for line in samples.short_lines() {
     expect may_split_otherwise(split(line)) or split(line) == split(line, :former)
   }

@@ -1,8 +1,10 @@
 // Slots of several words, through whole commands. stretches.tests has what each one may hold.
 import server/scenarios { CommandResult, read_file, run_command, write_file }
 import ./commands { learn, rebuild }
-import ./main { compare_input, expect_first_report, learn_input, rebuild_input, with_logs }
-import ./samples { Filling, Severity, catalog_file_of, filled_log, numbers_in }
+import ./main {
+  compare_input, expect_compared, expect_first_report, learn_input, rebuild_input, with_logs,
+}
+import ./samples { Filling, Severity, catalog_file_of, file_of, filled_log, numbers_in }
 
 test "slots of several words can be added by hand, and the most fixed text still wins"
     with scenarios {
@@ -138,6 +140,55 @@ test "saved wordings lead to a slot, and still win their own lines" with scenari
 
       """
   })
+}
+
+test "a saved <word> slot can open quoted text, and one for data can't" with scenarios {
+  templates = [
+    `search by <word> "red shoes"`,
+    `search by <word> "big winter coat"`,
+    `search by <word> "bag"`,
+    `saved query number <int> "red shoes"`,
+    `saved query number <int> "big winter coat"`,
+    `saved query number <int> "bag"`,
+  ]
+  log = file_of([`search by name "set of six chairs"`, `saved query number 7 "set of six chairs"`])
+  expect_compared(templates, log, """
+    new 7 (1 line): search by <word> "<text>"
+        line 1: search by name "set of six chairs"
+    new 8 (1 line): saved query number <int> "set of six chairs"
+        line 2: saved query number 7 "set of six chairs"
+    gone 1: search by <word> "red shoes"
+    gone 2: search by <word> "big winter coat"
+    gone 3: search by <word> "bag"
+    gone 4: saved query number <int> "red shoes"
+    gone 5: saved query number <int> "big winter coat"
+    gone 6: saved query number <int> "bag"
+    2 lines. Templates: 2 new, 0 seen again, 6 gone.
+
+    """)
+}
+
+test "lines with too few fixed words for a slot are divided, and each part needs four wordings"
+    with scenarios {
+  log = """
+    ann said "red shoes"
+    ann said "big winter coat"
+    ann said "bag"
+    ann said "set of six chairs"
+    bob said "red shoes"
+    bob said "big winter coat"
+
+    """
+  expect_first_report(log, """
+    new 1 (4 lines): ann said "<text>"
+        line 1: ann said "red shoes"
+    new 2 (1 line): bob said "red shoes"
+        line 5: bob said "red shoes"
+    new 3 (1 line): bob said "big winter coat"
+        line 6: bob said "big winter coat"
+    6 lines. Templates: 3 new, 0 seen again, 0 gone.
+
+    """)
 }
 
 test "logs rebuild and keep their severities apart, whatever is in their stretches" (
