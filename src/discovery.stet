@@ -6,15 +6,15 @@
 // Before that, quoted text and lists may become slots, which outlines.stet decides.
 part outlines
 
-import ./disguises
 import ./kinds { Kinds }
 import ./stretches { Span, Stretch }
 import ./templates { Part, Piece, Template }
 import ./tokens { Token }
 
 // One position in a shape. A slot has the kinds that accept every word that was seen there.
-// A word that hides a severity or an outcome is fixed text that can never become a slot.
-type Cell = fixed([u8]) | hiding([u8]) | joining_slash | slot(Kinds) | stretch(Stretch)
+// A token with a severity or an outcome is a `status`, which never becomes a slot. So the text of a
+// `fixed` cell disguises neither, and can be taken at face value.
+type Cell = fixed([u8]) | status([u8]) | joining_slash | slot(Kinds) | stretch(Stretch)
 
 // What some lines have in common.
 type Shape {
@@ -42,7 +42,7 @@ pub fn propose(lines: [[u8]], saved: [Template]) -> List<Template> {
   for template in saved {
     if template.is_forgotten { continue }
     var words = template.pieces.map(piece => sample_token(piece))
-    disguises.mark(edit words)
+    tokens.find_disguises(edit words)
     cells = List.filled_by(words.size, at => cell_for_part(template.pieces[at].part, words[at]))
     seen.add(Shape { cells, first_line: none }, stretches.find(words))
   }
@@ -184,7 +184,7 @@ fn Shape.is_sentence(self) -> Bool {
 }
 
 fn fixed_words(cells: [Cell]) -> Int {
-  cells.count(cell => cell is :fixed(text) | :hiding(text) and tokens.is_word(text))
+  cells.count(cell => cell is :fixed(text) | :status(text) and Token.at_face_value(text).is_word())
 }
 
 fn Shape.has_stretch(self) -> Bool { @cells.any(cell => cell is :stretch(_)) }
@@ -220,12 +220,12 @@ fn Shape.template(self, line: [u8]) -> Template {
 // A date or a number is a slot even if it never varies in this log, as it will in the next.
 fn cell_for_token(token: Token) -> Cell {
   if token.is_joining_slash { return :joining_slash }
-  kinds = Kinds.accepting_token(token)
+  kinds = Kinds.accepting(token)
   if kinds.has(:value) { :slot(kinds) } else { fixed_cell(token) }
 }
 
 fn fixed_cell(token: Token) -> Cell {
-  if token.meaning.has_status { :hiding(token.text) } else { :fixed(token.text) }
+  if token.meaning().has_status { :status(token.text) } else { :fixed(token.text) }
 }
 
 fn cell_for_part(part: Part, sample: Token) -> Cell {
@@ -237,7 +237,7 @@ fn cell_for_part(part: Part, sample: Token) -> Cell {
   }
 }
 
-// A token that the piece could have been made from, for finding stretches and hidden words.
+// A token that the piece could have been made from, for finding stretches and disguises.
 fn sample_token(piece: Piece) -> Token {
   match piece.part {
     :fixed(text) => Token { gap: piece.gap, text }
@@ -249,7 +249,7 @@ fn sample_token(piece: Piece) -> Token {
 
 fn Cell.part(self) -> Part {
   match self {
-    :fixed(text) | :hiding(text) => :fixed(text)
+    :fixed(text) | :status(text) => :fixed(text)
     :joining_slash => :joining_slash
     :slot(kinds) => :slot(kinds.narrowest() else panic("a family only varies in words"))
     :stretch(stretch) => :stretch(stretch)
@@ -258,8 +258,8 @@ fn Cell.part(self) -> Part {
 
 fn Cell.kinds(self) -> Kinds {
   match self {
-    :fixed(text) => Kinds.accepting(text)
-    :hiding(_) | :joining_slash | :stretch(_) => Kinds.empty()
+    :fixed(text) => Kinds.accepting(Token.at_face_value(text))
+    :status(_) | :joining_slash | :stretch(_) => Kinds.empty()
     :slot(kinds) => kinds
   }
 }

@@ -1,43 +1,45 @@
 // JSON escapes stick to the word before them, so that failed\n is split as one word. The terminal
 // codes ESC(B and ESC[K are split at their brackets, and their ends stick to the words beside them.
-// Saved files depend on that, so such a word stays whole, and is marked with what it really says.
-import ./kinds
-import ./tokens { Token }
+// Saved files depend on that, so such a word stays whole, and its token says what it disguises.
+part of tokens
 
-// What a token says without its disguise, as far as that matters to a slot.
-pub table Meaning     | has_status: Bool {
-  as_written          | false
-  no_word             | false
-  lone_outcome        | true
-  outcome_among_words | true
-  severity            | true
-}
-
-// Sets the meaning of each of a line's tokens.
-pub fn mark(edit line: List<Token>) {
+// Sets `disguised` in each of a line's tokens.
+pub fn find_disguises(edit line: List<Token>) {
   for at in reverse 0..line.size {
     bare = bare_word(line, at) else continue
-    line[at].meaning = meaning_of(bare)
+    line[at].disguised = meaning_of(bare)
   }
+}
+
+// Returns the token as it reads in text that a quote closes. There, a backslash disguises a word
+// even if it's no JSON escape, as in \'ERROR\'. Only the backslashes come off, and the rest isn't
+// split again, so this is less than `find_disguises` does for an escape.
+pub fn Token.between_quotes(self) -> Token {
+  if @disguised is not none or not @text.ends_with("\\") { return self }
+  meaning = Token.at_face_value(@text.trim_end_chars("\\")).meaning()
+  if meaning.has_status { Token { ..self, disguised: meaning } } else { self }
 }
 
 const joints = ascii_set(".:/")
 
-fn meaning_of(bare: [u8]) -> Meaning {
+// Returns none for plain words, since their token's text misleads nobody.
+fn meaning_of(bare: [u8]) -> Meaning? {
   // JSON inside JSON has many such tokens in each line, and few need to be split again.
   if bare.is_empty() { return :no_word }
-  if bare.find_in(joints) is none and not kinds.is_status(bare) { return :as_written }
+  if bare.find_in(joints) is none and not Token.at_face_value(bare).meaning().has_status {
+    return none
+  }
 
-  var words = tokens.split_unmarked(bare)
-  words.retain(token => tokens.is_word(token.text))
+  var words = split_at_face_value(bare)
+  words.retain(token => token.is_word())
   if words.is_empty() { return :no_word }
-  if words.any(word => tokens.is_severity(word.text)) { return :severity }
-  if not words.any(word => kinds.is_status(word.text)) { return :as_written }
+  if words.any(word => word.has_severity()) { return :severity }
+  if not words.any(word => word.meaning().has_status) { return none }
   if words.size == 1 { :lone_outcome } else { :outcome_among_words }
 }
 
 // Returns a token's text without its disguise, or none if it has no disguise. The tokens after it
-// have to be marked already.
+// have to have theirs found already.
 fn bare_word(line: [Token], at: Size) -> [u8]? {
   text = line[at].text
   rest = if at >= 2 and begins_code(line[at - 2..]) { text[1..] } else { text }
@@ -48,7 +50,7 @@ fn bare_word(line: [Token], at: Size) -> [u8]? {
     return without_escapes(rest)
   }
 
-  if rest.size < text.size and tokens.is_word(text) { rest } else { none }
+  if rest.size < text.size and line[at].is_word() { rest } else { none }
 }
 
 // Says whether the first token's last byte begins ESC(B or ESC[K, which ends in the third token.
@@ -66,7 +68,7 @@ fn is_false_label(line: [Token], at: Size) -> Bool {
     and is_followed_by(line, at, ":")
     and line.get(at + 2) is some(value)
     and value.gap.is_empty()
-    and value.meaning == :no_word
+    and value.disguised == :no_word
 }
 
 fn is_followed_by(line: [Token], at: Size, mark: [u8]) -> Bool {
@@ -76,7 +78,7 @@ fn is_followed_by(line: [Token], at: Size, mark: [u8]) -> Bool {
 fn ends_with_escape(text: [u8]) -> Bool { text is [.., '\\', 'n' | 'r' | 't'] }
 
 // JSON inside JSON has more backslashes. A stop is no part of a word once it's at the end.
-const backslash_or_stop = ascii_set_where(byte => byte == '\\' or tokens.stops.has(byte))
+const backslash_or_stop = ascii_set_where(byte => byte == '\\' or stops.has(byte))
 
 fn without_escapes(text: [u8]) -> [u8] {
   var rest = text.trim_end_chars(backslash_or_stop)

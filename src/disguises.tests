@@ -1,20 +1,19 @@
 import server/scenarios
-import ./kinds { is_status }
 import ./main { expect_compared, expect_first_report }
 import ./samples { Code, Scrap, catalog_of, file_of, line_of }
 import ./notation
 import ./stretches
 import ./templates { Part, Piece, Template }
+import ./tokens { Meaning, Token }
 
 fn disguised_statuses(line: Str) -> List<Meaning> {
-  tokens.split(line).map(token => token.meaning).filter(meaning => meaning.has_status)
+  tokens.split(line).filter_map(token => token.disguised).filter(meaning => meaning.has_status)
 }
 
 // Gives every word of the line a slot, unless it's a bare severity or outcome.
 fn widest_template(line: Str, slot: Part) -> Template {
   pieces = tokens.split(line).map(token => {
-    can_vary =
-      tokens.is_word(token.text) and not token.is_joining_slash and not is_status(token.text)
+    can_vary = token.is_word() and not Token.at_face_value(token.text).meaning().has_status
     Piece { gap: token.gap, part: if can_vary { copy slot } else { Part.fixed_as(token) } }
   })
 

@@ -94,13 +94,13 @@ pub fn Index.find(self, line: [Token]) -> List<Size> {
 inline fn Trie.follow(self, reached: [Size], token: Token, edit next: List<Size>) {
   claim every node in reached {
     has_fixed_child(self, node, token.text, next)
-      and has_slot_children(self, node, Kinds.accepting(token.text), next)
+      and has_slot_children(self, node, Kinds.accepting(token), next)
       and has_wide_children(self, node, token, next)
   }
 
   text_id = @text_ids.get(token.text)
   has_slots = reached.any(node => not @nodes[node].slots.is_empty())
-  kinds = if has_slots { Kinds.accepting(token.text) } else { Kinds.empty() }
+  kinds = if has_slots { Kinds.accepting(token) } else { Kinds.empty() }
   for at, node in reached {
     invariant every done in reached[..at] {
       has_fixed_child(self, done, token.text, next)

@@ -25,18 +25,9 @@ pub type Kind =
 // A set of kinds, with one bit for each.
 pub type Kinds { bits: u32 = 0 }
 
-// Returns the kinds of slot that accept a token where it stands in its line.
-pub fn Kinds.accepting_token(token: Token) -> Kinds {
-  if token.is_joining_slash or token.meaning.has_status {
-    Kinds {}
-  } else {
-    Kinds.accepting(token.text)
-  }
-}
-
-// Returns the kinds of slot that accept a token's text. No slot accepts a mark or a status word.
-pub fn Kinds.accepting(text: [u8]) -> Kinds {
-  claim if tokens.is_severity(text) {
+// Returns the kinds of slot that accept a token. None accepts a mark, a severity or an outcome.
+pub fn Kinds.accepting(token: Token) -> Kinds {
+  claim if token.has_severity() {
     every kind: Kind { not result.has(kind) }
   }
 
@@ -46,8 +37,9 @@ pub fn Kinds.accepting(text: [u8]) -> Kinds {
   }
 
   var kinds = Kinds {}
-  if not tokens.is_word(text) or is_status(text) { return kinds }
+  if not token.is_word() or token.meaning().has_status { return kinds }
 
+  text = token.text
   kinds.add_if(:word, true)
   kinds.add_if(:hex, is_hex(text))
   kinds.add_if(:month, months.has(text))
@@ -112,24 +104,7 @@ const weekdays =
 
 const units = word_set("% ns us µs ms s sec m min h d b k kb kib mb mib g gb gib tb tib")
 
-// A change of severity or outcome is another kind of message, however alike the lines are. If a
-// slot could hold these, "backup failed" would hide in the template of "backup finished".
-const statuses = word_set("""
-  trace debug info notice warn warning err error crit critical alert fatal panic severe
-  ok success successful succeeded fail failed failure accepted rejected allowed denied refused
-  started stopped finished completed aborted crashed killed timeout opened closed
-  connected disconnected enabled disabled valid invalid not in out up down login logout
-  """)
-
 fn word_set(words: Str) -> Set<List<u8>> { Set.of(words.words().map(word => copy word.bytes)) }
-
-pub fn is_status(text: [u8]) -> Bool {
-  tokens.is_severity(text) or statuses.has(text.lower_ascii())
-}
-
-pub fn is_or_hides_status(token: Token) -> Bool {
-  token.meaning.has_status or is_status(token.text)
-}
 
 fn is_digits(text: [u8]) -> Bool { not text.is_empty() and text.skip(0, digits) == text.size }
 

@@ -1,7 +1,9 @@
+fn kinds_of(text: [u8]) -> Kinds { Kinds.accepting(Token.at_face_value(text)) }
+
 // Returns the kind of a slot that has held these words.
 fn kind_for(words: Str) -> Kind? {
   var kinds = Kinds { bits: u32.max_value() }
-  for word in words.words() { kinds = kinds.shared_with(Kinds.accepting(word)) }
+  for word in words.words() { kinds = kinds.shared_with(kinds_of(word)) }
   kinds.narrowest()
 }
 
@@ -30,11 +32,11 @@ test "a near miss gets a wider kind" {
 }
 
 test "no slot accepts a mark or a status word" {
-  expect Kinds.accepting(each("", "=", "...", "ERROR", "Failed", "ok")).narrowest() is none
+  expect kinds_of(each("", "=", "...", "ERROR", "Failed", "ok")).narrowest() is none
 }
 
 test "a wider slot accepts whatever a narrower one does" (text: List<u8>) {
-  kinds = Kinds.accepting(text)
+  kinds = kinds_of(text)
   expect kinds.has(:word) == (kinds.narrowest() is not none)
   for kind in Kind.all.filter(kind => kinds.has(kind)) {
     expect kinds.shared_with(Kinds.covering(kind)) == Kinds.covering(kind)
@@ -114,7 +116,7 @@ fn expect_typed_as_saved(text: [u8]) {
     or text.starts_with("\u{1b}[")
     or is_one_of(text.lower_ascii(), plain_statuses)
 
-  kinds = Kinds.accepting(text)
+  kinds = kinds_of(text)
   expect (text.utf8_lossy(), Kind.all.filter(kind => kinds.has(kind)))
     == (text.utf8_lossy(), Kind.all.filter(kind => not is_refused and has_form(text, kind)))
 }
@@ -130,7 +132,7 @@ test "each listed word is typed as it always was, and no other is listed" {
   }
 
   for unit in plain_units.words() { expect_typed_as_saved("1.5{unit.upper_ascii()}") }
-  expect [months.size, weekdays.size, units.size, statuses.size] == [23, 14, 22, 49]
+  expect [months.size, weekdays.size, units.size, tokens.outcome_count()] == [23, 14, 22, 49]
 }
 
 const typed_words: List<Text> = [

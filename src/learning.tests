@@ -64,7 +64,7 @@ test "lines that differ in a severity never share a template" (
 fn old_template(line: [u8], picks: u16) -> List<u8> {
   var pieces = List<Piece>()
   for at, token in tokens.split(line, :former) {
-    kinds = Kinds.accepting(token.text)
+    kinds = Kinds.accepting(Token.at_face_value(token.text))
     is_slot = kinds.has(:value) or (kinds.has(:word) and ((picks >> (at % 16)) & 1) == 1)
     pieces.push(Piece {
       gap: token.gap,

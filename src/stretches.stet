@@ -29,10 +29,10 @@ pub fn Stretch.before(self, next: [u8]) -> WideSlot {
 // Says whether the token may stand anywhere in this slot.
 pub fn WideSlot.may_hold(self, token: Token) -> Bool {
   if token.text is [mark] and @closer == mark { return false }
-  if token.has_severity() { return false }
+  if @as_held(token).has_severity() { return false }
   match @stretch {
-    :text => not tokens.is_severity(@unescaped(token))
-    :list => is_comma(token) or Kinds.accepting_token(token).has(:word)
+    :text => true
+    :list => is_comma(token) or Kinds.accepting(token).has(:word)
   }
 }
 
@@ -40,27 +40,22 @@ pub fn WideSlot.may_hold(self, token: Token) -> Bool {
 pub fn WideSlot.after(self, held: Held, token: Token) -> Held? {
   if not @may_hold(token) { return none }
   match @stretch {
-    :text => @text_after(held, token)
+    :text => text_after(held, @as_held(token))
     :list => list_after(held, is_comma(token))
   }
 }
 
-fn WideSlot.text_after(self, held: Held, token: Token) -> Held {
-  is_outcome = token.meaning == :lone_outcome
-  if token.meaning == :no_word or not (is_word(token) or is_outcome) {
-    return if held == :nothing { :only_marks } else { held }
-  }
-
-  if held is :nothing | :only_marks and (is_outcome or kinds.is_status(@unescaped(token))) {
-    :lone_outcome
-  } else {
-    :enough
-  }
+fn WideSlot.as_held(self, token: Token) -> Token {
+  if @stretch == :text and @closer is some('"' | '\'') { token.between_quotes() } else { token }
 }
 
-// Between quotes, a backslash mustn't disguise a word even where it's no JSON escape, as in \'.
-fn WideSlot.unescaped(self, token: Token) -> [u8] {
-  if @closer is some('"' | '\'') { token.text.trim_end_chars("\\") } else { token.text }
+fn text_after(held: Held, token: Token) -> Held {
+  if held == :enough { return held }
+  match token.meaning() {
+    :no_word => if held == :nothing { :only_marks } else { held }
+    :lone_outcome if held is :nothing | :only_marks => :lone_outcome
+    else => :enough
+  }
 }
 
 table list_after(held: Held, is_comma: Bool) -> Held? {
@@ -99,7 +94,7 @@ fn span_opened_at(line: [Token], at: Size) -> Span? {
   }
 
   closer = try closing_bracket(mark)
-  size = try rest.find_where(token => not is_word(token) and not is_comma(token))
+  size = try rest.find_where(token => not token.is_word() and not is_comma(token))
   if rest[size].text == [closer] { Span { stretch: :list, start, end: start + size } } else { none }
 }
 
@@ -112,17 +107,19 @@ table closing_bracket(mark: u8) -> u8? {
 // `head` ends with the quote. One after = or : often opens the message itself, as in msg="…".
 fn can_open_quote(head: [Token]) -> Bool {
   match head {
-    [.., lead, quote] if not quote.gap.is_empty() => is_plain_word(lead)
+    [.., lead, quote] if not quote.gap.is_empty() => can_lead_quote(lead)
     [.., lead, escape, _] =>
-      escape.text == "\\".bytes and not escape.gap.is_empty() and is_plain_word(lead)
+      escape.text == "\\".bytes and not escape.gap.is_empty() and can_lead_quote(lead)
     else => false
   }
 }
 
-fn is_plain_word(token: Token) -> Bool {
-  is_word(token)
+// A word that looks like data leads no quote, even if it disguises an outcome. That only makes for
+// fewer slots, so taking it at face value can't hide an error.
+fn can_lead_quote(token: Token) -> Bool {
+  token.is_word()
     and token.text.utf8_lossy().chars.any(char => unicode.is_letter(char))
-    and not Kinds.accepting(token.text).has(:value)
+    and not Kinds.accepting(Token.at_face_value(token.text)).has(:value)
     and not token.has_severity()
 }
 
@@ -131,7 +128,5 @@ fn WideSlot.could_hold(self, inside: [Token]) -> Bool {
   for token in inside { held = @after(held, token) else return false }
   held.can_end
 }
-
-fn is_word(token: Token) -> Bool { not token.is_joining_slash and tokens.is_word(token.text) }
 
 fn is_comma(token: Token) -> Bool { token.text == ",".bytes }

@@ -33,7 +33,7 @@ pub fn Part.accepts(self, token: Token) -> Bool {
   match self {
     :fixed(text) => not token.is_joining_slash and token.text == text
     :joining_slash => token.is_joining_slash and token.text == "/".bytes
-    :slot(kind) => Kinds.accepting_token(token).has(kind)
+    :slot(kind) => Kinds.accepting(token).has(kind)
     :stretch(_) => false
   }
 }
@@ -190,14 +190,14 @@ pub fn Template.fits_by_former_rules(self, line: [Token]) -> Bool {
     offset += token.text.size
   }
 
-  line.any(token => tokens.is_severity(token.text))
+  line.any(token => token.has_severity() and token.disguised is none)
 }
 
 // Says whether this part mustn't hold any of a token that the former rules split otherwise.
 fn Part.would_hide(self, token: Token) -> Bool {
   match self {
     :fixed(_) | :joining_slash => false
-    :slot(_) => kinds.is_or_hides_status(token)
+    :slot(_) => token.meaning().has_status
     :stretch(_) => token.has_severity() or tokens.is_colour_code(token.text)
   }
 }
@@ -320,23 +320,25 @@ pub proof fn fill_undoes_extract(template: Template, line: [u8], rules: Rules) {
   }
 }
 
-// Lines that fit one template word for word have the same severities, in the same places. That
-// includes the words that are marked as disguising one.
+// The token is a severity, or was found to disguise one.
+spec fn says_severity(token: Token) -> Bool {
+  current_rules.is_severity(token.text) or token.disguised == :severity
+}
+
+// Lines that fit one template have the same severities, in the same places.
 pub proof fn severities_stay_apart(template: Template, line: [Token], other: [Token]) {
   require template.fits(line), template.fits(other)
 
   claim if not template.has_stretch() {
     line.size == other.size and every at, token in line {
-      if tokens.is_severity(token.text) or token.meaning == :severity {
-        other[at].text == token.text
-      }
+      if says_severity(token) { other[at].text == token.text }
     }
   }
 
   // With slots of several words, a place is a piece of the template.
   claim if template.holders(line) returns holders and template.holders(other) returns others {
     every at, token in line {
-      if tokens.is_severity(token.text) or token.meaning == :severity {
+      if says_severity(token) {
         any there in 0..other.size {
           others[there] == holders[at] and other[there].text == token.text
         }
@@ -367,8 +369,7 @@ pub proof fn wide_slots_stay_in_bounds(template: Template, line: [Token]) {
   claim if template.holders(line) returns holders {
     every at, holder in holders {
       if template.pieces[holder].part is :stretch(_) {
-        not current_rules.is_severity(line[at].text)
-          and line[at].meaning != :severity
+        not says_severity(line[at])
           and not (line[at].text is "\"" | "'" | ")" | "]" | "}"
             and holder + 1 < template.pieces.size
             and template.pieces[holder + 1].part is :fixed(next)
@@ -378,13 +379,15 @@ pub proof fn wide_slots_stay_in_bounds(template: Template, line: [Token]) {
   }
 }
 
-// No slot of one word holds a word that's marked as disguising a severity or an outcome.
+// No slot of one word holds a word that was found to disguise a severity or an outcome.
 pub proof fn disguised_words_stay_out(template: Template, line: [Token]) {
   require template.fits(line)
 
   claim if template.holders(line) returns holders {
     every at, holder in holders {
-      if template.pieces[holder].part is :slot(_) { line[at].meaning is :as_written | :no_word }
+      if template.pieces[holder].part is :slot(_) {
+        line[at].disguised is none | some(:no_word | :plain_word)
+      }
     }
   }
 }

@@ -1,17 +1,16 @@
 // Splits a line into words and punctuation marks, and keeps the spacing between them.
+part disguises, meanings
+
 import ./current_rules
-import ./disguises { Meaning }
 import ./former_rules
 
 // A word or a mark, and the spacing before it. A line's last token has no text: its gap is the
 // trailing spacing and the line ending. The slash in INFO/web is a mark, though / alone is a path.
-// `meaning` tells what a word such as failed\n says, where its text doesn't.
-pub data Token {
-  gap: [u8],
-  text: [u8],
-  is_joining_slash: Bool = false,
-  meaning: Meaning = :as_written,
-}
+// `disguised` is what a word such as failed\n really means, where its text would mislead.
+pub data Token { gap: [u8], text: [u8], is_joining_slash: Bool = false, disguised: Meaning? = none }
+
+// Returns the token that some text is by itself, where nothing can disguise it.
+pub fn Token.at_face_value(text: [u8]) -> Token { Token { gap: [], text } }
 
 // The former rules knew nothing of severities or colour codes. Saved records count their positions
 // by those rules, so what they do must never change.
@@ -23,7 +22,7 @@ const blanks = ascii_set(" \t\r\n")
 const separators = ascii_set("=,;()[]\{}<>\"'|")
 
 // These are marks only at the end of a word, so that 10:30:00 and 1.5 stay whole.
-pub const stops = ascii_set(".:!?")
+const stops = ascii_set(".:!?")
 
 const word_ends = ascii_set_where(byte => blanks.has(byte) or separators.has(byte))
 const location_ends = ascii_set_where(byte => word_ends.has(byte) and byte != '=')
@@ -37,9 +36,10 @@ const colour_parameters = ascii_set("0123456789;")
 
 pub spec fn joined(tokens: [Token]) -> [u8] { tokens.flat_map(token => token.gap + token.text) }
 
-spec fn differ_only_in_meaning(tokens: [Token], others: [Token]) -> Bool {
-  tokens.size == others.size
-    and every at, token in tokens { Token { ..token, meaning: others[at].meaning } == others[at] }
+spec fn differ_only_in_disguises(tokens: [Token], others: [Token]) -> Bool {
+  tokens.size == others.size and every at, token in tokens {
+    Token { ..token, disguised: others[at].disguised } == others[at]
+  }
 }
 
 // A severity begins the word before : or /, or ends it after a dot, and it isn't a path or a URL.
@@ -126,16 +126,16 @@ pub fn split_whole_line(line: [u8], rules: Rules = :current) -> List<Token> {
 pub fn split(line: [u8], rules: Rules = :current) -> List<Token> {
   claim joined(result) == line
 
-  // Seeing through disguises changes nothing else, so the claims below hold of this split too.
-  claim differ_only_in_meaning(result, split_unmarked(line, rules))
+  // Finding disguises changes nothing else, so the claims below hold of this split too.
+  claim differ_only_in_disguises(result, split_at_face_value(line, rules))
 
-  var tokens = split_unmarked(line, rules)
-  disguises.mark(edit tokens)
+  var tokens = split_at_face_value(line, rules)
+  find_disguises(edit tokens)
   tokens
 }
 
-// This sees through no disguise, so don't fit a template to its result.
-pub fn split_unmarked(line: [u8], rules: Rules = :current) -> List<Token> {
+// This finds no disguise, so no template may be fitted to its result.
+fn split_at_face_value(line: [u8], rules: Rules = :current) -> List<Token> {
   // No byte is lost, added or moved.
   claim joined(result) == line
 
@@ -207,24 +207,7 @@ pub fn join(tokens: [Token]) -> List<u8> {
   line
 }
 
-// Says whether a token's text is a word, and not a mark or the end of the line. A path or a URL
-// may end in a separator, as /find?q= does, but only a mark begins with one.
-pub fn is_word(text: [u8]) -> Bool {
-  text.last() is some(last)
-    and not separators.has(text[0])
-    and not stops.has(last)
-    and not is_colour_code(text)
-}
-
 pub fn is_colour_code(text: [u8]) -> Bool { text.starts_with(colour_start) }
-
-pub table is_severity(text: [u8]) -> Bool {
-  "TRACE" or "DEBUG" or "INFO" or "NOTICE" or "WARN" or "WARNING" or "ERR" or "ERROR" => true
-  "CRIT" or "CRITICAL" or "ALERT" or "FATAL" or "PANIC" or "SEVERE" => true
-  else => false
-}
-
-pub fn Token.has_severity(self) -> Bool { @meaning == :severity or is_severity(@text) }
 
 // Says whether the line has a colour code or seems to have a joined severity. If not, both rules
 // split it alike.

@@ -2,6 +2,9 @@ import ./samples { Scrap, line_of }
 
 fn texts(line: Str) -> Text { split(line).map(token => token.text.utf8_lossy()).join("·") }
 
+// kinds.tests lists the outcomes again, and checks that there are no others.
+pub fn outcome_count() -> Size { outcomes.words().count() }
+
 test "words are split at spacing and at punctuation" {
   expect texts("sshd[42]: user=ann, done.\n") == "sshd·[·42·]·:·user·=·ann·,·done·.·"
   expect texts("wait... status:200 on :8080") == "wait·...·status·:·200·on·:·8080·"
@@ -73,7 +76,7 @@ test "a colour code is one mark, wherever it stands" {
   before = each("", "a", "a.", "a:b", "/a?b=1", "https://a", "(", "INFO/", "a.INFO", "\u{1b}")
   after = each("", "m", "12ms", ":a", "/a=1", "ERROR:a:b", "\u{1b}[1m")
   expect texts("{before}{code}{after}") == "{texts(before)}{code}·{texts(after)}"
-  expect not is_word(code)
+  expect not Token.at_face_value(code).is_word()
 }
 
 test "an escape sequence that isn't a colour code is split as any text is" {
@@ -101,7 +104,7 @@ test "each token has the spacing before it, and the last has the line ending" {
 }
 
 test "marks aren't words" {
-  expect split("a, - 1.5...\n").map(token => is_word(token.text))
+  expect split("a, - 1.5...\n").map(token => token.is_word())
     == [true, false, true, true, false, false]
 }
 
