@@ -41,7 +41,7 @@ pub fn propose(lines: [[u8]], saved: [Template]) -> List<Template> {
 
   for template in saved {
     if template.is_forgotten { continue }
-    var words = template.pieces.map(piece => sample_token(piece))
+    var words = template.pieces.map(piece => piece.sample())
     tokens.find_disguises(edit words)
     cells = List.filled_by(words.size, at => cell_for_part(template.pieces[at].part, words[at]))
     seen.add(Shape { cells, first_line: none }, stretches.find(words))
@@ -234,16 +234,6 @@ fn cell_for_part(part: Part, sample: Token) -> Cell {
     :joining_slash => :joining_slash
     :slot(kind) => :slot(Kinds.covering(kind))
     :stretch(stretch) => :stretch(stretch)
-  }
-}
-
-// A token that the piece could have been made from, for finding stretches and disguises.
-fn sample_token(piece: Piece) -> Token {
-  match piece.part {
-    :fixed(text) => Token { gap: piece.gap, text }
-    :joining_slash => Token { gap: piece.gap, text: "/".bytes, is_joining_slash: true }
-    :slot(:word) => Token { gap: piece.gap, text: "x".bytes }
-    :slot(_) | :stretch(_) => Token { gap: piece.gap, text: "0".bytes }
   }
 }
 

@@ -3,7 +3,7 @@ import ./escapes
 import ./kinds { Kind }
 import ./stretches { Stretch }
 import ./templates { Part, Piece, Template }
-import ./tokens { Rules, Token }
+import ./tokens { Rules }
 
 pub table Mistake  | message: Str {
   bad_escape       | "a backslash doesn't begin an escape"
@@ -42,7 +42,7 @@ pub fn read(text: [u8]) -> Template {
 
 // Returns the template as the former rules split it, if they could have made it from other pieces.
 pub fn former_reading(template: Template) -> Template? {
-  words = template.pieces.map(piece => Token { gap: piece.gap, text: sample_text(piece.part) })
+  words = template.pieces.map(piece => piece.sample())
   if not tokens.may_split_otherwise(words) { return none }
   former = read_by(write(template), :former) catch _ { return none }
   if former.pieces == template.pieces { none } else { former }
@@ -85,15 +85,9 @@ fn slot_named(name: Str) -> Part? {
   :slot(try Kind.from_name(name))
 }
 
+// Unlike a piece's sample, this gets split. It's a letter whatever the slot, since a word that
+// begins with a digit keeps its colon, and <value>:<int> has to be three pieces.
 const stand_in = "x"
-
-fn sample_text(part: Part) -> [u8] {
-  match part {
-    :fixed(text) => text
-    :joining_slash => "/".bytes
-    :slot(_) | :stretch(_) => stand_in.bytes
-  }
-}
 
 // Finds the first < that isn't escaped.
 fn find_slot(text: [u8]) -> Size? {

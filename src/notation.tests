@@ -32,7 +32,7 @@ test "any line's template reads back, whichever words are slots" (scraps: List<S
   line = line_of(scraps)
   var pieces = List<Piece>()
   for at, token in tokens.split(line) {
-    can_vary = token.is_word() and not Token.at_face_value(token.text).has_severity()
+    can_vary = token.is_word() and not tokens.Token.at_face_value(token.text).has_severity()
     is_slot = can_vary and ((picks >> (at % 8)) & 1) == 1
     pieces.push(Piece {
       gap: token.gap,

@@ -38,6 +38,22 @@ pub fn Part.accepts(self, token: Token) -> Bool {
   }
 }
 
+// Returns the token that this part stands for. Only a slot uses `value`.
+fn Part.token(self, gap: [u8], value: [u8]) -> Token {
+  match self {
+    :fixed(text) => Token { gap, text }
+    :joining_slash => Token { gap, text: "/".bytes, is_joining_slash: true }
+    :slot(_) | :stretch(_) => Token { gap, text: value }
+  }
+}
+
+// Returns a token that this piece could have been made from, so that a template can be looked at as
+// a line is. Quoted text can follow a plain word but not data, so <word> gets a letter, and every
+// other slot a digit. Neither is a severity, an outcome or a disguise.
+pub fn Piece.sample(self) -> Token {
+  @part.token(@gap, if @part is :slot(:word) { "x".bytes } else { "0".bytes })
+}
+
 pub fn Template.has_stretch(self) -> Bool { @pieces.any(piece => piece.part is :stretch(_)) }
 
 // Returns the slot at this position, if it's one of several words.
@@ -279,12 +295,8 @@ fn Piece.variation(self, token: Token) -> Variation {
 }
 
 fn Piece.token(self, variation: Variation) -> Token? {
-  gap = variation.gap else @gap[..]
-  match @part {
-    :fixed(text) => Token { gap, text }
-    :joining_slash => Token { gap, text: "/".bytes, is_joining_slash: true }
-    :slot(_) | :stretch(_) => Token { gap, text: try variation.value }
-  }
+  value = if @part.is_slot() { (try variation.value)[..] } else { "".bytes }
+  @part.token(variation.gap else @gap[..], value)
 }
 
 spec fn restores(template: Template, variations: [Variation], line: [Token]) -> Bool {
