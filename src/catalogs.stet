@@ -1,24 +1,23 @@
 // The numbered templates, and the choice of one for a line.
 import ./index { Index }
-import ./notation
+import ./older_templates { SplitLine, second_reading }
 import ./templates { Template, fixed_text }
-import ./tokens { Token }
+import ./tokens { Rules }
 
 // The first template has the number 1.
 pub type Catalog {
   pub readonly templates: List<Template>,
-  former_readings: Map<Int, Template>,  // These are by number, and only the ones that differ.
+  second_readings: Map<Int, Template>,  // These are by number. See older_templates.stet.
   index: Index,
 }
   // A template never loses its number, and its text never changes.
   claim every method { extends(@templates, old @templates) }
 
-  // The former readings are never stale, and the index has both readings of every template.
+  // The second readings are never stale, and the index has both readings of every template.
   claim every at, template in @templates {
-    @former_readings.get(at + 1) == notation.former_reading(template)
-      and @index.holds(template, at + 1)
+    @second_readings.get(at + 1) == second_reading(template) and @index.holds(template, at + 1)
   }
-  claim every number, former in @former_readings {
+  claim every number, former in @second_readings {
     1 <= number <= @templates.size and @index.holds(former, number)
   }
 
@@ -33,20 +32,20 @@ pub spec fn is_remembered(number: Int, templates: [Template]) -> Bool {
 
 // A template that was saved under the former rules keeps its lines, if it spells out their
 // severity. A forgotten one fits no line.
-pub spec fn fits(template: Template, line: [Token]) -> Bool {
+pub spec fn fits(template: Template, line: SplitLine) -> Bool {
   opaque
   if template.is_forgotten { return false }
-  former = notation.former_reading(template) else template
-  (template.fits(line) returns _ and template.fits(line))
-    or (former.fits_by_former_rules(line) returns _ and former.fits_by_former_rules(line))
+  former = second_reading(template) else template
+  (template.fits(line.current) returns _ and template.fits(line.current))
+    or (older_templates.fits(former, line) returns _ and older_templates.fits(former, line))
 }
 
-pub spec fn none_fits(templates: [Template], line: [Token]) -> Bool {
+pub spec fn none_fits(templates: [Template], line: SplitLine) -> Bool {
   every template in templates { not fits(template, line) }
 }
 
 // Of all the templates that fit, the one with the most fixed text wins, and then the lowest number.
-pub spec fn wins(number: Int, templates: [Template], line: [Token]) -> Bool {
+pub spec fn wins(number: Int, templates: [Template], line: SplitLine) -> Bool {
   opaque
   1 <= number <= templates.size
     and fits(templates[number - 1], line)
@@ -59,7 +58,7 @@ pub spec fn wins(number: Int, templates: [Template], line: [Token]) -> Bool {
 }
 
 pub fn Catalog.new() -> Catalog {
-  Catalog { templates: [], former_readings: Map(), index: Index.new() }
+  Catalog { templates: [], second_readings: Map(), index: Index.new() }
 }
 
 pub fn Catalog.of(templates: [Template]) -> Catalog {
@@ -74,9 +73,9 @@ pub fn Catalog.add(edit self, take template: Template) {
   claim @templates == old @templates + [old template]
 
   number = @templates.size + 1
-  if notation.former_reading(template) is some(former) {
+  if second_reading(template) is some(former) {
     @index.add(former, number)
-    @former_readings[number] = former
+    @second_readings[number] = former
   }
 
   @index.add(template, number)
@@ -89,41 +88,39 @@ pub fn Catalog.template(self, number: Int) -> read Template {
   @templates[number - 1]
 }
 
-// Returns a template as the former rules split it, or as it is if they couldn't have made it.
-pub fn Catalog.former_reading(self, number: Int) -> read Template {
-  @former_readings.get(number) else @template(number)
+// Returns a template as these rules split it.
+pub fn Catalog.reading(self, number: Int, rules: Rules) -> read Template {
+  if rules == :former and @second_readings.get(number) is some(second) { return second }
+  @template(number)
 }
 
-pub fn Catalog.has_two_readings(self, number: Int) -> Bool { @former_readings.has(number) }
+pub fn Catalog.has_two_readings(self, number: Int) -> Bool { @second_readings.has(number) }
 
 pub fn Catalog.has(self, number: Int) -> Bool { 1 <= number <= @templates.size }
 
-pub fn Catalog.fits(self, number: Int, line: [Token]) -> Bool {
+pub fn Catalog.fits(self, number: Int, line: SplitLine) -> Bool {
   require @has(number)
   claim result == fits(@templates[number - 1], line)
 
   if @template(number).is_forgotten { return false }
-  @template(number).fits(line) or @former_reading(number).fits_by_former_rules(line)
+  @template(number).fits(line.current) or older_templates.fits(@reading(number, :former), line)
 }
 
 // Returns the number of the line's template, or none if no template fits.
-pub fn Catalog.best(self, line: [Token]) -> Size? {
+pub fn Catalog.best(self, text: [u8]) -> Size? {
   claim if result is some(number) {
-    wins(number, @templates, line)
+    wins(number, @templates, SplitLine.of(text))
   } else {
-    none_fits(@templates, line)
+    none_fits(@templates, SplitLine.of(text))
   }
 
-  var numbers = @index.find(line)
-  if tokens.may_split_otherwise(line) {
-    text = tokens.join(line)
-    numbers.append(@index.find(tokens.split(text, :former)))
-  }
-
+  line = SplitLine.of(text)
+  var numbers = @index.find(line.current)
+  if line.former is some(former) { numbers.append(@index.find(former)) }
   @best_among(numbers, line)
 }
 
-fn Catalog.best_among(self, numbers: [Size], line: [Token]) -> Size? {
+fn Catalog.best_among(self, numbers: [Size], line: SplitLine) -> Size? {
   require every number in numbers { @has(number) }
   proved require every at, template in @templates {
     if fits(template, line) { numbers.has(at + 1) }

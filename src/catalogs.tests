@@ -1,31 +1,31 @@
 import ./kinds { Kind }
 import ./samples { Format, catalog_of }
 import ./templates { Part, Piece }
-import ./tokens { Rules }
+import ./notation
 
 test "the template with the most fixed text wins, wherever it stands" {
-  line = tokens.split("user root left\n")
+  line = "user root left\n"
   expect catalog_of(["user <word> left", "user root left"]).best(line) == 2
   expect catalog_of(["user root left", "user <word> left"]).best(line) == 1
 }
 
 test "one long word outweighs two short ones, and spacing weighs nothing" {
   catalog = catalog_of(["a      b <word>", "<word> <word> lengthy"])
-  expect catalog.best(tokens.split("a b lengthy\n")) == 2
+  expect catalog.best("a b lengthy\n") == 2
 }
 
 test "a pound sign in Latin-1 counts as fixed text" {
   line = concat(["paid 5 ", [0xa3]])
-  expect catalog_of(["paid <int> <word>", `paid <int> \xa3`]).best(tokens.split(line)) == 2
+  expect catalog_of(["paid <int> <word>", `paid <int> \xa3`]).best(line) == 2
 }
 
 test "a tie goes to the lower number" {
-  expect catalog_of(["x", "got <word>", "got <int>", "got <word>"]).best(tokens.split("got 1")) == 2
+  expect catalog_of(["x", "got <word>", "got <int>", "got <word>"]).best("got 1") == 2
 }
 
 test "a line that nothing fits has no template" {
-  expect catalog_of([]).best(tokens.split("a")) is none
-  expect catalog_of(["a <int>"]).best(tokens.split(each("a", "a b", "a 1 2", ""))) is none
+  expect catalog_of([]).best("a") is none
+  expect catalog_of(["a <int>"]).best(each("a", "a b", "a 1 2", "")) is none
 }
 
 table Word | text: Str {
@@ -61,7 +61,7 @@ test "matches trying every template in turn" (words: [Word; 3], choices: List<[C
   }
 
   line = words.map(word => word.text).join(" ")
-  expect catalog_of(texts.map(text => text[..])).best(tokens.split(line)) == expected
+  expect catalog_of(texts.map(text => text[..])).best(line) == expected
 }
 
 // How a rival template treats one token of the line. Most of these fit.
@@ -101,12 +101,12 @@ test "matches trying every template in turn, for any severity, slot and rules" (
     (text, fixed) = rival.written_for(line)
     catalog.add(notation.read(text))
     number = catalog.templates.size
-    if catalog.fits(number, tokens.split(line)) and fixed > most_fixed {
+    if catalog.fits(number, SplitLine.of(line)) and fixed > most_fixed {
       (expected, most_fixed) = (number, fixed)
     }
   }
 
-  expect catalog.best(tokens.split(line)) == expected
+  expect catalog.best(line) == expected
 }
 
 test "a word that's spelled out beats a slot, whatever its encoding" (word: List<u8>) {
@@ -116,57 +116,37 @@ test "a word that's spelled out beats a slot, whatever its encoding" (word: List
 
   pieces = [first, second, last].map(token => Piece { gap: token.gap, part: Part.fixed_as(token) })
   catalog = Catalog.of([notation.read("paid <word>"), Template { pieces }])
-  expect catalog.best(tokens.split(line)) == 2
+  expect catalog.best(line) == 2
 }
 
 test "a slash that joins a severity is a mark, and one that stands alone is a path" {
   catalog = catalog_of(["INFO/<int>", "INFO <path> <int>"])
-  expect catalog.best(tokens.split("INFO/5")) == 1
-  expect catalog.best(tokens.split("INFO / 5")) == 2
-  expect catalog_of(["INFO / <int>"]).best(tokens.split("INFO/5")) is none
-  expect catalog_of(["INFO <word> <int>"]).best(tokens.split("INFO/5")) is none
-}
-
-test "an old template's slots may hold colour codes, but no severity or outcome" {
-  catalog = catalog_of([`INFO job \x1b[<value>[<quantity>`, `job \x1b[<value>[<quantity>`])
-  expect catalog.best(tokens.split("INFO job \u{1b}[1mnightly\u{1b}[0m")) == 1
-  hidden = each("ERROR", "error", "failed", "a.WARN", "WARN/a")
-  expect catalog.best(tokens.split("INFO job \u{1b}[1m{hidden}\u{1b}[0m")) is none
-  expect catalog.best(tokens.split("job \u{1b}[1mnightly\u{1b}[0m")) is none
-}
-
-test "an old template doesn't get a line whose only severity is disguised" {
-  catalog = catalog_of([`\x1b[<quantity> ERROR\\n`, `\x1b[<quantity> ERROR`])
-  expect catalog.best(tokens.split("\u{1b}[31m ERROR\\n")) is none
-  expect catalog.best(tokens.split("\u{1b}[31m ERROR")) == 2
-}
-
-test "a slot doesn't tell a piece of a colour code from what only resembles one" {
-  catalog = catalog_of([`INFO \x1b[<int>;mERROR`, `\x1b[<quantity> INFO done`])
-  expect catalog.best(tokens.split("INFO \u{1b}[{each("1", "-1")};mERROR")) == 1
-  expect catalog.best(tokens.split("\u{1b}[{each("2K", "32m")} INFO done")) == 2
+  expect catalog.best("INFO/5") == 1
+  expect catalog.best("INFO / 5") == 2
+  expect catalog_of(["INFO / <int>"]).best("INFO/5") is none
+  expect catalog_of(["INFO <word> <int>"]).best("INFO/5") is none
 }
 
 test "a list holds words, with a comma between each two" {
   catalog = catalog_of(["sent to [<list>]"])
   held = each("4", "ann", "7, x9,ann", " /a ,  1.5 ")
-  expect catalog.best(tokens.split("sent to [{held}]")) == 1
+  expect catalog.best("sent to [{held}]") == 1
   refused = each("", ",", "a,", ",a", "a,,b", "a b", "a;b", "a, failed", "ERROR", "a], [b", "[a]")
-  expect catalog.best(tokens.split("sent to [{refused}]")) is none
+  expect catalog.best("sent to [{refused}]") is none
 }
 
 test "what a list holds isn't fixed text, though a comma between two slots is" {
   catalog = catalog_of(["to [<list>]", "to [<word>, <word>]", "to [<word>]"])
-  expect catalog.best(tokens.split("to [ann, bob]")) == 2
-  expect catalog.best(tokens.split(each("to [ann]", "to [ann, bob, cy]"))) == 1
+  expect catalog.best("to [ann, bob]") == 2
+  expect catalog.best(each("to [ann]", "to [ann, bob, cy]")) == 1
 }
 
 test "text holds words and marks, but no severity, and no outcome as its only word" {
   catalog = catalog_of(["INFO said <text>"])
   held = each("a", "...", "sign in", "not ok", "disk error", "Jo \"JJ\" (x)", "\u{1b}[1ma")
-  expect catalog.best(tokens.split("INFO said {held}")) == 1
+  expect catalog.best("INFO said {held}") == 1
   refused = each("", "failed", "(in)!", "error", "a ERROR b", "a WARN:b:c", "a b.ERR", "ERR/a b")
-  expect catalog.best(tokens.split("INFO said {refused}")) is none
+  expect catalog.best("INFO said {refused}") is none
 }
 
 test "text never holds the quote or bracket that comes right after it" {
@@ -174,22 +154,12 @@ test "text never holds the quote or bracket that comes right after it" {
   closer = marks[each(0..5)]
   inner = marks[each(0..5)]
   catalog = catalog_of(["a <text>{each("", " ")}{closer} b"])
-  expect (catalog.best(tokens.split("a x{inner} y{closer} b")) == 1) == (inner != closer)
-  expect catalog_of(["a <text>> b"]).best(tokens.split("a x> y> b")) == 1
-}
-
-test "text may stand in an old template, but hides no severity or colour code there" {
-  catalog = catalog_of([`INFO:/a?b=<text>`, `\x1b[<quantity> WARN <text>`, "ERR <text> <quantity>"])
-  expect catalog.best(tokens.split("INFO:/a?b=sign in")) == 1
-  expect catalog.best(tokens.split("\u{1b}[32m WARN sign in")) == 2
-  hidden = each("failed", "a ERROR:b:c", "a b.ERR", "\u{1b}[1mfailed")
-  expect catalog.best(tokens.split("INFO:/a?b=, {hidden}")) is none
-  expect catalog.best(tokens.split("\u{1b}[32m WARN {hidden}")) is none
-  expect catalog.best(tokens.split("ERR a\u{1b}[0m")) is none
+  expect (catalog.best("a x{inner} y{closer} b") == 1) == (inner != closer)
+  expect catalog_of(["a <text>> b"]).best("a x> y> b") == 1
 }
 
 test "ten slots against 2,000 words don't try each way to divide them" {
   catalog = catalog_of(["{"<text> a ".repeat(9)}<text> b"])
-  expect catalog.best(tokens.split("{"a ".repeat(2000)}b")) == 1
-  expect not catalog.fits(1, tokens.split("{"a ".repeat(2000)}b c"))
+  expect catalog.best("{"a ".repeat(2000)}b") == 1
+  expect not catalog.fits(1, SplitLine.of("{"a ".repeat(2000)}b c"))
 }

@@ -3,6 +3,7 @@ import ./catalog_file
 import ./catalogs { Catalog, is_remembered }
 import ./damage { Damage }
 import ./learning
+import ./older_templates { SplitLine }
 import ./records
 import ./report { Changes }
 import ./templates { Template }
@@ -71,7 +72,7 @@ fn survey(take saved: Catalog, lines: [[u8]]) -> Survey {
   // Each line gets the best of all the templates.
   claim result.numbers.size == lines.size
   claim every at, number in result.numbers {
-    catalogs.wins(number, result.catalog.templates, tokens.split(lines[at]))
+    catalogs.wins(number, result.catalog.templates, SplitLine.of(lines[at]))
   }
 
   // The new templates are those of the lines that no saved template fits, and no others.

@@ -209,18 +209,17 @@ test "inside JSON, the closing backslash disguises no severity and no lone outco
   catalog = catalog_of([`for \\"<text>"`])
   line = `for \"` + each("ERROR", "disk ERROR", "failed") + `\"`
   expect stretches.find(tokens.split(line)).is_empty()
-  expect catalog.best(tokens.split(line)) is none
-  expect catalog.best(tokens.split(`for \"sign in\"`)) == 1
+  expect catalog.best(line) is none
+  expect catalog.best(`for \"sign in\"`) == 1
 }
 
 test "a backslash that's no JSON escape only disguises a word in text that a quote closes" {
   catalog = catalog_of(["a '<text>'", "b (<text>)", "c '<word>'"])
   word = each(`ERROR\`, `ERROR\\`, `failed\`)
-  expect catalog.best(tokens.split("a '{word}'")) is none
-  expect catalog.best(tokens.split("b ({word})")) == 2
-  expect catalog.best(tokens.split("c '{word}'")) == 3
-  expect catalog.best(tokens.split(each(`a 'disk ERROR.\'`, `a 'ERROR.:x'`, `a 'job failed\'`)))
-    == 1
+  expect catalog.best("a '{word}'") is none
+  expect catalog.best("b ({word})") == 2
+  expect catalog.best("c '{word}'") == 3
+  expect catalog.best(each(`a 'disk ERROR.\'`, `a 'ERROR.:x'`, `a 'job failed\'`)) == 1
 }
 
 test "text holds a phrase that JSON escapes end just if it would without them" {
@@ -237,9 +236,8 @@ test "text holds a phrase that JSON escapes end just if it would without them" {
     line = frame.replace("_", phrase)
 
     // The escapes are something to hold, even where the phrase is nothing.
-    is_held =
-      phrase.is_blank() or plain.best(tokens.split(plain_frame.replace("_", phrase))) is not none
-    expect "{line}: {escaped.best(tokens.split(line)) is not none}" == "{line}: {is_held}"
+    is_held = phrase.is_blank() or plain.best(plain_frame.replace("_", phrase)) is not none
+    expect "{line}: {escaped.best(line) is not none}" == "{line}: {is_held}"
   }
 }
 
@@ -247,9 +245,8 @@ test "inside JSON, text refuses whatever it does between plain quotes" (scraps: 
   phrase = line_of(scraps).trim_end_chars("\n")
   if phrase.trim().is_empty() { return }
   catalog = catalog_of([`for "<text>"`, `for \\"<text>"`])
-  if catalog.best(tokens.split(concat([`for "`, phrase, `"`]))) is none {
-    inside_json = tokens.split(concat([`for \"`, phrase, `\"`]))
-    expect catalog.best(inside_json) is none
+  if catalog.best(concat([`for "`, phrase, `"`])) is none {
+    expect catalog.best(concat([`for \"`, phrase, `\"`])) is none
   }
 }
 
@@ -335,9 +332,9 @@ test "text holds a phrase beside codes from tput or grep just if it would beside
   catalog = catalog_of([`for "<text>"`])
   for phrase in samples.short_phrases() {
     line = "for \"{frame.replace("_", phrase)}\""
-    is_held = catalog.best(tokens.split(with_colour_codes(line))) == 1
+    is_held = catalog.best(with_colour_codes(line)) == 1
     if is_held and may_split_after_code(phrase) { continue }
-    expect "{line}: {catalog.best(tokens.split(line)) == 1}" == "{line}: {is_held}"
+    expect "{line}: {catalog.best(line) == 1}" == "{line}: {is_held}"
   }
 }
 
@@ -352,5 +349,5 @@ test "a word that only looks like part of a code from tput or grep fills a slot"
     ("<word>(A", "ERROR\u{1b}(A"),
     ("<word>(B", "ERROR\u{1b}( B"),
   )
-  expect catalog_of([template]).best(tokens.split(line)) == 1
+  expect catalog_of([template]).best(line) == 1
 }

@@ -120,7 +120,7 @@ fn Template.go_on(self, progress: Progress, token: Token) -> Progress? {
 }
 
 // Returns the position of the piece that holds each token. The template has to fit the line.
-fn Template.holders(self, line: [Token]) -> List<Int> {
+pub fn Template.holders(self, line: [Token]) -> List<Int> {
   claim if @fits(line) { lines_up(self, line, result) }
 
   if not @has_stretch() { return List.filled_by(line.size, at => at) }

@@ -1,8 +1,8 @@
 // Gives every line of a log a template, and adds the ones that the catalog lacks.
 import ./catalogs { Catalog, extends, none_fits, wins }
 import ./discovery
+import ./older_templates { SplitLine }
 import ./templates { Template }
-import ./tokens { Token }
 
 // Returns the number of each line's template.
 pub fn learn(edit catalog: Catalog, lines: [[u8]]) -> List<Size> {
@@ -10,7 +10,7 @@ pub fn learn(edit catalog: Catalog, lines: [[u8]]) -> List<Size> {
   claim result.size == lines.size
 
   // Each line gets the best of all the templates, saved or new.
-  claim every at, number in result { wins(number, catalog.templates, tokens.split(lines[at])) }
+  claim every at, number in result { wins(number, catalog.templates, SplitLine.of(lines[at])) }
 
   // A line that no saved template fits gets a new one, and each new one has such a line.
   claim every at, number in result {
@@ -35,9 +35,9 @@ pub fn learn(edit catalog: Catalog, lines: [[u8]]) -> List<Size> {
   prove every number in saved.size + 1..all.size + 1 {
     any at, line in lines { numbers[at] == number and is_unknown(line, saved) }
   } by {
-    if unknown_lines.first_where(line => wins(number, all, tokens.split(line))) is some(line) {
+    if unknown_lines.first_where(line => wins(number, all, SplitLine.of(line))) is some(line) {
       if lines.find(line) is some(at) {
-        only_one_wins(number, numbers[at], all, tokens.split(line))
+        only_one_wins(number, numbers[at], all, SplitLine.of(line))
       }
     }
   }
@@ -46,13 +46,13 @@ pub fn learn(edit catalog: Catalog, lines: [[u8]]) -> List<Size> {
 }
 
 pub spec fn is_unknown(line: [u8], saved: [Template]) -> Bool {
-  none_fits(saved, tokens.split(line))
+  none_fits(saved, SplitLine.of(line))
 }
 
 fn is_unknown_to(catalog: Catalog, line: [u8]) -> Bool {
   claim result == is_unknown(line, catalog.templates)
 
-  catalog.best(tokens.split(line)) is none
+  catalog.best(line) is none
 }
 
 // Adds only the proposals that one of these lines will get, so that each one stands for a message
@@ -106,13 +106,13 @@ fn add_templates(edit catalog: Catalog, unknown_lines: [[u8]]) {
 }
 
 fn number_for(catalog: Catalog, line: [u8]) -> Size {
-  claim wins(result, catalog.templates, tokens.split(line))
+  claim wins(result, catalog.templates, SplitLine.of(line))
 
-  catalog.best(tokens.split(line)) else panic("a template was proposed for every unknown line")
+  catalog.best(line) else panic("a template was proposed for every unknown line")
 }
 
 spec fn wins_some(number: Int, templates: [Template], lines: [[u8]]) -> Bool {
-  any line in lines { wins(number, templates, tokens.split(line)) }
+  any line in lines { wins(number, templates, SplitLine.of(line)) }
 }
 
 // `all` is the saved templates, and then the proposals at the positions in `kept`, which rise.
@@ -147,7 +147,7 @@ proof fn keeps_its_line(
   claim wins_some(saved.size + i + 1, all, lines)
 }
 
-proof fn only_one_wins(a: Int, b: Int, templates: [Template], line: [Token]) {
+proof fn only_one_wins(a: Int, b: Int, templates: [Template], line: SplitLine) {
   require wins(a, templates, line), wins(b, templates, line)
   claim a == b
 }

@@ -1,6 +1,7 @@
 import ./kinds { Kinds }
 import ./notation
 import ./templates { Piece, Template }
+import ./tokens { Token }
 import ./samples { Chatter, Format, Severity, catalog_of, chatter_log }
 
 test "new templates are numbered after the saved ones, as they first appear" {
@@ -135,5 +136,5 @@ test "an old template that spells out every severity and outcome of a line still
     if saved.find_all_bytes(word).size != line.find_all_bytes(word).size { return }
   }
 
-  expect Catalog.of([notation.read(saved)]).best(tokens.split(line)) == 1
+  expect Catalog.of([notation.read(saved)]).best(line) == 1
 }

@@ -35,21 +35,14 @@ pub fn write(template: Template) -> List<u8> {
   out
 }
 
-// A saved template such as INFO:/a?b=<int> only makes sense by the former rules.
+// A saved template such as INFO:/a?b=<int> only makes sense by the former rules, as
+// older_templates.stet explains.
 pub fn read(text: [u8]) -> Template {
   read_by(text, :current) catch :slot_inside_word { read_by(text, :former) }
 }
 
-// Returns the template as the former rules split it, if they could have made it from other pieces.
-pub fn former_reading(template: Template) -> Template? {
-  words = template.pieces.map(piece => piece.sample())
-  if not tokens.may_split_otherwise(words) { return none }
-  former = read_by(write(template), :former) catch _ { return none }
-  if former.pieces == template.pieces { none } else { former }
-}
-
 // Puts a word in place of each slot, and splits the result just as a log's line would be.
-fn read_by(text: [u8], rules: Rules) -> Template {
+pub fn read_by(text: [u8], rules: Rules) -> Template {
   var sample = List<u8>(), slots = Map<Int, Part>(), rest = text
   while find_slot(rest) is some(at) {
     sample.append(unescape(rest[..at]))

@@ -1,3 +1,4 @@
+import ./older_templates
 import ./samples { Scrap, line_of }
 
 test "a template reads as the sentence that it stands for" {
@@ -71,7 +72,7 @@ fn expect_former_reading(line: [u8]) {
   })
 
   text = write(Template { pieces })
-  expect (former_reading(read(text)) else read(text)) == Template { pieces }
+  expect (older_templates.second_reading(read(text)) else read(text)) == Template { pieces }
   expect write(read(text)) == text
 }
 

@@ -5,21 +5,24 @@
 // is escaped, so that the value isn't taken for spacing.
 // Byte-order marks that begin a line count as spacing, so they're in the field that begins [0].
 //
-// The former rules split some templates into other pieces, and [3] still counts those, as it does
-// in saved records. To count such a template's pieces by the current rules, the field begins {3}.
+// [3] counts a template's pieces by the former rules, as it does in the oldest records. If the
+// template has a second reading, {3} counts them by the current ones. See older_templates.stet.
 import xxh
 import ./catalogs { Catalog }
 import ./damage { Damage }
 import ./escapes
+import ./older_templates
 import ./templates { Variation }
-import ./tokens
+import ./tokens { Rules }
 
 const header = "logtemplates records 1"
 pub const header_line_size = header.size + "\r\n".size
 
-table Brackets | open: Str | close: u8 {
-  square       | "["       | ']'
-  curly        | "\{"      | '}'
+data Brackets { open: Str, close: u8 }
+
+table brackets_for(counted_by: Rules) -> Brackets {
+  :former  => Brackets { open: "[", close: ']' }
+  :current => Brackets { open: "\{", close: '}' }
 }
 
 const opening_brackets = ascii_set("[\{")
@@ -34,12 +37,12 @@ pub fn write(catalog: Catalog, log: [u8], numbers: [Size]) -> List<u8> {
     number = numbers[at]
     template = catalog.template(number)
     words = tokens.split_whole_line(line)
-    if tokens.may_split_otherwise(words) and not template.fits(words) {
-      variations = catalog.former_reading(number).extract(tokens.split_whole_line(line, :former))
-      add_record(edit file, number, variations, :square)
+    if older_templates.needs_former_rules(template, words) {
+      variations = catalog.reading(number, :former).extract(tokens.split_whole_line(line, :former))
+      add_record(edit file, number, variations, counted_by: :former)
     } else {
-      brackets: Brackets = if catalog.has_two_readings(number) { :curly } else { :square }
-      add_record(edit file, number, template.extract(words), brackets)
+      counted_by: Rules = if catalog.has_two_readings(number) { :current } else { :former }
+      add_record(edit file, number, template.extract(words), counted_by)
     }
   }
 
@@ -86,7 +89,8 @@ pub fn has_header(file: [u8]) -> Bool {
 
 fn footer(log: [u8]) -> Text { "end\t{xxh.xxh64(log).hex(16)}" }
 
-fn add_record(edit file: List<u8>, number: Size, variations: [Variation], brackets: Brackets) {
+fn add_record(edit file: List<u8>, number: Size, variations: [Variation], counted_by: Rules) {
+  brackets = brackets_for(counted_by)
   file.extend("{number}")
   for at, variation in variations {
     if variation.gap is some(gap) {
@@ -116,9 +120,9 @@ fn rebuild_line(catalog: Catalog, record: [u8]) -> List<u8> {
   fields = written.map(field => escapes.unescape(field) else fail Flaw.bad_escape)
   number = fields[0].parse_digits(10) else fail Flaw.no_template
   if not catalog.has(number) { fail Flaw.no_template }
-  is_curly = written.any(field => field.starts_with(Brackets.curly.open))
-  brackets: Brackets = if is_curly { :curly } else { :square }
-  template = if is_curly { catalog.template(number) } else { catalog.former_reading(number) }
+  counted_by = rules_that_count(written)
+  template = catalog.reading(number, counted_by)
+  brackets = brackets_for(counted_by)
 
   var variations = List<Variation>(), next = 1
   for at, piece in template.pieces {
@@ -140,6 +144,15 @@ fn rebuild_line(catalog: Catalog, record: [u8]) -> List<u8> {
 
   if next != fields.size { fail Flaw.wrong_fields }
   template.fill(variations) else fail Flaw.wrong_fields
+}
+
+// The fields have to be still escaped, so that no value begins with a bracket.
+fn rules_that_count(fields: [[u8]]) -> Rules {
+  if fields.any(field => field.starts_with(brackets_for(:current).open)) {
+    :current
+  } else {
+    :former
+  }
 }
 
 // Returns the spacing, if this field gives that of the token at `position`.

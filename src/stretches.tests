@@ -128,7 +128,7 @@ fn expect_as_stated(rivals: [List<Place>], line: [Item]) {
     if fixed > most_fixed { (best, most_fixed) = (at + 1, fixed) }
   }
 
-  expect catalog.best(words) == best
+  expect catalog.best(written) == best
 }
 
 // How a template treats one token of its line. A slot goes on until the next place begins.

@@ -57,39 +57,6 @@ pub fn Template.wide_slot(self, at: Int) -> WideSlot? {
   WideSlot { stretch, closer: none }
 }
 
-// Says whether a template of the former rules fits the line as they split it, and spells out its
-// severity. A slot may then hold part of a colour code, but never of a severity or an outcome.
-// One of several words keeps its own rule for outcomes, and holds no part of a colour code.
-pub fn Template.fits_by_former_rules(self, line: [Token]) -> Bool {
-  if not tokens.may_split_otherwise(line) { return false }
-  text = tokens.join(line)
-  former = tokens.split(text, :former)
-  if not @fits(former) { return false }
-
-  // Both rules leave out the same spacing, so the other bytes line up.
-  var holder_of_byte = List<Int>(), offset = 0
-  for at, holder in @holders(former) { holder_of_byte.grow_by(former[at].text.size, holder) }
-
-  for token in line {
-    for holder in holder_of_byte[offset..offset + token.text.size] {
-      if @pieces[holder].part.would_hide(token) { return false }
-    }
-
-    offset += token.text.size
-  }
-
-  line.any(token => token.has_severity() and token.disguised is none)
-}
-
-// Says whether this part mustn't hold any of a token that the former rules split otherwise.
-fn Part.would_hide(self, token: Token) -> Bool {
-  match self {
-    :fixed(_) | :joining_slash => false
-    :slot(_) => token.meaning().has_status
-    :stretch(_) => token.has_severity() or tokens.is_colour_code(token.text)
-  }
-}
-
 // The number of characters in the fixed words and marks. Spacing doesn't count.
 pub spec fn fixed_text(template: Template) -> Int {
   template.pieces.sum(piece => match piece.part {

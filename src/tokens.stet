@@ -12,8 +12,8 @@ pub data Token { gap: [u8], text: [u8], is_joining_slash: Bool = false, disguise
 // Returns the token that some text is by itself, where nothing can disguise it.
 pub fn Token.at_face_value(text: [u8]) -> Token { Token { gap: [], text } }
 
-// The former rules knew nothing of severities or colour codes. Saved records count their positions
-// by those rules, so what they do must never change.
+// The former rules knew nothing of severities or colour codes. Saved files depend on both, so what
+// they do must never change. older_templates.stet says where the former ones are still used.
 pub type Rules = current | former
 
 const blanks = ascii_set(" \t\r\n")
@@ -209,29 +209,13 @@ pub fn join(tokens: [Token]) -> List<u8> {
 
 pub fn is_colour_code(text: [u8]) -> Bool { text.starts_with(colour_start) }
 
-// Says whether the line has a colour code or seems to have a joined severity. If not, both rules
-// split it alike.
-pub fn may_split_otherwise(line: [Token]) -> Bool {
-  for at, token in line {
-    if is_colour_code(token.text) { return true }
-    if not is_severity(token.text) { continue }
-    if line.get(at - 1)?.text == ".".bytes { return true }
-    if line[at + 1..] is [next, after, ..] and starts_with_joint(next.text) {
-      // "INFO: text" is too common to pay for a second look.
-      if next.text != ":".bytes or after.gap.is_empty() { return true }
-    }
-  }
-
-  false
-}
-
 pub fn is_url(word: [u8]) -> Bool { word.contains("://") }
 
 pub fn is_path(word: [u8]) -> Bool {
   ["/", "./", "../", "~/"].any(start => word.starts_with(start)) or word.slice(1, 3) == `:\`.bytes
 }
 
-fn starts_with_joint(rest: [u8]) -> Bool { rest.first() is some(':' | '/') }
+pub fn starts_with_joint(rest: [u8]) -> Bool { rest.first() is some(':' | '/') }
 
 // An ending is the severities that end a word after a dot, as .INFO does in shop.INFO. It's
 // measured just once, or a long chain of them would take quadratic time.

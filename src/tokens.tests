@@ -88,17 +88,6 @@ test "a line with no severity or colour code is split as it always was" (scraps:
   expect split(line) == split(line, :former)
 }
 
-test "both rules split a line alike, unless `may_split_otherwise` says so" (scraps: List<Scrap>) {
-  line = line_of(scraps)
-  expect may_split_otherwise(split(line)) or split(line) == split(line, :former)
-}
-
-test "both rules split every short line alike, unless `may_split_otherwise` says so" {
-  for line in samples.short_lines() {
-    expect may_split_otherwise(split(line)) or split(line) == split(line, :former)
-  }
-}
-
 test "each token has the spacing before it, and the last has the line ending" {
   expect split("\ta  b= \r\n").map(token => token.gap.utf8_lossy()) == ["\t", "  ", "", " \r\n"]
 }
