@@ -13,11 +13,25 @@ import ./tokens { Token }
 // templates count as evidence of what varies: after "user ann left", bob's line gets a slot.
 // Forgotten ones don't count.
 pub fn propose(lines: [[u8]], saved: [Template]) -> List<Template> {
-  var seen = Wordings { plain: Map(), with_stretches: Map() }
+  Evidence { plain, with_stretches } = take Evidence.of(lines, saved)
+  outlines = with_stretches.map(((_, spans), shape) => Outline.of(shape, spans))
+  Decision { finished, restored } = take decide_stretches(outlines)
+
+  var ungrouped = plain
+  for shape in take restored { ungrouped.add(shape) }
+  templates_in_order(finished + ungrouped.grouped(), lines)
+}
+
+// The shapes of the lines and the saved templates. Spacing decides whether a quote opens a stretch,
+// so one wording may be seen both with and without it.
+type Evidence { plain: DistinctShapes, with_stretches: Map<(Wording, List<Span>), Shape> }
+
+fn Evidence.of(lines: [[u8]], saved: [Template]) -> Evidence {
+  var evidence = Evidence { plain: DistinctShapes {}, with_stretches: Map() }
   for at, line in lines {
     words = tokens.split(line)
     cells = words.map(token => cell_for_token(token))
-    seen.add(Shape { cells, first_line: at }, stretches.find(words))
+    evidence.add(Shape { cells, first_line: at }, stretches.find(words))
   }
 
   for template in saved {
@@ -25,43 +39,27 @@ pub fn propose(lines: [[u8]], saved: [Template]) -> List<Template> {
     var words = template.pieces.map(piece => piece.sample())
     tokens.find_disguises(edit words)
     cells = List.filled_by(words.size, at => cell_for_part(template.pieces[at].part, words[at]))
-    seen.add(Shape { cells, first_line: none }, stretches.find(words))
+    evidence.add(Shape { cells, first_line: none }, stretches.find(words))
   }
 
-  Wordings { plain, with_stretches } = take seen
-  outlines = with_stretches.map(((_, spans), shape) => Outline.of(shape, spans))
-  Sorted { with_slots, unchanged } = take slot_stretches(outlines)
-  var wordings = plain
-  for shape in take unchanged { add_wording(edit wordings, shape) }
+  evidence
+}
 
+fn Evidence.add(edit self, take shape: Shape, take spans: List<Span>) {
+  if spans.is_empty() and not shape.has_stretch() {
+    @plain.add(shape)
+  } else {
+    add_or_widen(edit @with_stretches, (shape.wording(), spans), shape)
+  }
+}
+
+// A shape that comes only from saved templates isn't proposed again.
+fn templates_in_order(shapes: [Shape], lines: [[u8]]) -> List<Template> {
   var proposals = List<(Size, Template)>()
-  for shape in with_slots + grouped(wordings.values()) {
+  for shape in shapes {
     if shape.first_line is some(at) { proposals.push((at, shape.template(lines[at]))) }
   }
 
   proposals.sort_by(proposal => proposal.0)
   proposals.map(proposal => proposal.1)
-}
-
-// A shape for each wording. Spacing decides whether a quote opens a stretch, so one wording may be
-// seen both with and without it.
-type Wordings {
-  plain: Map<List<Cell>, Shape>,
-  with_stretches: Map<(List<Cell>, List<Span>), Shape>,
-}
-
-fn Wordings.add(edit self, take shape: Shape, take spans: List<Span>) {
-  if spans.is_empty() and not shape.has_stretch() {
-    add_wording(edit @plain, shape)
-  } else {
-    add_shape(edit @with_stretches, (shape.wording(), spans), shape)
-  }
-}
-
-fn add_wording(edit wordings: Map<List<Cell>, Shape>, take shape: Shape) {
-  add_shape(edit wordings, shape.wording(), shape)
-}
-
-fn add_shape<K: Key + Copy>(edit shapes: Map<K, Shape>, take key: K, take shape: Shape) {
-  if edit shapes.get(key) is some(known) { known.widen(shape) } else { shapes[key] = shape }
 }

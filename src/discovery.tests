@@ -226,30 +226,30 @@ fn proposed(lines: [List<Word>], saved: [Template] = []) -> List<Template> {
 }
 
 // What a line or a template has at one position: a fixed word, or else data or a slot.
-data Evidence { text: Text?, kinds: List<Text> }
+data Seen { text: Text?, kinds: List<Text> }
 
-fn evidence_in_line(line: [Word]) -> List<Evidence> {
-  line.map(word => Evidence {
+fn evidence_in_line(line: [Word]) -> List<Seen> {
+  line.map(word => Seen {
     text: if word.is_data() { none } else { word.text },
     kinds: word.kinds.words().map(name => copy name),
   })
 }
 
-fn evidence_in_template(template: Template) -> List<Evidence> {
+fn evidence_in_template(template: Template) -> List<Seen> {
   template.pieces[..template.pieces.size - 1].map(piece => match piece.part {
-    :slot(:word) => Evidence { text: none, kinds: ["word"] }
-    :slot(:value) => Evidence { text: none, kinds: ["value", "word"] }
-    :slot(:int) => Evidence { text: none, kinds: ["int", "number", "value", "word"] }
-    :slot(kind) => Evidence { text: none, kinds: [kind.name, "value", "word"] }
+    :slot(:word) => Seen { text: none, kinds: ["word"] }
+    :slot(:value) => Seen { text: none, kinds: ["value", "word"] }
+    :slot(:int) => Seen { text: none, kinds: ["int", "number", "value", "word"] }
+    :slot(kind) => Seen { text: none, kinds: [kind.name, "value", "word"] }
     :fixed(text) => {
       word = Word.all.first_where(word => word.text.bytes == text) else panic("it was drawn")
-      Evidence { text: word.text, kinds: word.kinds.words().map(name => copy name) }
+      Seen { text: word.text, kinds: word.kinds.words().map(name => copy name) }
     }
     :joining_slash | :stretch(_) => panic("none was drawn")
   })
 }
 
-fn covers(template: [Evidence], other: [Evidence]) -> Bool {
+fn covers(template: [Seen], other: [Seen]) -> Bool {
   template.size == other.size and every at in 0..other.size {
     if template[at].text is none {
       other[at].kinds.has(template[at].kinds[0])
@@ -260,7 +260,7 @@ fn covers(template: [Evidence], other: [Evidence]) -> Bool {
 }
 
 // Returns the one template for all of these, as it's written, if the rules allow one.
-fn plain_template(group: [List<Evidence>]) -> Text? {
+fn plain_template(group: [List<Seen>]) -> Text? {
   var parts = List<Text>()
   for at, first in group[0] {
     if first.text is some(text) and group.all(each => each[at].text == text) {

@@ -5,91 +5,120 @@ part of discovery
 // With fewer, the stretch is likelier to be part of the message.
 const min_wordings_for_stretch = 4
 
-// A wording that has stretches. `shape` has one cell for each, and `insides` has what they hold.
+// A shape whose stretches are one cell each. `insides` has what they hold.
 type Outline { shape: Shape, insides: List<List<Cell>> }
 
-// The merged shapes that have slots for stretches, and the wordings that get no such slot.
-type Sorted { with_slots: List<Shape>, unchanged: List<Shape> }
+// Outlines that would share a template if their stretches were the same. `frame` is what they have
+// in common outside those, and `positions` says which outlines they are.
+type Candidate { frame: Group, positions: List<Int> }
 
-fn slot_stretches(outlines: [Outline]) -> Sorted {
-  var wordings = Map<List<Cell>, Shape>()
-  for at, outline in outlines {
-    add_wording(edit wordings, Shape { ..outline.shape, outlines: [at] })
-  }
+// A finished shape has a slot for some stretch, and is grouped already. A restored one has all its
+// stretches' words back, and is still to be grouped with the lines that had none.
+type Decision { finished: List<Shape> = [], restored: List<Shape> = [] }
 
-  var sorted = Sorted { with_slots: [], unchanged: [] }
-  for family in take families(wordings.values()) {
-    whole = merge(family)
+fn decide_stretches(outlines: [Outline]) -> Decision {
+  // Outlines are alike if they have the same wording outside their stretches.
+  alike = divide(List.filled_by(outlines.size, at => at), at => outlines[at].shape.wording())
+  frames = alike.map(positions => common_shape(positions.map(at => outlines[at].shape)))
+
+  var decision = Decision {}
+  for family in take families(frames) {
+    whole = Candidate.of(merge(family), alike)
 
     // A stretch such as a process's id has one wording, so many logs needn't be grouped twice.
-    groups: List<Shape> = if whole.slotted(outlines).has(true) {
-      generalize(family, group => group.as_one(outlines).is_sentence())
-    } else {
-      [whole]
+    if not whole.is_slot_by_stretch(outlines).has(true) {
+      decision.restored.append(whole.originals(outlines))
+      continue
     }
 
-    for group in groups { sorted.add(group, outlines) }
+    groups = generalize(family, group => Candidate.of(group, alike).is_sentence(outlines))
+    for group in take groups { decision.add(Candidate.of(group, alike), outlines) }
   }
 
-  sorted
+  decision
 }
 
-fn Sorted.add(edit self, group: Shape, outlines: [Outline]) {
-  from group, outlines
+fn Decision.add(edit self, take candidate: Candidate, outlines: [Outline]) {
+  from candidate, outlines
 
-  slotted = group.slotted(outlines)
-  originals = group.outlines.map(at => outlines[at].with_slots(_ => false))
-  if not slotted.has(true) or share_one_template(originals) { return @unchanged.append(originals) }
+  is_slot = candidate.is_slot_by_stretch(outlines)
+  originals = candidate.originals(outlines)
+  if not is_slot.has(true) or share_one_template(originals) { return @restored.append(originals) }
 
-  if group.as_one(outlines).is_sentence() {
-    var wordings = Map<List<Cell>, Shape>()
-    for at in group.outlines {
-      add_wording(edit wordings, outlines[at].with_slots(stretch => slotted[stretch]))
+  if candidate.is_sentence(outlines) {
+    var shapes = DistinctShapes {}
+    for at in candidate.positions {
+      shapes.add(outlines[at].expanded(keeping_slot: stretch => is_slot[stretch]))
     }
 
-    return @with_slots.append(grouped(wordings.values()))
+    return @finished.append(shapes.grouped())
   }
 
   // There are too few fixed words for all these slots, so the stretch that varies least is fixed.
-  stretch = group.least_varied_stretch(outlines) else return @unchanged.append(originals)
-  for _, part in group.outlines.group_by(at => wording_of(outlines[at].insides[stretch])) {
-    @add(Shape { cells: copy group.cells, first_line: none, outlines: part }, outlines)
+  stretch = candidate.least_varied_stretch(outlines) else return @restored.append(originals)
+  for positions in take divide(
+    candidate.positions,
+    at => wording_of(outlines[at].insides[stretch]),
+  ) {
+    @add(Candidate { frame: copy candidate.frame, positions }, outlines)
   }
 }
 
 fn share_one_template(shapes: [Shape]) -> Bool {
   skeleton = shapes[0].skeleton()
-  shapes.all(shape => shape.skeleton() == skeleton) and merge(shapes).is_sentence()
+  shapes.all(shape => shape.skeleton() == skeleton)
+    and common_shape(shapes).is_sentence(shapes.size)
 }
 
-// Says for each of a group's stretches whether it has been seen to vary enough for a slot.
-fn Shape.slotted(self, outlines: [Outline]) -> List<Bool> {
-  @stretch_wordings(outlines).map(seen => {
+fn common_shape(shapes: [Shape]) -> Shape {
+  var common = copy shapes[0]
+  for shape in shapes[1..] { common.widen(shape) }
+  common
+}
+
+fn Candidate.of(take frame: Group, alike: [List<Int>]) -> Candidate {
+  positions = frame.members.flat_map(member => copy alike[member])
+  Candidate { frame, positions }
+}
+
+// Returns the shapes that the outlines were made from.
+fn Candidate.originals(self, outlines: [Outline]) -> List<Shape> {
+  from outlines, self
+
+  @positions.map(at => outlines[at].expanded(keeping_slot: _ => false))
+}
+
+// Says for each stretch whether it has been seen to vary enough for a slot.
+fn Candidate.is_slot_by_stretch(self, outlines: [Outline]) -> List<Bool> {
+  @wordings_by_stretch(outlines).map(seen => {
     seen.size >= min_wordings_for_stretch or seen.any(wording => wording is [:stretch(_)])
   })
 }
 
-fn Shape.least_varied_stretch(self, outlines: [Outline]) -> Size? {
-  sizes = @stretch_wordings(outlines).map(seen => seen.size)
-  sizes.find(try sizes.filter(size => size > 1).min())
+fn Candidate.least_varied_stretch(self, outlines: [Outline]) -> Size? {
+  counts = @wordings_by_stretch(outlines).map(seen => seen.size)
+  counts.find(try counts.filter(count => count > 1).min())
 }
 
-fn Shape.stretch_wordings(self, outlines: [Outline]) -> List<Set<List<Cell>>> {
-  List.filled_by(outlines[@outlines[0]].insides.size, stretch => {
-    Set.of(@outlines.map(at => wording_of(outlines[at].insides[stretch])))
+fn Candidate.wordings_by_stretch(self, outlines: [Outline]) -> List<Set<Wording>> {
+  List.filled_by(outlines[@positions[0]].insides.size, stretch => {
+    Set.of(@positions.map(at => wording_of(outlines[at].insides[stretch])))
   })
 }
 
-// Returns the group's one template, if each stretch that isn't a slot were the same in all its
-// lines. Such a stretch is given its wording with the fewest fixed words, so that any would do.
-fn Shape.as_one(self, outlines: [Outline]) -> Shape {
-  slotted = @slotted(outlines)
-  insides = List.filled_by(slotted.size, stretch => {
-    barest = @outlines.min_by(at => fixed_words(outlines[at].insides[stretch]))
-    copy outlines[barest else panic("a group has an outline")].insides[stretch]
+// Says whether one template for all the outlines would be a sentence, if each stretch that isn't a
+// slot were the same in all of them. Such a stretch is given its wording with the fewest fixed
+// words, so that any would do.
+fn Candidate.is_sentence(self, outlines: [Outline]) -> Bool {
+  is_slot = @is_slot_by_stretch(outlines)
+  insides = List.filled_by(is_slot.size, stretch => {
+    barest = @positions.min_by(at => fixed_words(outlines[at].insides[stretch]))
+    copy outlines[barest else panic("a candidate has an outline")].insides[stretch]
   })
 
-  Outline { shape: self, insides }.with_slots(stretch => slotted[stretch])
+  Outline { shape: @frame.shape, insides }
+    .expanded(keeping_slot: stretch => is_slot[stretch])
+    .is_sentence(@frame.members.size)
 }
 
 // A saved slot of several words counts as a stretch, wherever it stands.
@@ -110,11 +139,11 @@ fn Outline.of(shape: Shape, spans: [Span]) -> Outline {
   Outline { shape: Shape { cells, first_line: shape.first_line }, insides }
 }
 
-// Puts back what each stretch held, unless it's to be a slot.
-fn Outline.with_slots(self, is_slot: fn(Size) -> Bool) -> Shape {
+// Returns the shape with what each stretch held put back, unless that stretch keeps its slot.
+fn Outline.expanded(self, keeping_slot: fn(Size) -> Bool) -> Shape {
   var cells = List<Cell>(), stretch: Size = 0
   for cell in @shape.cells {
-    if cell is :stretch(_) and not is_slot(stretch) {
+    if cell is :stretch(_) and not keeping_slot(stretch) {
       cells.extend(@insides[stretch])
     } else {
       cells.push(cell)
@@ -123,5 +152,5 @@ fn Outline.with_slots(self, is_slot: fn(Size) -> Bool) -> Shape {
     if cell is :stretch(_) { stretch += 1 }
   }
 
-  Shape { cells, first_line: @shape.first_line, wordings: @shape.wordings }
+  Shape { cells, first_line: @shape.first_line }
 }

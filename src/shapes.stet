@@ -6,13 +6,11 @@ part of discovery
 // `fixed` cell disguises neither, and can be taken at face value.
 type Cell = fixed([u8]) | status([u8]) | joining_slash | slot(Kinds) | stretch(Stretch)
 
-// What some lines have in common.
-type Shape {
-  cells: List<Cell>,
-  first_line: Size?,          // This is none if the shape comes only from saved templates.
-  wordings: Size = 1,         // This many different wordings were merged into it.
-  outlines: List<Size> = [],  // If it's a group of outlines, these are their positions.
-}
+// `first_line` is none if the shape comes only from saved templates.
+type Shape { cells: List<Cell>, first_line: Size? }
+
+// Some cells without their kinds of data. Lines with one wording are plainly the same message.
+type Wording = List<Cell>
 
 // A template that's half word slots needs this many wordings. So "cache hit" and "cache miss" stay
 // apart, while "hello" with many names gets a slot.
@@ -26,12 +24,12 @@ fn Shape.widen(edit self, other: Shape) {
   }
 
   if other.first_line is some(line) { @first_line = min(line, @first_line else line) }
-  @outlines.extend(other.outlines)
 }
 
 // Says whether there's enough fixed text to tell one message from another. Two word slots in a row
 // are never allowed, since they're more often two messages behind the same header.
-fn Shape.is_sentence(self) -> Bool {
+// `wording_count` is how many wordings were merged to make this shape.
+fn Shape.is_sentence(self, wording_count: Size) -> Bool {
   for at in 1..@cells.size {
     if @cells[at - 1].is_word_slot() and @cells[at].is_word_slot() { return false }
   }
@@ -39,7 +37,7 @@ fn Shape.is_sentence(self) -> Bool {
   word_slots = @cells.count(cell => cell.is_word_slot() or cell is :stretch(_))
 
   // A stretch is only a slot once it has had enough wordings of its own.
-  has_varied = @wordings >= min_wordings_for_half_slots or @has_stretch()
+  has_varied = wording_count >= min_wordings_for_half_slots or @has_stretch()
   fixed = fixed_words(@cells)
   fixed > word_slots or (fixed == word_slots and has_varied)
 }
@@ -52,11 +50,11 @@ fn Shape.has_stretch(self) -> Bool { @cells.any(cell => cell is :stretch(_)) }
 
 fn Shape.skeleton(self) -> List<Cell> { @cells.map(cell => cell.skeleton()) }
 
-fn Shape.wording(self) -> List<Cell> { wording_of(@cells) }
+fn Shape.wording(self) -> Wording { wording_of(@cells) }
 
-fn wording_of(cells: [Cell]) -> List<Cell> { cells.map(cell => cell.wording()) }
+fn wording_of(cells: [Cell]) -> Wording { cells.map(cell => cell.wording()) }
 
-fn Shape.wording_without(self, column: Size) -> List<Cell> {
+fn Shape.wording_without(self, column: Size) -> Wording {
   var wording = @wording()
   _ = wording.remove(column)
   wording
