@@ -61,11 +61,11 @@ pub fn Catalog.new() -> Catalog {
   Catalog { templates: [], second_readings: Map(), index: Index.new() }
 }
 
-pub fn Catalog.of(templates: [Template]) -> Catalog {
-  claim result.templates == templates
+pub fn Catalog.of(take templates: List<Template>) -> Catalog {
+  claim result.templates == old templates
 
   var catalog = Catalog.new()
-  for template in templates { catalog.add(template) }
+  for template in take templates { catalog.add(template) }
   catalog
 }
 
