@@ -17,9 +17,10 @@ fn add_or_widen<K: Key + Copy>(edit shapes: Map<K, Shape>, take key: K, take sha
 }
 
 // Merges as many of the shapes as it can.
-fn DistinctShapes.grouped(self) -> List<Shape> {
-  var merged = List<Shape>()
-  for family in take families(@by_wording.values()) {
+fn DistinctShapes.grouped(take self) -> List<Shape> {
+  var shapes = List<Shape>(), merged = List<Shape>()
+  for _, shape in take @by_wording { shapes.push(shape) }
+  for family in take families(shapes) {
     for group in take generalize(family, group => group.shape.is_sentence(group.members.size)) {
       merged.push(take group.shape)
     }
