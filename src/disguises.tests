@@ -1,7 +1,7 @@
 import server/scenarios
 import ./main { expect_compared, expect_first_report }
-import ./samples { Code, Scrap, catalog_of, file_of, line_of }
 import ./notation
+import ./samples { Code, Scrap, catalog_of, file_of, line_of }
 import ./stretches
 import ./templates { Part, Piece, Template }
 import ./tokens { Meaning, Token }

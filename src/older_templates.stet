@@ -25,6 +25,14 @@ import ./tokens { Token }
 pub data SplitLine { current: List<Token>, former: List<Token>? }
 
 pub fn SplitLine.of(line: [u8]) -> SplitLine {
+  // The claims on which template wins rest on this function, so it has to be just the two splits.
+  claim result.current == tokens.split(line)
+  claim if may_split_otherwise(result.current) {
+    result.former is some(former) and former == tokens.split(line, :former)
+  } else {
+    result.former is none
+  }
+
   current = tokens.split(line)
   former = if may_split_otherwise(current) { some(tokens.split(line, :former)) } else { none }
   SplitLine { current, former }

@@ -56,10 +56,8 @@ fn Decision.add(edit self, take candidate: Candidate, outlines: [Outline]) {
 
   // There are too few fixed words for all these slots, so the stretch that varies least is fixed.
   stretch = candidate.least_varied_stretch(outlines) else return @restored.append(originals)
-  for positions in take divide(
-    candidate.positions,
-    at => wording_of(outlines[at].insides[stretch]),
-  ) {
+  parts = divide(candidate.positions, at => wording_of(outlines[at].insides[stretch]))
+  for positions in take parts {
     @add(Candidate { frame: copy candidate.frame, positions }, outlines)
   }
 }
