@@ -4,7 +4,7 @@ import ./commands { learn, rebuild }
 import ./main {
   compare_input, expect_compared, expect_first_report, learn_input, rebuild_input, with_logs,
 }
-import ./samples { Filling, Severity, catalog_file_of, file_of, filled_log, numbers_in }
+import ./samples { Filling, Severity, catalog_file_of, file_of, filled_log, line_of, numbers_in }
 
 test "slots of several words can be added by hand, and the most fixed text still wins"
     with scenarios {
@@ -191,6 +191,12 @@ test "lines with too few fixed words for a slot are divided, and each part needs
     """)
 }
 
+// A line that was given no severity may still have one in its quotes, since some scraps spell one.
+fn has_quoted(filling: Filling, severity: Severity) -> Bool {
+  if filling.severity is some(own) { return own == severity }
+  line_of(filling.quoted).contains(samples.severities[severity])
+}
+
 test "logs rebuild and keep their severities apart, whatever is in their stretches" (
   logs: [List<Filling>; 2],
   is_json: Bool,
@@ -202,9 +208,21 @@ test "logs rebuild and keep their severities apart, whatever is in their stretch
   expect rebuild(second.catalog, first.records) == earlier
   expect rebuild(second.catalog, second.records) == later
 
-  var severity_of = Map<Int, Severity?>()
   fillings = logs[0] + logs[1]
-  for at, number in numbers_in(first.records) + numbers_in(second.records) {
-    expect severity_of.get_or_insert(number, fillings[at].severity) == fillings[at].severity
+  numbers = numbers_in(first.records) + numbers_in(second.records)
+  for at, filling in fillings {
+    severity = filling.severity else continue
+    for other, number in numbers {
+      if number == numbers[at] { expect has_quoted(fillings[other], severity) }
+    }
   }
+}
+
+test "lines with the same severity in their quotes can share a template" {
+  plain = file_of(["bob asked for ' INFO '", "bob asked for 'INFO'", "bob asked for 'WARN'"])
+  expect numbers_in(learn(plain, none).records) == [1, 1, 2]
+
+  json =
+    file_of([`bob asked for \"INFO /\"`, `bob asked for \" INFO \"`, `bob asked for \" WARN \"`])
+  expect numbers_in(learn(json, none).records) == [1, 1, 2]
 }
