@@ -31,7 +31,7 @@ None.
 - The joining character is a mark, and the rest of the word can vary, as in `INFO:web:<ip>`. The slash in `INFO / 5` is a path, so that doesn't share a template with `INFO/5`.
 - A word may be disguised by JSON escapes at its end (`\n`, `\r`, `\t` or the backslash of `\"`, with any number of backslashes), or by `ESC(B` or `ESC[K` beside it. A slot refuses what it would without the escapes, or beside a colour code, so it takes `queued\n` but not `failed.\r\n`.
 - A word that disguises a severity or an outcome is fixed text as a whole, even if it looks like data. So `INFO:web:10.0.0.1` after `ESC[K` can't vary.
-- The last letter of `ESC(B` or `ESC[K` is part of the word after it, so `Kmail` is a slot's value.
+- The last letter of `ESC(B` or `ESC[K` is part of the word after it, so `Kmail` is a slot's value. It also makes a name of a path or a number, so `K/a.ERR` and `B1:ERR` are split there, though `K/a.ERR\n` still counts as a path.
 
 ### Slots
 - A slot of one word holds no mark. `<list>` holds one or more words that `<word>` accepts, with a comma between each two.

@@ -245,9 +245,20 @@ test "inside JSON, text refuses whatever it does between plain quotes" (scraps: 
   phrase = line_of(scraps).trim_end_chars("\n")
   if phrase.trim().is_empty() { return }
   catalog = catalog_of([`for "<text>"`, `for \\"<text>"`])
-  if catalog.best(concat([`for "`, phrase, `"`])) is none {
+
+  // A slot needn't refuse what it only does because of a code's last letter.
+  var coloured = copy phrase
+  for code in Code.all { coloured = coloured.replace(code.text, "\u{1b}[m") }
+  if [phrase, coloured[..]].all(each => catalog.best(concat([`for "`, each, `"`])) is none) {
     expect catalog.best(concat([`for \"`, phrase, `\"`])) is none
   }
+}
+
+test "a path that ends in a severity is split after a code's last letter, but not inside JSON" {
+  catalog = catalog_of([`for "<text>"`, `for \\"<text>"`])
+  expect catalog.best("for \"\u{1b}[m/.ERR\"") == 1
+  expect catalog.best("for \"\u{1b}(B/.ERR\"") is none
+  expect catalog.best("for \\\"\u{1b}(B/.ERR\\\"") == 2
 }
 
 // Terminal codes.
